@@ -1,0 +1,17 @@
+# Notes
+
+## Open questions
+- **Should a coupon's potential decide a month?** SPEC.md gives no criterion, such as -850 mV, so it doesn't. A month can be protected although its coupons read poorly, or its rectifiers drifted.
+- **Is an hour with no log row an outage?** Here it is, since nothing shows that current flowed. Each outage says how many of its hours were unlogged.
+- **Does an outage that runs on into the next month count in full against the first?** Here it does. SPEC.md only says so of the month that it runs into.
+- **What if the logs don't show where an outage began or ended?** It could be of any length, so its months aren't protected until the neighboring logs are added. The same goes for the month in which a rectifier was installed or retired, and for a month that isn't over.
+- **What are "off" and "drifting"?** SPEC.md gives no numbers. The caller gives each rectifier's target current, and can change the defaults: off at 0.1 A or less, and drifting beyond 10% of the target.
+- **What do the files look like?** SPEC.md doesn't say, so they're CSV, with the columns in README.md.
+
+## Rules that must always hold
+1. A month is never called protected if a single outage in it exceeds the allowed hours, even one that began the month before.
+2. A month's outage hours never add up to more than the hours in that month.
+3. Every coupon reading is paired with exactly one rectifier interval, or reported as unmatched with a reason.
+4. A reading taken while its rectifier was off or drifting is always flagged.
+5. A missing, damaged or repeated log row never passes for an hour of protection.
+6. Only the two folders are read, and only the summary path is written.
