@@ -1,0 +1,53 @@
+// What a caller asks to have settled, and what counts as off or drifting.
+
+import time { YearMonth }
+import ./calendar { Span, UtcOffset }
+
+pub type Amps = Decimal(3)
+pub type TargetAmps = Amps where it > 0
+
+pub data Audit {
+  first_month: YearMonth,
+  last_month: YearMonth,
+  // The longest that one outage may last.
+  allowed_hours: Size,
+  // The pipeline's rectifiers by name, each with the current that it's set to deliver.
+  targets: Map<Text, TargetAmps>,
+  // A rectifier is off at this current or less. A meter at rest seldom reads exactly zero.
+  off_amps: Amps = 0.1,
+  // A rectifier is drifting when it's further than this from its target.
+  drift_percent: u16 = 10,
+  // Months and hours begin by this clock.
+  utc_offset: UtcOffset = 0h,
+} where first_month <= last_month, targets.size > 0, off_amps >= 0
+
+pub type State = steady | drifting | off
+
+pub fn Audit.months(self) -> List<YearMonth> { @first_month.through(@last_month) }
+
+pub fn period(audit: Audit) -> Span {
+  Span {
+    start: calendar.span_of(audit.first_month).start,
+    end: calendar.span_of(audit.last_month).end,
+  }
+}
+
+pub fn state_of(audit: Audit, target: TargetAmps, amps: Amps) -> State {
+  spec is_on = amps > audit.off_amps
+  spec is_low = 100 * amps.units < (100 - Int(audit.drift_percent)) * target.units
+  spec is_high = 100 * amps.units > (100 + Int(audit.drift_percent)) * target.units
+
+  claim (result == :off) == not is_on
+  claim (result == :drifting) == (is_on and (is_low or is_high))
+
+  // No current, or a reversed one, never passes for protection, whatever the audit says.
+  claim if amps <= 0 { result == :off }
+
+  if amps <= audit.off_amps { return :off }
+  difference = i128((amps - target).abs().units)
+  if 100 * difference > i128(audit.drift_percent) * i128(target.units) {
+    :drifting
+  } else {
+    :steady
+  }
+}
