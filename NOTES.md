@@ -15,3 +15,9 @@
 4. A reading taken while its rectifier was off or drifting is always flagged.
 5. A missing, damaged or repeated log row never passes for an hour of protection.
 6. Only the two folders are read, and only the summary path is written.
+
+## Other rules
+- Of two log rows for one rectifier and hour, the lower current stands. If they differ, the later line is reported as a conflict.
+- Amps, volts and millivolts are rounded to three places as they're read.
+- Rectifiers' names are compared exactly, apart from spaces around them.
+- A cell can't hold a line break.

@@ -36,6 +36,13 @@ Flaw is Shown {
 // A line's cells are trimmed, and in the order of the columns that were asked for.
 pub type Line = cells(List<Text>) | flawed(Flaw)
 
+pub fn Line.cells_or_fail(self) -> [Text] fails Flaw {
+  match self {
+    :cells(cells) => cells
+    :flawed(flaw) => fail flaw
+  }
+}
+
 type Header = found(Layout) | unusable(Flaw)
 type Layout { width: Size, positions: List<Size> }
 
