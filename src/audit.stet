@@ -25,12 +25,11 @@ pub type State = steady | drifting | off
 
 pub fn Audit.months(self) -> List<YearMonth> { @first_month.through(@last_month) }
 
-pub fn period(audit: Audit) -> Span {
-  Span {
-    start: calendar.span_of(audit.first_month).start,
-    end: calendar.span_of(audit.last_month).end,
-  }
+internal fn Audit.period(self) -> Span {
+  Span { start: calendar.span_of(@first_month).start, end: calendar.span_of(@last_month).end }
 }
+
+internal fn Audit.is_off(self, amps: Amps) -> Bool { amps <= @off_amps }
 
 pub fn state_of(audit: Audit, target: TargetAmps, amps: Amps) -> State {
   spec is_on = amps > audit.off_amps
@@ -43,7 +42,7 @@ pub fn state_of(audit: Audit, target: TargetAmps, amps: Amps) -> State {
   // No current, or a reversed one, never passes for protection, whatever the audit says.
   claim if amps <= 0 { result == :off }
 
-  if amps <= audit.off_amps { return :off }
+  if audit.is_off(amps) { return :off }
   difference = i128((amps - target).abs().units)
   if 100 * difference > i128(audit.drift_percent) * i128(target.units) {
     :drifting

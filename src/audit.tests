@@ -14,4 +14,4 @@ test state_at {
   9_000_000_000_000_000.0 => :drifting
 }
 
-test "the period covers every month" { expect period(sample_audit()).hours() == 744 + 672 }
+test "the period covers every month" { expect sample_audit().period().hours() == 744 + 672 }

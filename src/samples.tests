@@ -1,7 +1,9 @@
 // What the tests of several modules share.
 
 import time { YearMonth }
-import ./audit { Audit }
+import ./audit { Amps, Audit }
+import ./calendar
+import ./logs { History, Output }
 
 pub const january = YearMonth { year: 2026, month: 1 }
 pub const february = YearMonth { year: 2026, month: 2 }
@@ -15,4 +17,18 @@ pub fn sample_audit() -> Audit {
     allowed_hours: 24,
     targets: Map.of_pairs([("R1", 10.0)]),
   }
+}
+
+// A history that starts at `first`, and has each current for that many hours. None is unlogged.
+pub fn history_of(first: Str, runs: [(Int, Amps?)]) -> History {
+  var history: History = Map(), hour = calendar.hour_of(at(first), 0h)
+  for (hours, current) in runs {
+    if current is some(amps) {
+      for logged in hour..hour + hours { history[logged] = Output { amps, volts: 24.0 } }
+    }
+
+    hour += hours
+  }
+
+  history
 }

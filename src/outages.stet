@@ -1,0 +1,151 @@
+// Finds a rectifier's outages: the stretches in which its logs don't show it running.
+
+import time
+import ./audit { Audit }
+import ./calendar { Hour, Span }
+import ./logs { History }
+
+pub type Outage {
+  pub readonly rectifier: Text,
+  pub readonly start: Moment,
+  // How many of its hours have no log row. The rest were logged as off.
+  pub readonly unlogged_hours: Int,
+  // These are false if no running hour was logged before it, or after it. It may then have begun
+  // earlier than `start`, or lasted longer than `hours()`.
+  pub readonly is_start_known: Bool,
+  pub readonly is_end_known: Bool,
+  internal span: Span,
+}
+
+Outage is Equal
+
+Outage is Shown {
+  fn text(self) -> Text {
+    bound = if @is_length_known() { "" } else { "at least " }
+    length = "{bound}{@hours().with_noun("hour")}"
+    unlogged = if @unlogged_hours > 0 { " ({@unlogged_hours.with_commas()} unlogged)" } else { "" }
+    "{@rectifier} was out for {length}{unlogged} from {time.Timestamp.of(@start)}"
+  }
+}
+
+pub fn Outage.hours(self) -> Int { @span.hours() }
+
+pub fn Outage.is_length_known(self) -> Bool { @is_start_known and @is_end_known }
+
+pub spec fn was_running(audit: Audit, history: History, hour: Hour) -> Bool {
+  history.get(hour) is some(output) and output.amps > audit.off_amps
+}
+
+// Returns the outages that touch the audit's months, earliest first. Each has its whole length,
+// even where that reaches outside them.
+pub fn find(audit: Audit, rectifier: Str, history: History) -> List<Outage> {
+  // No outage is missed.
+  claim every hour: Hour {
+    if audit.period().has(hour) and not was_running(audit, history, hour) {
+      any outage in result { outage.span.has(hour) }
+    }
+  }
+
+  // None is made up.
+  claim every outage in result {
+    every hour: Hour {
+      if outage.span.has(hour) { not was_running(audit, history, hour) }
+    }
+  }
+
+  // None is cut short or split in two.
+  claim every outage in result {
+    if outage.is_start_known {
+      any hour: Hour {
+        hour == outage.span.start - 1 and was_running(audit, history, hour)
+      }
+    }
+  }
+
+  claim every outage in result {
+    if outage.is_end_known { was_running(audit, history, outage.span.end) }
+  }
+
+  period = audit.period()
+  logged = history.keys().sorted()
+  running = running_hours(audit, history)
+  extent = extend_to(period, history)
+  gaps(running, extent).filter(gap => gap.overlaps(period)).map(gap => Outage {
+    rectifier,
+    start: calendar.start_of(gap.start, audit.utc_offset),
+    unlogged_hours: gap.hours() - count_within(logged, gap),
+    is_start_known: gap.start > extent.start,
+    is_end_known: gap.end < extent.end,
+    span: gap,
+  })
+}
+
+fn running_hours(audit: Audit, history: History) -> List<Hour> {
+  claim result.is_sorted()
+  claim every hour in result { was_running(audit, history, hour) }
+  claim every hour: Hour {
+    if was_running(audit, history, hour) { result.has(hour) }
+  }
+
+  var hours = List<Hour>()
+  for hour, output in history {
+    if not audit.is_off(output.amps) { hours.push(hour) }
+  }
+
+  hours.sorted()
+}
+
+// Widens the period to take in every hour that was logged.
+fn extend_to(period: Span, history: History) -> Span {
+  claim result.start <= period.start and period.end <= result.end
+  claim every hour, _ in history { result.has(hour) }
+
+  var start = period.start, end = period.end
+  for hour, _ in history {
+    start = min(start, hour)
+    end = max(end, hour + 1)
+  }
+
+  Span { start, end }
+}
+
+// Returns the stretches of `extent` that lie between the given hours.
+fn gaps(hours: [Hour], extent: Span) -> List<Span> {
+  proved require hours.is_sorted(), every hour in hours { extent.has(hour) }
+  claim every hour: Hour {
+    if extent.has(hour) {
+      hours.has(hour) or any gap in result { gap.has(hour) }
+    }
+  }
+
+  claim every gap in result {
+    every hour in hours { not gap.has(hour) }
+  }
+
+  claim every gap in result {
+    gap.start == extent.start or any hour in hours { hour + 1 == gap.start }
+  }
+
+  claim every gap in result { gap.end == extent.end or hours.has(gap.end) }
+
+  var found = List<Span>(), start = extent.start
+  for at, hour in hours {
+    invariant start == if at == 0 { extent.start } else { hours[at - 1] + 1 }
+    invariant every earlier: Hour {
+      if extent.start <= earlier < start {
+        hours.has(earlier) or any gap in found { gap.has(earlier) }
+      }
+    }
+
+    if start < hour { found.push(Span { start, end: hour }) }
+    start = hour + 1
+  }
+
+  if start < extent.end { found.push(Span { start, end: extent.end }) }
+  found
+}
+
+fn count_within(sorted_hours: [Hour], span: Span) -> Int {
+  sorted_hours.partition_point(hour => hour < span.end)
+    - sorted_hours.partition_point(hour => hour < span.start)
+}
