@@ -21,3 +21,4 @@
 - Amps, volts and millivolts are rounded to three places as they're read.
 - Rectifiers' names are compared exactly, apart from spaces around them.
 - A cell can't hold a line break.
+- A reading that's uploaded twice is listed, and counted, twice.

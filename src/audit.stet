@@ -31,10 +31,10 @@ internal fn Audit.period(self) -> Span {
 
 internal fn Audit.is_off(self, amps: Amps) -> Bool { amps <= @off_amps }
 
-pub fn state_of(audit: Audit, target: TargetAmps, amps: Amps) -> State {
-  spec is_on = amps > audit.off_amps
-  spec is_low = 100 * amps.units < (100 - Int(audit.drift_percent)) * target.units
-  spec is_high = 100 * amps.units > (100 + Int(audit.drift_percent)) * target.units
+internal fn Audit.state_of(self, target: TargetAmps, amps: Amps) -> State {
+  spec is_on = amps > @off_amps
+  spec is_low = 100 * amps.units < (100 - Int(@drift_percent)) * target.units
+  spec is_high = 100 * amps.units > (100 + Int(@drift_percent)) * target.units
 
   claim (result == :off) == not is_on
   claim (result == :drifting) == (is_on and (is_low or is_high))
@@ -42,11 +42,7 @@ pub fn state_of(audit: Audit, target: TargetAmps, amps: Amps) -> State {
   // No current, or a reversed one, never passes for protection, whatever the audit says.
   claim if amps <= 0 { result == :off }
 
-  if audit.is_off(amps) { return :off }
+  if @is_off(amps) { return :off }
   difference = i128((amps - target).abs().units)
-  if 100 * difference > i128(audit.drift_percent) * i128(target.units) {
-    :drifting
-  } else {
-    :steady
-  }
+  if 100 * difference > i128(@drift_percent) * i128(target.units) { :drifting } else { :steady }
 }

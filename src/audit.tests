@@ -1,6 +1,6 @@
 import ./samples { sample_audit }
 
-fn state_at(amps: Amps) -> State { state_of(sample_audit(), 10.0, amps) }
+fn state_at(amps: Amps) -> State { sample_audit().state_of(10.0, amps) }
 
 test state_at {
   -10.0                   => :off

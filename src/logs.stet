@@ -30,6 +30,11 @@ pub data Logs { histories: Map<Text, History> = Map(), problems: List<LogProblem
 
 type Row { rectifier: Text, time: Moment, output: Output }
 
+pub fn Logs.output(self, rectifier: Str, hour: Hour) -> Output? {
+  history = try @histories.get(rectifier)
+  history.get(hour)
+}
+
 pub fn Logs.add_file(edit self, file: Str, contents: [u8], offset: UtcOffset) {
   lines.each_line(contents, ["rectifier", "time", "amps", "volts"], (number, line) => {
     row = read_row(line) catch flaw {

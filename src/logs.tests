@@ -10,8 +10,7 @@ fn logs_of(files: [Str]) -> Logs {
 }
 
 fn Logs.output_at(self, rectifier: Str, moment: Str) -> Output? {
-  history = try @histories.get(rectifier)
-  history.get(calendar.hour_of(at(moment), 0h))
+  @output(rectifier, calendar.hour_of(at(moment), 0h))
 }
 
 test "a row stands for the hour that its time is in" {
