@@ -30,6 +30,8 @@ pub data Logs { histories: Map<Text, History> = Map(), problems: List<LogProblem
 
 type Row { rectifier: Text, time: Moment, output: Output }
 
+pub fn Logs.history(self, rectifier: Str) -> History { @histories.get(rectifier) else Map() }
+
 pub fn Logs.output(self, rectifier: Str, hour: Hour) -> Output? {
   history = try @histories.get(rectifier)
   history.get(hour)

@@ -3,7 +3,7 @@
 import time
 import ./audit { Audit }
 import ./calendar { Hour, Span }
-import ./logs { History }
+import ./logs { History, Logs }
 
 pub type Outage {
   pub readonly rectifier: Text,
@@ -36,9 +36,20 @@ pub spec fn was_running(audit: Audit, history: History, hour: Hour) -> Bool {
   history.get(hour) is some(output) and output.amps > audit.off_amps
 }
 
+// Returns the outages of all the audit's rectifiers, in order of their starts.
+pub fn find_all(audit: Audit, logs: Logs) -> List<Outage> {
+  var found = List<Outage>()
+  for rectifier, _ in audit.targets {
+    found.append(find(audit, rectifier, logs.history(rectifier)))
+  }
+
+  found.sort_by_int(outage => outage.span.start)
+  found
+}
+
 // Returns the outages that touch the audit's months, earliest first. Each has its whole length,
 // even where that reaches outside them.
-pub fn find(audit: Audit, rectifier: Str, history: History) -> List<Outage> {
+fn find(audit: Audit, rectifier: Str, history: History) -> List<Outage> {
   // No outage is missed.
   claim every hour: Hour {
     if audit.period().has(hour) and not was_running(audit, history, hour) {

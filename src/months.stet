@@ -1,0 +1,90 @@
+// Gives a month its verdict, for the whole pipeline.
+
+import time { YearMonth }
+import ./audit { Audit }
+import ./calendar { Span }
+import ./logs { Logs }
+import ./outages { Outage }
+
+pub data Month {
+  month: YearMonth,
+  hours: Int,
+  // The hours of this month in which at least one rectifier was out.
+  outage_hours: Int,
+  is_protected: Bool,
+  // There's always at least one.
+  reasons: List<Reason>,
+}
+
+pub type Reason =
+  // Why a month is protected. The number is the length of its longest outage, in hours.
+  | no_outage
+  | outages_within_allowance(Int)
+  // Why it isn't.
+  | outage_too_long(Outage)
+  | outage_of_unknown_length(Outage)
+  | unlisted_rectifier(Text)
+
+Reason is Shown {
+  fn text(self) -> Text {
+    match self {
+      :no_outage => "no outage"
+      :outages_within_allowance(hours) =>
+        "the longest outage was {hours.with_noun("hour")}, which is allowed"
+      :outage_too_long(outage) => "{outage}, which is more than allowed"
+      :outage_of_unknown_length(outage) => "{outage}, and the logs don't show its whole length"
+      :unlisted_rectifier(name) => "{name} has logs, but isn't among the audit's rectifiers"
+    }
+  }
+}
+
+// `all_outages` are those of every rectifier, in any month.
+pub fn judge(audit: Audit, logs: Logs, all_outages: [Outage], month: YearMonth) -> Month {
+  span = calendar.span_of(month)
+  outages = all_outages.filter(outage => outage.span.overlaps(span))
+  objections = outages.filter_map(outage => objection_to(outage, audit.allowed_hours))
+    + unlisted_rectifiers(audit, logs, span).map(name => Reason.unlisted_rectifier(name))
+  is_protected = objections.is_empty()
+  Month {
+    month,
+    hours: span.hours(),
+    outage_hours: count_outage_hours(outages, span),
+    is_protected,
+    reasons: if is_protected { [approval_of(outages)] } else { objections },
+  }
+}
+
+fn objection_to(outage: Outage, allowed_hours: Size) -> Reason? {
+  if outage.hours() > allowed_hours { return :outage_too_long(outage) }
+  if not outage.is_length_known() { return :outage_of_unknown_length(outage) }
+  none
+}
+
+fn approval_of(outages: [Outage]) -> Reason {
+  longest = outages.map(outage => outage.hours()).max() else return :no_outage
+  :outages_within_allowance(longest)
+}
+
+// If these were passed over, leaving a dead rectifier out of the audit would protect the month.
+fn unlisted_rectifiers(audit: Audit, logs: Logs, span: Span) -> List<Text> {
+  var names = List<Text>()
+  for name, history in logs.histories {
+    if not audit.targets.has(name) and history.any((hour, _) => span.has(hour)) { names.push(name) }
+  }
+
+  names.sorted()
+}
+
+// An hour counts once, however many rectifiers were out in it.
+fn count_outage_hours(outages: [Outage], span: Span) -> Int {
+  claim 0 <= result <= span.hours()
+
+  var is_out = List.filled(span.hours(), false)
+  for outage in outages {
+    for hour in max(outage.span.start, span.start)..min(outage.span.end, span.end) {
+      is_out[hour - span.start] = true
+    }
+  }
+
+  is_out.count(was_out => was_out)
+}
