@@ -1,13 +1,101 @@
 // Settles a pipeline's monthly cathodic protection record from rectifier logs and the coupon
-// readings that remote monitors upload.
+// readings that remote monitors upload. Start with `reconcile`.
 
 pub module
 
+import io
+import system { FsError }
 import ./src/audit
 import ./src/calendar
+import ./src/lines
+import ./src/logs { Logs }
+import ./src/months
+import ./src/outages
+import ./src/readings
+import ./src/report
 
 pub type Audit = audit.Audit
 pub type Amps = audit.Amps
 pub type TargetAmps = audit.TargetAmps
 pub type UtcOffset = calendar.UtcOffset
+
+pub type Report = report.Report
+pub type Month = months.Month
+pub type Reason = months.Reason
+pub type Outage = outages.Outage
+
+pub type Entry = readings.Entry
+pub type Outcome = readings.Outcome
+pub type Mismatch = readings.Mismatch
+pub type Reading = readings.Reading
+pub type Millivolts = readings.Millivolts
+pub type Interval = readings.Interval
+pub type Volts = logs.Volts
 pub type State = audit.State
+
+pub type LogProblem = logs.LogProblem
+pub type LogProblemKind = logs.LogProblemKind
+pub type Source = lines.Source
+pub type Flaw = lines.Flaw
+
+pub type Folder = logs | monitors
+
+// The raw files. A name is a file's path below its folder.
+//
+// These operations have no `reads` verb, since a program could then only add this package by
+// trusting it with all of its own rights.
+pub port Folders {
+  list(folder: Folder) within forever -> names(List<Text>) | failed(io.Error)
+  read(folder: Folder, name: Str) within forever -> contents(List<u8>) | failed(io.Error)
+}
+
+// A folder, or a file in it, couldn't be read.
+pub data ReadError { folder: Folder, cause: io.Error }
+
+ReadError is Shown {
+  fn text(self) -> Text { "can't read the {@folder.name}: {@cause}" }
+}
+
+// Reads both folders, and settles each month of the audit. It fails if any file can't be read, as
+// a record that was settled without it might be wrong. Damaged lines are listed in the report.
+pub fn reconcile(audit: Audit) -> Report fails ReadError uses Folders {
+  var logs = Logs {}
+  each_file(:logs, (name, contents) => logs.add_file(name, contents, audit.utc_offset))
+
+  var entries = List<Entry>()
+  each_file(:monitors, (name, contents) => {
+    entries.append(readings.pair_file(audit, logs, name, contents))
+  })
+
+  report.settle(audit, logs, entries)
+}
+
+fn each_file(folder: Folder, visit: fn(Str, [u8])) fails ReadError {
+  for name in list_names(folder).sorted() { visit(name, read_file(folder, name)) }
+}
+
+fn list_names(folder: Folder) -> List<Text> fails ReadError {
+  cause = match take Folders.list(folder) {
+    :names(names) => return names
+    :failed(cause) => cause
+    :timed_out => error_at(".", :busy)
+    :canceled => error_at(".", :canceled)
+    :malformed => error_at(".", :other)
+  }
+
+  fail ReadError { folder, cause }
+}
+
+fn read_file(folder: Folder, name: Str) -> List<u8> fails ReadError {
+  cause = match take Folders.read(folder, name) {
+    :contents(contents) => return contents
+    :failed(cause) => cause
+    :timed_out => error_at(name, :busy)
+    :canceled => error_at(name, :canceled)
+    :malformed => error_at(name, :other)
+  }
+
+  fail ReadError { folder, cause }
+}
+
+fn error_at(name: Str, reason: FsError) -> io.Error { io.Error { path: name, reason } }

@@ -7,6 +7,7 @@ import ./logs { History, Output }
 
 pub const january = YearMonth { year: 2026, month: 1 }
 pub const february = YearMonth { year: 2026, month: 2 }
+pub const march = YearMonth { year: 2026, month: 3 }
 
 pub fn at(text: Str) -> Moment { time.parse(text) else panic("not a time") }
 

@@ -1,0 +1,69 @@
+// Uses the package and its fakes as an importer's tests would.
+
+import io
+import rectifier { Audit, Folders, ReadError }
+import ../src/samples { at, january, march, sample_audit }
+
+with rectifier
+
+test "a record is settled from both folders" {
+  Folders.log("R1", "2026-01-01T00:00:00Z", hours: 734, amps: 10.0)
+  Folders.log("R1", "2026-01-31T14:00:00Z", hours: 30, amps: 0.0)
+  Folders.log("R1", "2026-02-01T20:00:00Z", hours: 1396, amps: 10.0)
+  Folders.upload("C1", "R1", "2026-01-10T06:30:00Z", -910.0)
+  Folders.upload("C1", "R1", "2026-02-01T06:30:00Z", -640.0)
+  Folders.upload("C1", "R1", "2026-04-01T06:30:00Z", -905.0)
+
+  report = rectifier.reconcile(Audit { ..sample_audit(), last_month: march })
+  expect report.months.map(month => ("{month.month}", month.is_protected, month.outage_hours))
+    == [("2026-01", false, 10), ("2026-02", false, 20), ("2026-03", true, 0)]
+  expect report.outages.map(outage => (outage.start, outage.hours()))
+    == [(at("2026-01-31T14:00:00Z"), 30)]
+  expect report.readings.map(entry => "{entry}") == [
+    "fake.csv:2: C1 was read with R1 steady at 10.000 A",
+    "fake.csv:3: C1 was read with R1 off at 0.000 A",
+    "fake.csv:4: unmatched, as R1 has no log row for that hour",
+  ]
+  expect report.log_problems.is_empty()
+}
+
+test "empty folders protect nothing" {
+  report = rectifier.reconcile(sample_audit())
+  expect report.months.map(month => (month.is_protected, month.outage_hours))
+    == [(false, 744), (false, 672)]
+}
+
+test "months begin by the pipeline's clock" {
+  Folders.log("R1", "2025-12-31T00:00:00Z", hours: 2000, amps: 10.0)
+  Folders.log("R1", "2026-02-01T00:00:00Z", hours: 6, amps: 0.0)
+  report = rectifier.reconcile(Audit { ..sample_audit(), utc_offset: -6h })
+  expect report.months.map(month => month.outage_hours) == [6, 0]
+  expect report.outages.map(outage => outage.start) == [at("2026-01-31T18:00:00-06:00")]
+}
+
+test "a damaged row is an hour of outage, and stray dates cost nothing" {
+  Folders.log("R1", "2026-01-01T00:00:00Z", hours: 743, amps: 10.0)
+  Folders.logs["odd.csv"] = """
+    time,rectifier,volts,amps
+    2026-01-31T23:00Z,R1,24,1O.0
+    2026-02-01T00:00Z,R1,24,10
+    9999-12-31T23:59:59Z,R1,24,10
+    0000-01-01T00:00Z,R1,0,0
+    """
+  report = rectifier.reconcile(Audit { ..sample_audit(), last_month: january })
+  expect report.months.map(month => (month.is_protected, month.outage_hours)) == [(true, 1)]
+  expect report.log_problems.map(problem => "{problem}") == ["odd.csv:2: amps isn't a number"]
+}
+
+test "nothing is settled without a file that can't be read" {
+  Folders.upload("C1", "R1", "2026-01-10T06:30:00Z", -910.0)
+  denied = io.Error { path: "fake.csv", reason: :denied }
+  Folders.read.answer_next(each(:failed(denied), :timed_out, :canceled, :malformed))
+  expect rectifier.reconcile(sample_audit()) fails ReadError { folder: :monitors, .. }
+}
+
+test "nothing is settled without a folder that can't be listed" {
+  missing = io.Error { path: ".", reason: :missing }
+  Folders.list.answer_next(each(:failed(missing), :timed_out, :canceled, :malformed))
+  expect rectifier.reconcile(sample_audit()) fails ReadError { folder: :logs, .. }
+}
