@@ -22,3 +22,4 @@
 - Rectifiers' names are compared exactly, apart from spaces around them.
 - A cell can't hold a line break.
 - A reading that's uploaded twice is listed, and counted, twice.
+- A symbolic link is read if it leads to a file inside its folder. Any other link, and a pipe or a device, fails the whole call.

@@ -3,6 +3,7 @@
 
 pub module
 
+import grants
 import io
 import system { FsError }
 import ./src/audit
@@ -48,6 +49,42 @@ pub port Folders {
   list(folder: Folder) within forever -> names(List<Text>) | failed(io.Error)
   read(folder: Folder, name: Str) within forever -> contents(List<u8>) | failed(io.Error)
 }
+
+// The real folders, including their subfolders. The handles let it read nothing else.
+pub unique data DiskFolders { logs: grants.Readable, monitors: grants.Readable }
+
+pub DiskFolders is Folders {
+  fn list(self, folder: Folder) -> Folders.list uses files.read {
+    :names(files_below(@handle_of(folder)) catch e { return :failed(e) })
+  }
+
+  fn read(self, folder: Folder, name: Str) -> Folders.read uses files.read {
+    :contents(@handle_of(folder).read(name) catch e { return :failed(e) })
+  }
+}
+
+fn DiskFolders.handle_of(self, folder: Folder) -> read grants.Readable {
+  match folder {
+    :logs => @logs
+    :monitors => @monitors
+  }
+}
+
+fn files_below(folder: grants.Readable) -> List<Text> fails io.Error {
+  var names = List<Text>()
+  for entry in folder.walk(name => not is_hidden(name)) {
+    if entry.stat.kind == :folder or is_hidden(entry.name) { continue }
+
+    // Reading a pipe or a device might never end.
+    if entry.stat.kind is not :file | :link { fail error_at(entry.name, :not_file) }
+    names.push(entry.name)
+  }
+
+  names
+}
+
+// Uploads and saves that aren't finished usually have such names.
+fn is_hidden(name: Str) -> Bool { name.split('/').any(part => part.starts_with(".")) }
 
 // A folder, or a file in it, couldn't be read.
 pub data ReadError { folder: Folder, cause: io.Error }

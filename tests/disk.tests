@@ -1,0 +1,46 @@
+// Runs the real providers on a simulated disk.
+
+import grants
+import rectifier { Audit, DiskFolders, Folders, ReadError, Report }
+import system { FakeDisk }
+import ../src/samples { sample_audit }
+
+fn sample_disk() -> FakeDisk {
+  var disk = FakeDisk.new()
+  log = "rectifier,time,amps,volts\nR1,2026-01-05T00:00Z,10,24\n"
+  upload = "coupon,rectifier,time,millivolts\nC1,R1,2026-01-05T00:30Z,-900\n"
+  disk.write_file("site/logs/2026/january.csv", log)
+  disk.write_file("site/logs/.trash/old.csv", "junk")
+  disk.write_file("site/monitors/upload.txt", upload)
+  disk.write_file("site/monitors/.upload.part", "junk")
+  disk.write_file("site/other.csv", "junk")
+  disk
+}
+
+with Fs, Disk, FileInfo, FileControl = sample_disk()
+
+fn reconcile_site(monitors: Path = "site/monitors") -> Report {
+  folders = DiskFolders { logs: grants.readable("site/logs"), monitors: grants.readable(monitors) }
+  with Folders = folders { rectifier.reconcile(sample_audit()) }
+}
+
+test "subfolders are read, hidden names aren't, and nothing is changed" {
+  changes = Fs.changes_tried
+  report = reconcile_site()
+  expect report.readings.map(entry => "{entry}")
+    == ["upload.txt:2: C1 was read with R1 steady at 10.000 A"]
+  expect report.log_problems.is_empty()
+  expect Fs.changes_tried == changes
+}
+
+test "a missing folder isn't taken for an empty one" {
+  expect reconcile_site("site/nowhere") fails ReadError { folder: :monitors, .. }
+}
+
+test "a failing disk gives the whole record or none" {
+  whole = reconcile_site()
+  simulate(() => {
+    report = reconcile_site() catch _ { return }
+    expect report == whole
+  })
+}
