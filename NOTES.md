@@ -23,3 +23,5 @@
 - A cell can't hold a line break.
 - A reading that's uploaded twice is listed, and counted, twice.
 - A symbolic link is read if it leads to a file inside its folder. Any other link, and a pipe or a device, fails the whole call.
+- A file in either folder that begins with the summary's header is passed over, so the summary may be saved among the logs.
+- Times in reasons are in UTC, whatever the pipeline's clock.

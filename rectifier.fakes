@@ -5,6 +5,7 @@ import csv
 import time
 
 with Folders = replaceable(FakeFolders {})
+with SummaryFile = replaceable(FakeSummaryFile {})
 
 // Each folder maps a file's name to its contents.
 pub shared data FakeFolders { logs: Map<Text, Text> = Map(), monitors: Map<Text, Text> = Map() }
@@ -47,4 +48,14 @@ fn row_of(cells: [Text]) -> Text {
   var writer = csv.Writer.for_programs(',', line_ending: :lf)
   writer.write_row(cells)
   writer.take_text()
+}
+
+// Holds the summary that was saved last.
+pub shared data FakeSummaryFile { contents: Text? = none }
+
+pub FakeSummaryFile is SummaryFile {
+  fn save(edit self, contents: Str) -> SummaryFile.save {
+    @contents = contents
+    :saved
+  }
 }

@@ -14,6 +14,7 @@ import ./src/months
 import ./src/outages
 import ./src/readings
 import ./src/report
+import ./src/summary
 
 pub type Audit = audit.Audit
 pub type Amps = audit.Amps
@@ -108,7 +109,10 @@ pub fn reconcile(audit: Audit) -> Report fails ReadError uses Folders {
 }
 
 fn each_file(folder: Folder, visit: fn(Str, [u8])) fails ReadError {
-  for name in list_names(folder).sorted() { visit(name, read_file(folder, name)) }
+  for name in list_names(folder).sorted() {
+    contents = read_file(folder, name)
+    if not summary.is_summary(contents) { visit(name, contents) }
+  }
 }
 
 fn list_names(folder: Folder) -> List<Text> fails ReadError {
@@ -133,6 +137,48 @@ fn read_file(folder: Folder, name: Str) -> List<u8> fails ReadError {
   }
 
   fail ReadError { folder, cause }
+}
+
+// The one file that this package can write. It has no `writes` verb, for the same reason as above.
+pub port SummaryFile {
+  save(contents: Str) keeps within forever -> saved | failed(FsError)
+}
+
+// The real file, which is replaced whole or not at all.
+pub unique type DiskSummary { folder: grants.Writable, name: Text }
+
+pub fn DiskSummary.new(take folder: grants.Writable, name: Str) -> DiskSummary {
+  DiskSummary { folder: folder.restrict_to([copy name]), name }
+}
+
+pub DiskSummary is SummaryFile {
+  fn save(self, contents: Str) -> SummaryFile.save uses files {
+    @folder.save(@name, contents) catch e { return :failed(e.reason) }
+    :saved
+  }
+}
+
+pub data SaveError { reason: FsError }
+
+SaveError is Shown {
+  fn text(self) -> Text { "can't save the summary: {@reason}" }
+}
+
+// Returns the monthly summary, as CSV.
+pub fn summary_of(report: Report) -> Text { summary.text_of(report) }
+
+pub fn save_summary(report: Report) fails SaveError uses SummaryFile {
+  claim succeeds == (SummaryFile.save returned :saved)
+
+  reason: FsError = match SummaryFile.save(summary_of(report)) {
+    :saved => return
+    :failed(why) => why
+    :timed_out => :busy
+    :canceled => :canceled
+    :malformed => :other
+  }
+
+  fail SaveError { reason }
 }
 
 fn error_at(name: Str, reason: FsError) -> io.Error { io.Error { path: name, reason } }

@@ -7,6 +7,7 @@ import ./outages { Outage }
 import ./readings { Entry }
 
 pub data Report {
+  audit: Audit,
   // One for each month of the audit, in order.
   months: List<Month>,
   // Every outage that touches those months, in order of their starts.
@@ -19,5 +20,5 @@ pub data Report {
 pub fn settle(audit: Audit, logs: Logs, take readings: List<Entry>) -> Report {
   found = outages.find_all(audit, logs)
   verdicts = audit.months().map(month => months.judge(audit, logs, found, month))
-  Report { months: verdicts, outages: found, readings, log_problems: logs.problems }
+  Report { audit, months: verdicts, outages: found, readings, log_problems: logs.problems }
 }

@@ -1,7 +1,7 @@
 // Runs the real providers on a simulated disk.
 
 import grants
-import rectifier { Audit, DiskFolders, Folders, ReadError, Report }
+import rectifier { Audit, DiskFolders, DiskSummary, Folders, ReadError, Report, SummaryFile }
 import system { FakeDisk }
 import ../src/samples { sample_audit }
 
@@ -43,4 +43,38 @@ test "a failing disk gives the whole record or none" {
     report = reconcile_site() catch _ { return }
     expect report == whole
   })
+}
+
+fn save_to(name: Str, report: Report) {
+  with SummaryFile = DiskSummary.new(grants.writable("site"), name) {
+    rectifier.save_summary(report)
+  }
+}
+
+test "only the summary is written, and the next run doesn't take it for a raw file" {
+  name = each("summary.csv", "logs/summary.csv", "monitors/summary.csv")
+  report = reconcile_site()
+  var expected = copy Fs.files
+  expected["site/{name}"] = copy rectifier.summary_of(report).bytes
+  save_to(name, report)
+  expect Fs.files == expected
+  expect reconcile_site() == report
+}
+
+test "the summary's name can't lead out of its folder" {
+  files = Fs.files
+  expect save_to(each("../summary.csv", "/summary.csv", ""), reconcile_site()) fails _
+  expect Fs.files == files
+}
+
+test "a failing disk leaves the old summary or the new one" {
+  report = reconcile_site()
+  summary = rectifier.summary_of(report)
+  Fs.write_file("site/summary.csv", "old")
+  simulate(() => {
+    save_to("summary.csv", report) catch _ { return }
+    expect Fs.files.get("site/summary.csv") == copy summary.bytes
+  })
+
+  expect Fs.files.get("site/summary.csv") is some(kept) and (kept == "old" or kept == summary.bytes)
 }

@@ -1,0 +1,62 @@
+// Writes a report as CSV, with one row for each month.
+
+import csv
+import time { YearMonth }
+import ./report { Report }
+
+const header = "month,verdict,hours,outage_hours,allowed_hours,readings,off_readings,"
+  + "drifting_readings,unmatched_readings,unreadable_lines_in_all_files,reasons\n"
+
+type ReadingCounts { all: Int = 0, off: Int = 0, drifting: Int = 0, unmatched: Int = 0 }
+
+pub fn text_of(report: Report) -> Text {
+  counts_by_month = count_readings(report)
+
+  // A line that can't be read could belong to any month, so every row owns up to all of them.
+  unreadable_lines = report.log_problems.count(problem => problem.kind is :unreadable(_))
+    + report.readings.count(entry => entry.outcome is :unmatched(:unreadable(_)))
+
+  // Reasons hold names from the files, which a spreadsheet mustn't run as formulas.
+  var writer = csv.Writer.for_people(',', line_ending: :lf)
+  for month in report.months {
+    counts = counts_by_month.get(month.month) else ReadingCounts {}
+    writer.write_row([
+      "{month.month}",
+      if month.is_protected { "protected" } else { "not protected" },
+      "{month.hours}",
+      "{month.outage_hours}",
+      "{report.audit.allowed_hours}",
+      "{counts.all}",
+      "{counts.off}",
+      "{counts.drifting}",
+      "{counts.unmatched}",
+      "{unreadable_lines}",
+      month.reasons.map(reason => "{reason}").join("; "),
+    ])
+  }
+
+  header + writer.take_text()
+}
+
+// A summary that was saved among the logs mustn't be taken for one on the next run.
+pub fn is_summary(contents: [u8]) -> Bool { contents.starts_with(header) }
+
+fn count_readings(report: Report) -> Map<YearMonth, ReadingCounts> {
+  var by_month = Map<YearMonth, ReadingCounts>()
+  for entry in report.readings {
+    taken = entry.time() else continue
+    month = time.date(taken + report.audit.utc_offset).year_month()
+    edit counts = by_month.get_or_insert(month, ReadingCounts {})
+    counts.all += 1
+    match entry.outcome {
+      :paired(_, interval) => match interval.state {
+        :steady => {}
+        :drifting => counts.drifting += 1
+        :off => counts.off += 1
+      }
+      :unmatched(_) => counts.unmatched += 1
+    }
+  }
+
+  by_month
+}
