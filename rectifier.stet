@@ -97,6 +97,12 @@ ReadError is Shown {
 // Reads both folders, and settles each month of the audit. It fails if any file can't be read, as
 // a record that was settled without it might be wrong. Damaged lines are listed in the report.
 pub fn reconcile(audit: Audit) -> Report fails ReadError uses Folders {
+  claim if succeeds {
+    every month in result.months { month.is_within_its_hours() }
+  }
+
+  claim never uses files except [Folders.list, Folders.read]
+
   var logs = Logs {}
   each_file(:logs, (name, contents) => logs.add_file(name, contents, audit.utc_offset))
 
@@ -169,6 +175,7 @@ pub fn summary_of(report: Report) -> Text { summary.text_of(report) }
 
 pub fn save_summary(report: Report) fails SaveError uses SummaryFile {
   claim succeeds == (SummaryFile.save returned :saved)
+  claim never uses files except [SummaryFile.save]
 
   reason: FsError = match SummaryFile.save(summary_of(report)) {
     :saved => return

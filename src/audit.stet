@@ -23,7 +23,11 @@ pub data Audit {
 
 pub type State = steady | drifting | off
 
-pub fn Audit.months(self) -> List<YearMonth> { @first_month.through(@last_month) }
+pub fn Audit.months(self) -> List<YearMonth> {
+  claim every month in result { @period().covers(calendar.span_of(month)) }
+
+  @first_month.through(@last_month)
+}
 
 internal fn Audit.period(self) -> Span {
   Span { start: calendar.span_of(@first_month).start, end: calendar.span_of(@last_month).end }

@@ -19,6 +19,8 @@ pub fn Span.has(self, hour: Int) -> Bool { @start <= hour < @end }
 
 pub fn Span.overlaps(self, other: Span) -> Bool { @start < other.end and other.start < @end }
 
+pub spec fn Span.covers(self, other: Span) -> Bool { @start <= other.start and other.end <= @end }
+
 pub fn hour_of(moment: Moment, offset: UtcOffset) -> Hour {
   (moment.micros() + offset.micros()).floor_div(micros_per_hour)
 }

@@ -38,8 +38,31 @@ Reason is Shown {
   }
 }
 
+pub spec fn Month.is_within_its_hours(self) -> Bool {
+  0 <= @outage_hours <= @hours and @hours == 24 * time.days_in_month(@month.year, @month.month)
+}
+
+// The rule, in terms of the outages that were found.
+pub spec fn meets_rule(audit: Audit, logs: Logs, outages: [Outage], month: Span) -> Bool {
+  (every outage in outages {
+    if outage.span.overlaps(month) {
+      outage.is_start_known and outage.is_end_known and outage.hours() <= audit.allowed_hours
+    }
+  }) and not has_unlisted_rectifier(audit, logs, month)
+}
+
+spec fn has_unlisted_rectifier(audit: Audit, logs: Logs, month: Span) -> Bool {
+  any name, history in logs.histories {
+    not audit.targets.has(name) and any hour, _ in history { month.has(hour) }
+  }
+}
+
 // `all_outages` are those of every rectifier, in any month.
 pub fn judge(audit: Audit, logs: Logs, all_outages: [Outage], month: YearMonth) -> Month {
+  claim result.month == month and result.reasons.size > 0
+  claim result.is_protected == meets_rule(audit, logs, all_outages, calendar.span_of(month))
+  claim result.is_within_its_hours()
+
   span = calendar.span_of(month)
   outages = all_outages.filter(outage => outage.span.overlaps(span))
   objections = outages.filter_map(outage => objection_to(outage, audit.allowed_hours))
@@ -67,6 +90,8 @@ fn approval_of(outages: [Outage]) -> Reason {
 
 // If these were passed over, leaving a dead rectifier out of the audit would protect the month.
 fn unlisted_rectifiers(audit: Audit, logs: Logs, span: Span) -> List<Text> {
+  claim result.is_empty() == not has_unlisted_rectifier(audit, logs, span)
+
   var names = List<Text>()
   for name, history in logs.histories {
     if not audit.targets.has(name) and history.any((hour, _) => span.has(hour)) { names.push(name) }

@@ -36,8 +36,33 @@ pub spec fn was_running(audit: Audit, history: History, hour: Hour) -> Bool {
   history.get(hour) is some(output) and output.amps > audit.off_amps
 }
 
+pub spec fn was_out(audit: Audit, history: History, stretch: Span) -> Bool {
+  every hour: Hour {
+    if stretch.has(hour) { not was_running(audit, history, hour) }
+  }
+}
+
+// Says that in each hour of the audit, a stretch without current shows up as an outage that's at
+// least as long, or whose length is unknown.
+pub spec fn accounts_for(outages: [Outage], audit: Audit, history: History) -> Bool {
+  every stretch: Span, hour: Hour {
+    if audit.period().has(hour) and stretch.has(hour) and was_out(audit, history, stretch) {
+      any outage in outages {
+        outage.span.has(hour)
+          and (outage.hours() >= stretch.hours() or not outage.is_length_known())
+      }
+    }
+  }
+}
+
 // Returns the outages of all the audit's rectifiers, in order of their starts.
 pub fn find_all(audit: Audit, logs: Logs) -> List<Outage> {
+  claim every rectifier, _ in audit.targets { accounts_for(result, audit, logs.history(rectifier)) }
+  claim every outage in result {
+    audit.targets.has(outage.rectifier)
+      and was_out(audit, logs.history(outage.rectifier), outage.span)
+  }
+
   var found = List<Outage>()
   for rectifier, _ in audit.targets {
     found.append(find(audit, rectifier, logs.history(rectifier)))
@@ -59,9 +84,7 @@ fn find(audit: Audit, rectifier: Str, history: History) -> List<Outage> {
 
   // None is made up.
   claim every outage in result {
-    every hour: Hour {
-      if outage.span.has(hour) { not was_running(audit, history, hour) }
-    }
+    outage.rectifier == rectifier and was_out(audit, history, outage.span)
   }
 
   // None is cut short or split in two.
@@ -76,6 +99,8 @@ fn find(audit: Audit, rectifier: Str, history: History) -> List<Outage> {
   claim every outage in result {
     if outage.is_end_known { was_running(audit, history, outage.span.end) }
   }
+
+  claim accounts_for(result, audit, history)
 
   period = audit.period()
   logged = history.keys().sorted()

@@ -1,7 +1,8 @@
 // The settled record of an audit.
 
 import ./audit { Audit }
-import ./logs { LogProblem, Logs }
+import ./calendar { Span }
+import ./logs { History, LogProblem, Logs }
 import ./months { Month }
 import ./outages { Outage }
 import ./readings { Entry }
@@ -18,7 +19,65 @@ pub data Report {
 }
 
 pub fn settle(audit: Audit, logs: Logs, take readings: List<Entry>) -> Report {
+  claim result.months.map(month => month.month) == audit.months()
+  claim result.readings == old readings
+  claim every month in result.months {
+    month.is_protected
+      == months.meets_rule(audit, logs, result.outages, calendar.span_of(month.month))
+  }
+
+  // The harm, in terms of the logs alone: no rectifier went without current for more than the
+  // allowed hours in a stretch that touches a protected month, wherever that began or ended.
+  claim every month in result.months {
+    every rectifier, _ in audit.targets {
+      if month.is_protected {
+        is_never_out_too_long(audit, logs.history(rectifier), calendar.span_of(month.month))
+      }
+    }
+  }
+
+  claim every month in result.months { month.is_within_its_hours() }
+
   found = outages.find_all(audit, logs)
   verdicts = audit.months().map(month => months.judge(audit, logs, found, month))
+  prove every month in verdicts {
+    every rectifier, _ in audit.targets {
+      if month.is_protected {
+        is_never_out_too_long(audit, logs.history(rectifier), calendar.span_of(month.month))
+      }
+    }
+  } by {
+    rule_prevents_harm(audit, logs, found, logs.history(rectifier), calendar.span_of(month.month))
+  }
+
   Report { audit, months: verdicts, outages: found, readings, log_problems: logs.problems }
+}
+
+spec fn is_never_out_too_long(audit: Audit, history: History, month: Span) -> Bool {
+  every stretch: Span {
+    if stretch.overlaps(month) and outages.was_out(audit, history, stretch) {
+      stretch.hours() <= audit.allowed_hours
+    }
+  }
+}
+
+proof fn rule_prevents_harm(
+  audit: Audit,
+  logs: Logs,
+  found: [Outage],
+  history: History,
+  month: Span,
+) {
+  require audit.period().covers(month), outages.accounts_for(found, audit, history)
+  claim if months.meets_rule(audit, logs, found, month) {
+    is_never_out_too_long(audit, history, month)
+  }
+
+  // The later of the two starts is an hour that the stretch and the month have in common.
+  prove every stretch: Span {
+    if stretch.overlaps(month) {
+      stretch.has(max(stretch.start, month.start))
+        and audit.period().has(max(stretch.start, month.start))
+    }
+  }
 }
