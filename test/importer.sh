@@ -1,0 +1,83 @@
+#!/bin/sh
+# Adds the package to a new program, with no more than a grant to use the folders that it's handed,
+# and runs that on real files: three years of a pipeline, and then links and pipes.
+set -e
+package=$PWD
+rectifiers=${RECTIFIERS:-20}
+work=$(mktemp -d)
+trap 'rm -rf "$work"' EXIT
+cd "$work"
+
+mkdir src logs monitors
+cp "$package/package.stet" .
+cat > src/main.stet <<'END'
+import acme/rectifier { Audit, DiskFolders, DiskSummary, Folders, SummaryFile }
+import grants
+import time { YearMonth }
+
+fn main() {
+  [count] = Env.args() else panic("pass the number of rectifiers")
+  var targets = Map<Text, rectifier.TargetAmps>()
+  for number in 1..=(count.to_int() else panic("not a number")) { targets["R{number}"] = 10.0 }
+  audit = Audit {
+    first_month: YearMonth { year: 2024, month: 1 },
+    last_month: YearMonth { year: 2026, month: 12 },
+    allowed_hours: 24,
+    targets,
+  }
+
+  folders = DiskFolders { logs: grants.readable("logs"), monitors: grants.readable("monitors") }
+  report = with Folders = folders { rectifier.reconcile(audit) }
+  with SummaryFile = DiskSummary.new(grants.writable("."), "summary.csv") {
+    rectifier.save_summary(report)
+  }
+
+  Console.print("{report.outages.size} {report.readings.size} {report.log_problems.size}")
+}
+END
+
+# Adding it exits with 3 to ask for the grant.
+stet add "$package" acme/rectifier > add.log 2>&1 || [ $? = 3 ]
+echo '  may use files' >> package.stet
+stet build src/main.stet -o program
+
+# Each rectifier is off for the first two hours of every day, and R1 for all of 1 March 2025 too,
+# which makes one outage of 26 hours. Each has a reading at half past one and at half past noon.
+python3 - "$rectifiers" <<'END'
+import sys
+from datetime import datetime, timedelta
+hours = [datetime(2023, 12, 31, 23) + timedelta(hours=n) for n in range(1 + 1096 * 24)]
+stamps = [f"{hour:%Y-%m-%dT%H}" for hour in hours]
+for number in range(1, int(sys.argv[1]) + 1):
+    with open(f"logs/R{number}.csv", "w") as log, open(f"monitors/C{number}.csv", "w") as monitor:
+        log.write("rectifier,time,amps,volts\n")
+        monitor.write("coupon,rectifier,time,millivolts\n")
+        for hour, stamp in zip(hours, stamps):
+            is_off = hour.hour < 2 or (number == 1 and stamp.startswith("2025-03-01"))
+            log.write(f"R{number},{stamp}:00Z,{0 if is_off else 10.2},24.5\n")
+            if hour.hour in (1, 12):
+                monitor.write(f"C{number},R{number},{stamp}:30Z,-900\n")
+END
+
+[ "$(./program "$rectifiers")" = "$((1096 * rectifiers - 1)) $((2192 * rectifiers)) 0" ]
+[ "$(grep -c ',protected,' summary.csv)" = 35 ]
+grep -q "^2024-02,protected,696,58,24,$((58 * rectifiers)),$((29 * rectifiers)),0,0,0," summary.csv
+grep -q '^2025-03,not protected,744,84,.*R1 was out for 26 hours from 2025-03-01T00' summary.csv
+
+fails_with() {
+  if ./program 1 2> error.log; then echo "expected a failure: $1"; exit 1; fi
+  grep -q "$1" error.log || { cat error.log; exit 1; }
+}
+
+rm logs/* monitors/*
+printf 'rectifier,time,amps,volts\nR1,2025-01-01T00:00Z,10,24\n' > logs/R1.csv
+ln -s R1.csv logs/latest.csv
+[ "$(./program 1)" = '2 0 0' ]
+
+cp logs/R1.csv outside.csv
+ln -s ../outside.csv logs/escape.csv
+fails_with "can't read the logs.*escape.csv"
+rm logs/escape.csv
+
+mkfifo monitors/pipe
+fails_with "can't read the monitors.*pipe"
