@@ -79,6 +79,7 @@ fn pair(audit: Audit, logs: Logs, reading: Reading) -> Outcome {
 
   claim match result {
     :paired(same, interval) => same == reading
+      and interval.start == calendar.start_of(hour, audit.utc_offset)
       and 0s <= reading.time - interval.start < 1h
       and logged == Output { amps: interval.amps, volts: interval.volts }
       and audit.targets.get(reading.rectifier) is some(target)

@@ -21,6 +21,10 @@ pub data Report {
 pub fn settle(audit: Audit, logs: Logs, take readings: List<Entry>) -> Report {
   claim result.months.map(month => month.month) == audit.months()
   claim result.readings == old readings
+  claim every outage in result.outages {
+    outages.was_out(audit, logs.history(outage.rectifier), outage.span)
+  }
+
   claim every month in result.months {
     month.is_protected
       == months.meets_rule(audit, logs, result.outages, calendar.span_of(month.month))
