@@ -1,3 +1,86 @@
 # rectifier
 
-A Stet package that settles a pipeline's monthly cathodic protection record from rectifier logs and remote monitor files.
+A Stet package that settles a pipeline's monthly cathodic protection record from rectifier logs and remote monitor files. It pairs each coupon reading with its rectifier's current, flags those taken while it was off or drifting, lists outages, and gives each month a verdict with reasons.
+
+## Using it
+Add it with `stet add DIR acme/rectifier`, and write `may use files` below its entry in package.stet. That lets it use only the folders that you hand it.
+
+```stet
+import acme/rectifier { Audit, DiskFolders, DiskSummary, Folders, SummaryFile }
+import grants
+import time { YearMonth }
+
+fn february_audit() -> Audit {
+  february = YearMonth { year: 2026, month: 2 }
+  Audit {
+    first_month: february,
+    last_month: february,
+    allowed_hours: 24,
+    targets: Map.of_pairs([("R1", 12.0)]),  // Every rectifier, with its target in amps.
+    utc_offset: -6h,
+  }
+}
+
+fn main() {
+  folders = DiskFolders { logs: grants.readable("logs"), monitors: grants.readable("monitors") }
+  report = with Folders = folders { rectifier.reconcile(february_audit()) }
+  for month in report.months {
+    for reason in month.reasons { Console.print("{month.month} {month.is_protected}: {reason}") }
+  }
+
+  with SummaryFile = DiskSummary.new(grants.writable(".", new_files: :default), "summary.csv") {
+    rectifier.save_summary(report)
+  }
+}
+```
+
+A report has `months`, `outages`, `readings` and `log_problems`. Each of its `readings` has a file and line, and is either `:paired(reading, interval)` or `:unmatched(why)`. The summary is CSV with a row for each month, and `summary_of(report)` returns it without saving it.
+
+An audit may also set `off_amps` (0.1 by default) and `drift_percent` (10). Its `utc_offset` (0h) says when months begin, and doesn't follow summer time.
+
+demo/ has a longer program and sample files. Build it with `stet build demo/main.stet -o tmp/demo`, and run `tmp/demo` from this folder.
+
+## The files
+Both folders hold CSV in UTF-8, in any number of files and subfolders. Names that begin with a dot are passed over. Columns may come in any order, and other columns are ignored. A time needs `Z` or an offset.
+
+    rectifier,time,amps,volts                 coupon,rectifier,time,millivolts
+    R1,2026-02-01T09:00-06:00,12.1,24         MP-12,R1,2026-02-01T09:15-06:00,-912
+
+A log row stands for the clock hour that its time is in. A damaged line is reported, and the rest of its file is still read. A file that can't be opened or read fails the whole call.
+
+An outage is a run of hours in which a rectifier was off or has no log row. A month is protected unless:
+- an outage that touches it is longer than `allowed_hours`, counting its hours in other months
+- the logs don't show where such an outage began or ended, so include the neighboring months' logs
+- it has log rows for a rectifier that isn't in `targets`
+
+A month's `outage_hours` are those in which at least one rectifier was out. Coupon potentials and drift are reported, but don't decide the verdict. NOTES.md lists the choices that an owner may want to change.
+
+## Testing without files
+A test that says `with rectifier` gets empty folders, and a summary file, in memory.
+
+```stet
+test "an outage that began in January spoils February" with rectifier {
+  Folders.log("R1", "2026-01-01T00:00:00-06:00", hours: 1416, amps: 12.0)
+  Folders.log("R1", "2026-01-31T00:00:00-06:00", hours: 25, amps: 0.0)  // The lower current stands.
+  Folders.upload("MP-12", "R1", "2026-02-01T00:15:00-06:00", -655.0)
+
+  report = rectifier.reconcile(february_audit())
+  expect not report.months[0].is_protected and report.months[0].outage_hours == 1
+  expect report.readings[0].is_flagged()
+}
+```
+
+`Folders.logs` and `Folders.monitors` map names to raw text, and `SummaryFile.contents` is what was saved.
+
+## What's proved
+These start from the rows and readings as they were read from the files.
+- If a month is protected, no listed rectifier was off or unlogged for more than the allowed hours in any stretch that touches it, wherever that began or ended.
+- A month is protected exactly when the report's outages and the logs meet none of the three conditions above, and it always has a reason. No listed outage includes an hour in which its rectifier ran.
+- A month's outage hours are never more than the hours in that month.
+- A reading that could be read is paired exactly when its rectifier is listed and has a row for that hour. Its interval then includes the reading's time and has that row's output, and it's flagged exactly when that current was off or drifting.
+- Of two rows for one hour, the higher current never replaces the lower.
+- `save_summary` succeeds only if the file was reported as saved.
+
+The compiler checks that `reconcile` reaches files only through `Folders`, and `save_summary` only through `SummaryFile`. The handles confine those to the two folders and the summary's name at run time. A save goes through a hidden temporary file beside the summary.
+
+These are only tested: reading the files, and that each line of a monitor's file is listed once; the hour at which a month begins; an outage's `start`, its unlogged hours, and that its length is only called unknown when it is; the exact outage hours; which reasons are given; and the summary's text. Whole reports are compared with a slow model, and the disk code is run under simulated faults.
