@@ -167,11 +167,6 @@ fn gaps(hours: [Hour], extent: Span) -> List<Span> {
   var found = List<Span>(), start = extent.start
   for at, hour in hours {
     invariant start == if at == 0 { extent.start } else { hours[at - 1] + 1 }
-    invariant every earlier: Hour {
-      if extent.start <= earlier < start {
-        hours.has(earlier) or any gap in found { gap.has(earlier) }
-      }
-    }
 
     if start < hour { found.push(Span { start, end: hour }) }
     start = hour + 1

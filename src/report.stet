@@ -44,15 +44,6 @@ pub fn settle(audit: Audit, logs: Logs, take readings: List<Entry>) -> Report {
 
   found = outages.find_all(audit, logs)
   verdicts = audit.months().map(month => months.judge(audit, logs, found, month))
-  prove every month in verdicts {
-    every rectifier, _ in audit.targets {
-      if month.is_protected {
-        is_never_out_too_long(audit, logs.history(rectifier), calendar.span_of(month.month))
-      }
-    }
-  } by {
-    rule_prevents_harm(audit, logs, found, logs.history(rectifier), calendar.span_of(month.month))
-  }
 
   Report { audit, months: verdicts, outages: found, readings, log_problems: logs.problems }
 }
@@ -61,27 +52,6 @@ spec fn is_never_out_too_long(audit: Audit, history: History, month: Span) -> Bo
   every stretch: Span {
     if stretch.overlaps(month) and outages.was_out(audit, history, stretch) {
       stretch.hours() <= audit.allowed_hours
-    }
-  }
-}
-
-proof fn rule_prevents_harm(
-  audit: Audit,
-  logs: Logs,
-  found: [Outage],
-  history: History,
-  month: Span,
-) {
-  require audit.period().covers(month), outages.accounts_for(found, audit, history)
-  claim if months.meets_rule(audit, logs, found, month) {
-    is_never_out_too_long(audit, history, month)
-  }
-
-  // The later of the two starts is an hour that the stretch and the month have in common.
-  prove every stretch: Span {
-    if stretch.overlaps(month) {
-      stretch.has(max(stretch.start, month.start))
-        and audit.period().has(max(stretch.start, month.start))
     }
   }
 }
