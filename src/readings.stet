@@ -21,7 +21,10 @@ pub type Mismatch = unreadable(Flaw) | unknown_rectifier(Reading) | not_logged(R
 Entry is Shown {
   fn text(self) -> Text {
     match @outcome {
-      :paired(reading, interval) => "{@source}: {reading.coupon} was read with {reading.rectifier} {interval.state.name} at {interval.amps} A"
+      :paired(reading, interval) => {
+        condition = "{reading.rectifier} {interval.state.name} at {interval.amps} A"
+        "{@source}: {reading.coupon} was read with {condition}"
+      }
       :unmatched(mismatch) => "{@source}: unmatched, as {mismatch}"
     }
   }
