@@ -23,5 +23,6 @@
 - A cell can't hold a line break.
 - A reading that's uploaded twice is listed, and counted, twice.
 - A symbolic link is read if it leads to a file inside its folder. Any other link, and a pipe or a device, fails the whole call.
-- A file in either folder that begins with the summary's header is passed over, so the summary may be saved among the logs.
+- A file in either folder that holds a summary and nothing else is passed over, so the summary may be saved among the logs. If anything was added to it, each of its lines is reported as unreadable.
+- Each row of the summary is one line, so a line break in a rectifier's name is written as a space.
 - Times in reasons are in UTC, whatever the pipeline's clock.

@@ -31,15 +31,28 @@ pub fn text_of(report: Report) -> Text {
       "{counts.drifting}",
       "{counts.unmatched}",
       "{unreadable_lines}",
-      month.reasons.map(reason => "{reason}").join("; "),
+      // A name in the audit may have a line break, and `is_summary` reads a line at a time.
+      month.reasons.map(reason => "{reason}").join("; ").replace("\n", " "),
     ])
   }
 
   header + writer.take_text()
 }
 
-// A summary that was saved among the logs mustn't be taken for one on the next run.
-pub fn is_summary(contents: [u8]) -> Bool { contents.starts_with(header) }
+// A summary that was saved among the logs mustn't be taken for one on the next run. A file with
+// anything else in it isn't a summary, since passing it over could lose a reading.
+pub fn is_summary(contents: [u8]) -> Bool {
+  rows = contents.strip_prefix(header) else return false
+  rows.split('\n').all(row => row.trim().is_empty() or is_month_row(row))
+}
+
+fn is_month_row(line: [u8]) -> Bool {
+  text = line.trim().utf8() else return false
+  [cells] = (csv.rows(text, ',') catch _ { return false }) else return false
+  cells.size == header.split(',').count()
+    and YearMonth.parse(cells[0]) is not none
+    and cells[1] is "protected" | "not protected"
+}
 
 fn count_readings(report: Report) -> Map<YearMonth, ReadingCounts> {
   var by_month = Map<YearMonth, ReadingCounts>()
