@@ -144,14 +144,14 @@ pub fn World.has_long_outage(self, unit: Unit, month: Int) -> Bool {
 }
 
 // The log files by name, and where the package should find problems in them.
-pub data LogFiles { files: Map<Text, Text>, problems: List<Text> }
+pub data LogFiles { files: Map<Text, Text>, problems: List<Text>, unreadable_lines: Int }
 
 // The main log is written backward. Another repeats some of its hours, and a third has no amps.
 pub fn World.logs(self) -> LogFiles {
   var repeats: List<Text> = ["volts,amps,rectifier,time"]
   var log: List<Text> = ["rectifier,time,amps,volts"]
   var unusable: List<Text> = ["rectifier,time,current,volts"]
-  var problems = List<Text>()
+  var problems = List<Text>(), damaged_lines = 0
   start = @start()
   for hour in reverse @first..@end() + @last_offset {
     for unit in Unit.all {
@@ -169,6 +169,7 @@ pub fn World.logs(self) -> LogFiles {
         some(:missing) => {}
         some(:damaged) => {
           log.push("{row},{target}")
+          damaged_lines += 1
           problems.push("b.csv:{log.size}")
         }
         some(:under_bad_header) => unusable.push("{row},{target},24")
@@ -178,5 +179,9 @@ pub fn World.logs(self) -> LogFiles {
 
   for line in 1..=unusable.size { problems.push("c.csv:{line}") }
   files = [("c.csv", unusable), ("b.csv", log), ("a.csv", repeats)]
-  LogFiles { files: Map.of(files, ((name, lines)) => (copy name, lines.join("\n"))), problems }
+  LogFiles {
+    files: Map.of(files, ((name, lines)) => (copy name, lines.join("\n"))),
+    problems,
+    unreadable_lines: damaged_lines + unusable.size,
+  }
 }
