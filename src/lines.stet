@@ -43,48 +43,109 @@ pub fn Line.cells_or_fail(self) -> [Text] fails Flaw {
   }
 }
 
+const byte_order_mark = "\u{feff}"
+
 type Header = found(Layout) | unusable(Flaw)
 type Layout { width: Size, positions: List<Size> }
 
-// Visits each line with its number, apart from blank ones and the header. A first line that isn't a
-// good header may be a record, so it's visited as flawed, along with all the others.
-pub fn each_line(contents: [u8], columns: [Str], visit: fn(Size, Line)) {
-  var reader = csv.line_reader(','), header: Header? = none
-  reader.max_row_bytes = contents.size + 2
-  for index, bytes in contents.split('\n').list() {
-    line = next_line(edit reader, bytes.trim()) else continue
-    if header is none {
-      header = read_header(line, columns)
-      if header is some(:found(_)) { continue }
-    }
-
-    match header else panic("the first line sets the header") {
-      :found(layout) => visit(index + 1, layout.pick(line))
-      :unusable(flaw) => visit(index + 1, :flawed(flaw))
-    }
+spec fn Header.describes(self, cells: List<Text>?, columns: [Str]) -> Bool {
+  match self {
+    :found(layout) => cells is some(names)
+      and layout.width == names.size
+      and layout.positions.size == columns.size
+      and every at, column in columns { position_of(names, column) == layout.positions[at] }
+    :unusable(_) => not is_header(cells, columns)
   }
 }
 
-// Returns none for a blank line.
-fn next_line(edit reader: csv.LineReader, bytes: [u8]) -> Line? {
-  match reader.add_line(bytes) {
-    :row => :cells(reader.row.map(cell => copy cell.trim()))
-    :invalid(kind) => :flawed(:not_csv(kind))
-    // Ending the row here keeps a stray quote from swallowing the lines after it.
-    :need_input => if reader.end() is :invalid(kind) { :flawed(:not_csv(kind)) } else { none }
+// A file, whose lines can be read in any order.
+pub type Sheet {
+  pub readonly contents: [u8],
+  pub readonly columns: [Str],
+  texts: List<[u8]>,
+  header_index: Size,
+  header: Header,
+}
+  claim @texts == texts_of(@contents) and @header_index == header_index_of(@contents)
+  claim @header.describes(cells_at(@contents, @header_index), @columns)
+
+pub fn Sheet.new(contents: [u8], columns: [Str]) -> Sheet {
+  claim result.contents == contents and result.columns == columns
+
+  texts = (contents.strip_prefix(byte_order_mark) else contents).split('\n').list()
+  header_index = texts.find_where(text => not text.trim().is_empty()) else 0
+
+  // If every line is blank, none will be given this flaw.
+  header = read_header(split(texts[header_index]) else :flawed(:wrong_cell_count), columns)
+  Sheet { contents, columns, texts, header_index, header }
+}
+
+pub fn Sheet.size(self) -> Size {
+  claim result == texts_of(@contents).size
+
+  @texts.size
+}
+
+// Returns none for a blank line or the header. A first line that isn't a good header may be a
+// record, so it's flawed, along with all the others.
+pub fn Sheet.line(self, index: Size) -> Line? {
+  require index < @size()
+  claim (result is not none) == is_record(@contents, @columns, index)
+  claim if result is some(:cells(cells)) {
+    cells.size == @columns.size
+      and every at, column in @columns { cell_at(@contents, index, column) == cells[at] }
+  } else {
+    @columns.is_empty() or any column in @columns { cell_at(@contents, index, column) is none }
   }
+
+  line = try split(@texts[index])
+  match @header {
+    :found(layout) => if index == @header_index { none } else { layout.pick(line) }
+    :unusable(flaw) => :flawed(flaw)
+  }
+}
+
+// Returns none for a blank line. Each is split by itself, so that a stray quote can't swallow the
+// lines after it.
+fn split(bytes: [u8]) -> Line? {
+  spec parts = bytes.trim().parts(',')
+  spec is_plain = not bytes.trim().has('"') and not bytes.trim().has('\r')
+
+  claim (result is none) == is_blank_line(bytes)
+  claim if is_plain and is_utf8(bytes.trim()) and not is_blank_line(bytes) {
+    result is some(:cells(cells))
+      and cells.size == parts.size
+      and every at, cell in cells { cell == parts[at].trim() }
+  }
+
+  trimmed = bytes.trim()
+  if trimmed.is_empty() { return none }
+  text = trimmed.utf8() else return :flawed(:not_csv(:invalid_utf8))
+  if not text.has('"') and not text.has('\r') {
+    return :cells(text.split(',').map(cell => copy cell.trim()))
+  }
+
+  var reader = csv.reader(text, ',')
+  _ = reader.next() catch error { return :flawed(:not_csv(error.kind)) }
+  :cells(reader.row.map(cell => copy cell.trim()))
 }
 
 fn read_header(line: Line, columns: [Str]) -> Header {
+  claim result.describes(if line is :cells(cells) { cells } else { none }, columns)
+
   names = match line {
-    :cells(cells) => cells.map(cell => cell.lower_ascii())
+    :cells(cells) => cells
     :flawed(flaw) => return :unusable(flaw)
   }
 
   var positions = List<Size>()
   for column in columns {
-    position = names.find_where(name => name == column) else return :unusable(:bad_header(column))
-    if names.count(name => name == column) > 1 { return :unusable(:bad_header(column)) }
+    position = names.find_where(name => name.lower_ascii() == column)
+      else return :unusable(:bad_header(column))
+    if names.count(name => name.lower_ascii() == column) > 1 {
+      return :unusable(:bad_header(column))
+    }
+
     positions.push(position)
   }
 
@@ -112,4 +173,49 @@ pub fn read_number<D: Decimal>(column: Str, cell: Str) -> D fails Flaw {
   if cell.is_empty() { fail :blank(column) }
   number = cell.to_float() else fail :bad_number(column)
   D.from_float(number, :half_even) else fail :bad_number(column)
+}
+
+// What a file says, in the terms that claims use. An index counts lines from 0.
+
+// A file's lines, without their line feeds.
+pub spec fn texts_of(contents: [u8]) -> [List<u8>] {
+  (contents.strip_prefix(byte_order_mark) else contents).parts('\n')
+}
+
+// The header is the first line that isn't blank.
+spec fn header_index_of(contents: [u8]) -> Int {
+  texts_of(contents).find_where(text => not is_blank_line(text)) else 0
+}
+
+spec fn is_blank_line(text: [u8]) -> Bool { text.trim().size == 0 }
+
+spec fn cells_at(contents: [u8], index: Int) -> List<Text>? {
+  texts = texts_of(contents)
+  if not (0 <= index < texts.size) { return none }
+  if split(texts[index]) is some(:cells(cells)) { cells } else { none }
+}
+
+spec fn position_of(names: [Text], column: Str) -> Int? {
+  if names.count(name => name.lower_ascii() == column) != 1 { return none }
+  names.find_where(name => name.lower_ascii() == column)
+}
+
+// What a line has in the one column of that name, if it has a cell for each column.
+pub spec fn cell_at(contents: [u8], index: Int, column: Str) -> Text? {
+  names = try cells_at(contents, header_index_of(contents))
+  cells = try cells_at(contents, index)
+  if index == header_index_of(contents) or cells.size != names.size { return none }
+  cells[try position_of(names, column)]
+}
+
+// A record is any line but a blank one, or a header that has all the columns.
+pub spec fn is_record(contents: [u8], columns: [Str], index: Int) -> Bool {
+  texts = texts_of(contents)
+  0 <= index < texts.size
+    and not is_blank_line(texts[index])
+    and not (index == header_index_of(contents) and is_header(cells_at(contents, index), columns))
+}
+
+spec fn is_header(cells: List<Text>?, columns: [Str]) -> Bool {
+  cells is some(names) and every column in columns { position_of(names, column) is not none }
 }

@@ -3,7 +3,11 @@ import ./samples { at }
 
 fn lines_of(contents: [u8]) -> List<(Int, Line)> {
   var seen = List<(Int, Line)>()
-  each_line(contents, ["a", "b"], (number, line) => seen.push((number, line)))
+  sheet = Sheet(contents, ["a", "b"])
+  for index in 0..sheet.size() {
+    if sheet.line(index) is some(line) { seen.push((index + 1, line)) }
+  }
+
   seen
 }
 
@@ -30,9 +34,24 @@ test "without a good header, every line is flawed" {
 
 type Piece = comma | quote | carriage_return | line_feed | space | letter | bad_byte
 
-test "every line that isn't blank is visited once" (pieces: List<Piece>) {
+fn bytes_of(pieces: [Piece]) -> List<u8> {
   bytes: [u8; 7] = [',', '"', '\r', '\n', ' ', 'x', 0xff]
-  contents = concat(["a,b\n", pieces.map(piece => bytes[Int(piece)])])
+  pieces.map(piece => bytes[Int(piece)])
+}
+
+test "a line is split as the csv library splits it" (pieces: List<Piece>) {
+  bytes = bytes_of(pieces.filter(piece => piece != :line_feed))
+  var reader = csv.line_reader(',')
+  match reader.add_line(bytes.trim()) {
+    :row => expect split(bytes) == :cells(reader.row.map(cell => copy cell.trim()))
+    :invalid(_) => expect split(bytes) is some(:flawed(:not_csv(_)))
+    :need_input if reader.is_mid_row() => expect split(bytes) is some(:flawed(:not_csv(_)))
+    :need_input => expect split(bytes) is none
+  }
+}
+
+test "every line that isn't blank is visited once" (pieces: List<Piece>) {
+  contents = concat(["a,b\n", bytes_of(pieces)])
   var expected = List<Int>()
   for index, line in contents.split('\n').list() {
     if index > 0 and line.any(byte => byte != ' ' and byte != '\r') { expected.push(index + 1) }

@@ -2,7 +2,7 @@
 
 import ./audit { Amps }
 import ./calendar { Hour, UtcOffset }
-import ./lines { Flaw, Line, Source }
+import ./lines { Flaw, Line, Sheet, Source }
 
 pub type Volts = Decimal(3)
 
@@ -38,17 +38,23 @@ pub fn Logs.output(self, rectifier: Str, hour: Hour) -> Output? {
 }
 
 pub fn Logs.add_file(edit self, file: Str, contents: [u8], offset: UtcOffset) {
-  lines.each_line(contents, ["rectifier", "time", "amps", "volts"], (number, line) => {
+  sheet = Sheet(contents, ["rectifier", "time", "amps", "volts"])
+  for index in 0..sheet.size() {
+    line = sheet.line(index) else continue
     row = read_row(line) catch flaw {
-      @problems.push(LogProblem { source: Source { file, line: number }, kind: :unreadable(flaw) })
-      return
+      @problems.push(LogProblem {
+        source: Source { file, line: index + 1 },
+        kind: :unreadable(flaw),
+      })
+
+      continue
     }
 
     edit history = @histories.get_or_insert(row.rectifier, Map())
     if not record(edit history, calendar.hour_of(row.time, offset), row.output) {
-      @problems.push(LogProblem { source: Source { file, line: number }, kind: :conflict })
+      @problems.push(LogProblem { source: Source { file, line: index + 1 }, kind: :conflict })
     }
-  })
+  }
 }
 
 fn read_row(line: Line) -> Row fails Flaw {

@@ -2,7 +2,7 @@
 
 import ./audit { Amps, Audit, State }
 import ./calendar
-import ./lines { Flaw, Line, Source }
+import ./lines { Flaw, Line, Sheet, Source }
 import ./logs { Logs, Output, Volts }
 
 pub type Millivolts = Decimal(3)
@@ -58,10 +58,12 @@ pub fn Entry.time(self) -> Moment? {
 
 pub fn pair_file(audit: Audit, logs: Logs, file: Str, contents: [u8]) -> List<Entry> {
   var entries = List<Entry>()
-  lines.each_line(contents, ["coupon", "rectifier", "time", "millivolts"], (number, line) => {
+  sheet = Sheet(contents, ["coupon", "rectifier", "time", "millivolts"])
+  for index in 0..sheet.size() {
+    line = sheet.line(index) else continue
     outcome = pair(audit, logs, read_reading(line)) catch flaw { :unmatched(:unreadable(flaw)) }
-    entries.push(Entry { source: Source { file, line: number }, outcome })
-  })
+    entries.push(Entry { source: Source { file, line: index + 1 }, outcome })
+  }
 
   entries
 }
