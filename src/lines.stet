@@ -170,7 +170,10 @@ pub fn read_time(cell: Str) -> Moment fails Flaw {
 
 // Instruments print any number of places, so this rounds to the type's.
 pub fn read_number<D: Decimal>(column: Str, cell: Str) -> D fails Flaw {
+  claim number_in<D>(cell) == if succeeds { result } else { none }
+
   if cell.is_empty() { fail :blank(column) }
+  if D.read(cell) is some(exact) { return exact }
   number = cell.to_float() else fail :bad_number(column)
   D.from_float(number, :half_even) else fail :bad_number(column)
 }
@@ -218,4 +221,22 @@ pub spec fn is_record(contents: [u8], columns: [Str], index: Int) -> Bool {
 
 spec fn is_header(cells: List<Text>?, columns: [Str]) -> Bool {
   cells is some(names) and every column in columns { position_of(names, column) is not none }
+}
+
+pub spec fn name_at(contents: [u8], index: Int, column: Str) -> Text? {
+  name = try cell_at(contents, index, column)
+  if name == "" { none } else { name }
+}
+
+pub spec fn time_at(contents: [u8], index: Int) -> Moment? {
+  zone.parse_iso8601(try cell_at(contents, index, "time"))?.moment()
+}
+
+pub spec fn number_at<D: Decimal>(contents: [u8], index: Int, column: Str) -> D? {
+  number_in<D>(try cell_at(contents, index, column))
+}
+
+spec fn number_in<D: Decimal>(cell: Str) -> D? {
+  if cell == "" { return none }
+  D.read(cell) else D.from_float(try cell.to_float(), :half_even)
 }

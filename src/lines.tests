@@ -73,3 +73,14 @@ test "a number is rounded to three places, and has to be a real one" {
   expect read_number<Amps>("amps", each("NaN", "inf", "1e30", "12 A")) fails :bad_number("amps")
   expect read_number<Amps>("amps", "") fails :blank("amps")
 }
+
+test "a number with more places keeps its sign, and is rounded to the nearest" (
+  thousandths: u16,
+  extra_digit: u8,
+) {
+  (whole, digit) = (Int(thousandths), Int(extra_digit) % 10)
+  (sign, factor) = each(("", 1), ("-", -1))
+  goes_up = digit > 5 or (digit == 5 and whole % 2 == 1)
+  expect read_number<Amps>("amps", "{sign}{whole / 1000}.{(whole % 1000).zero_pad(3)}{digit}").units
+    == factor * (whole + Int(goes_up))
+}

@@ -2,7 +2,7 @@
 
 import ./audit { Amps }
 import ./calendar { Hour, UtcOffset }
-import ./lines { Flaw, Line, Sheet, Source }
+import ./lines { Flaw, Sheet, Source }
 
 pub type Volts = Decimal(3)
 
@@ -37,11 +37,44 @@ pub fn Logs.output(self, rectifier: Str, hour: Hour) -> Output? {
   history.get(hour)
 }
 
+const columns: [Str; 4] = ["rectifier", "time", "amps", "volts"]
+
 pub fn Logs.add_file(edit self, file: Str, contents: [u8], offset: UtcOffset) {
-  sheet = Sheet(contents, ["rectifier", "time", "amps", "volts"])
+  // No output is made up, and no row is overruled by a higher current.
+  claim every sample: Sample {
+    if @has(sample) { (old self).has(sample) or says(contents, offset, sample) }
+  }
+
+  claim every sample: Sample {
+    if (old self).has_at_most(sample) or says(contents, offset, sample) { @has_at_most(sample) }
+  }
+
+  // Every damaged line is reported.
+  claim (old @problems).is_prefix_of(@problems)
+  claim every index in 0..lines.texts_of(contents).size {
+    if is_damaged(contents, index) { @reports(file, index) }
+  }
+
+  sheet = Sheet(contents, columns)
   for index in 0..sheet.size() {
-    line = sheet.line(index) else continue
-    row = read_row(line) catch flaw {
+    invariant every sample: Sample {
+      if @has(sample) { (old self).has(sample) or says(contents, offset, sample) }
+    }
+
+    invariant every sample: Sample {
+      if (old self).has_at_most(sample) { @has_at_most(sample) }
+    }
+
+    invariant every done in 0..index {
+      if sample_at(contents, done, offset) is some(sample) { @has_at_most(sample) }
+    }
+
+    invariant (old @problems).is_prefix_of(@problems)
+    invariant every done in 0..index {
+      if is_damaged(contents, done) { @reports(file, done) }
+    }
+
+    found = read_row(sheet, index) catch flaw {
       @problems.push(LogProblem {
         source: Source { file, line: index + 1 },
         kind: :unreadable(flaw),
@@ -50,14 +83,37 @@ pub fn Logs.add_file(edit self, file: Str, contents: [u8], offset: UtcOffset) {
       continue
     }
 
-    edit history = @histories.get_or_insert(row.rectifier, Map())
-    if not record(edit history, calendar.hour_of(row.time, offset), row.output) {
+    row = found else continue
+    if not @add(row.rectifier, calendar.hour_of(row.time, offset), row.output) {
       @problems.push(LogProblem { source: Source { file, line: index + 1 }, kind: :conflict })
     }
   }
 }
 
-fn read_row(line: Line) -> Row fails Flaw {
+// Returns false if the hour already had another output.
+fn Logs.add(edit self, rectifier: Str, hour: Hour, output: Output) -> Bool {
+  spec added = Sample { rectifier, hour, output }
+
+  claim every sample: Sample {
+    if @has(sample) { (old self).has(sample) or sample == added }
+  }
+
+  claim every sample: Sample {
+    if (old self).has_at_most(sample) or sample == added { @has_at_most(sample) }
+  }
+
+  claim @problems == old @problems
+
+  record(edit @histories.get_or_insert(rectifier, Map()), hour, output)
+}
+
+// Returns none for a line that isn't a record.
+fn read_row(sheet: Sheet, index: Size) -> Row? fails Flaw {
+  proved require sheet.columns == columns, index < sheet.size()
+  claim fails == is_damaged(sheet.contents, index)
+  claim if succeeds { result == row_at(sheet.contents, index) }
+
+  line = try sheet.line(index)
   cells = line.cells_or_fail()
   Row {
     rectifier: lines.read_name("rectifier", cells[0]),
@@ -85,4 +141,52 @@ fn record(edit history: History, hour: Hour, output: Output) -> Bool {
   agrees = kept == output
   if output < kept { kept = output }
   agrees
+}
+
+// What a log says, in the terms that claims use.
+
+// The row that a line of a log spells out, if it's whole.
+spec fn row_at(contents: [u8], index: Int) -> Row? {
+  Row {
+    rectifier: try lines.name_at(contents, index, "rectifier"),
+    time: try lines.time_at(contents, index),
+    output: Output {
+      amps: try lines.number_at<Amps>(contents, index, "amps"),
+      volts: try lines.number_at<Volts>(contents, index, "volts"),
+    },
+  }
+}
+
+// One rectifier's output in one hour.
+pub data Sample { rectifier: Text, hour: Hour, output: Output }
+
+spec fn sample_at(contents: [u8], index: Int, offset: UtcOffset) -> Sample? {
+  row = try row_at(contents, index)
+  Sample { rectifier: row.rectifier, hour: calendar.hour_of(row.time, offset), output: row.output }
+}
+
+// Says that some line of a log has this sample.
+pub spec fn says(contents: [u8], offset: UtcOffset, sample: Sample) -> Bool {
+  any index in 0..lines.texts_of(contents).size { sample_at(contents, index, offset) == sample }
+}
+
+pub spec fn Logs.has(self, sample: Sample) -> Bool {
+  @output(sample.rectifier, sample.hour) == sample.output
+}
+
+// Says that the sample's hour is logged, with its current or a lower one.
+pub spec fn Logs.has_at_most(self, sample: Sample) -> Bool {
+  @output(sample.rectifier, sample.hour) is some(kept) and kept.amps <= sample.output.amps
+}
+
+pub spec fn is_damaged(contents: [u8], index: Int) -> Bool {
+  lines.is_record(contents, columns, index) and row_at(contents, index) is none
+}
+
+pub spec fn Logs.reports(self, file: Str, index: Int) -> Bool {
+  any problem in @problems {
+    problem.source.file == file
+      and problem.source.line == index + 1
+      and problem.kind is :unreadable(_)
+  }
 }

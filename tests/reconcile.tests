@@ -33,6 +33,19 @@ test "empty folders protect nothing" {
     == [(false, 744), (false, 672)]
 }
 
+test "a rectifier that's wired backward protects nothing" {
+  Folders.log("R1", "2026-01-01T00:00:00Z", hours: 1416, amps: -10.0)
+  log = Folders.logs.get("fake.csv") else panic("the fake writes this file")
+  Folders.logs["fake.csv"] = log.replace("-10.000", each("-10", "-10.00001", "-1e1"))
+  Folders.upload("C1", "R1", "2026-01-10T06:30:00Z", -910.0)
+
+  report = rectifier.reconcile(sample_audit())
+  expect report.months.map(month => (month.is_protected, month.outage_hours))
+    == [(false, 744), (false, 672)]
+  expect report.readings.map(entry => "{entry}")
+    == ["fake.csv:2: C1 was read with R1 off at -10.000 A"]
+}
+
 test "months begin by the pipeline's clock" {
   Folders.log("R1", "2025-12-31T00:00:00Z", hours: 2000, amps: 10.0)
   Folders.log("R1", "2026-02-01T00:00:00Z", hours: 6, amps: 0.0)
