@@ -56,16 +56,36 @@ pub fn Entry.time(self) -> Moment? {
   }
 }
 
+const columns: [Str; 4] = ["coupon", "rectifier", "time", "millivolts"]
+
 pub fn pair_file(audit: Audit, logs: Logs, file: Str, contents: [u8]) -> List<Entry> {
+  // Each record is listed once, in order, and is only called unreadable if it is.
+  claim result.map(entry => record_of(entry)) == records_in(file, contents)
+  claim every entry in result { follows_from(entry.outcome, audit, logs) }
+
   var entries = List<Entry>()
-  sheet = Sheet(contents, ["coupon", "rectifier", "time", "millivolts"])
+  sheet = Sheet(contents, columns)
   for index in 0..sheet.size() {
-    line = sheet.line(index) else continue
-    outcome = pair(audit, logs, read_reading(line)) catch flaw { :unmatched(:unreadable(flaw)) }
+    invariant entries.map(entry => record_of(entry))
+      == range_list(0, index).filter_map(at => record_at(file, contents, at))
+
+    outcome = pair_line(audit, logs, sheet, index) else continue
     entries.push(Entry { source: Source { file, line: index + 1 }, outcome })
   }
 
   entries
+}
+
+// Returns none for a line that isn't a record.
+fn pair_line(audit: Audit, logs: Logs, sheet: Sheet, index: Size) -> Outcome? {
+  proved require sheet.columns == columns, index < sheet.size()
+  claim (result is not none) == lines.is_record(sheet.contents, columns, index)
+  claim if result is some(outcome) {
+    reading_of(outcome) == reading_at(sheet.contents, index) and follows_from(outcome, audit, logs)
+  }
+
+  line = try sheet.line(index)
+  pair(audit, logs, read_reading(line)) catch flaw { :unmatched(:unreadable(flaw)) }
 }
 
 fn read_reading(line: Line) -> Reading fails Flaw {
@@ -79,21 +99,7 @@ fn read_reading(line: Line) -> Reading fails Flaw {
 }
 
 fn pair(audit: Audit, logs: Logs, reading: Reading) -> Outcome {
-  spec hour = calendar.hour_of(reading.time, audit.utc_offset)
-  spec logged = logs.output(reading.rectifier, hour)
-
-  claim match result {
-    :paired(same, interval) => same == reading
-      and interval.start == calendar.start_of(hour, audit.utc_offset)
-      and 0s <= reading.time - interval.start < 1h
-      and logged == Output { amps: interval.amps, volts: interval.volts }
-      and audit.targets.get(reading.rectifier) is some(target)
-      and interval.state == audit.state_of(target, interval.amps)
-    :unmatched(:unknown_rectifier(same)) =>
-      same == reading and not audit.targets.has(reading.rectifier)
-    :unmatched(:not_logged(same)) => same == reading and logged is none
-    :unmatched(:unreadable(_)) => false
-  }
+  claim reading_of(result) == reading and follows_from(result, audit, logs)
 
   target = audit.targets.get(reading.rectifier) else return :unmatched(:unknown_rectifier(reading))
   taken_in = calendar.hour_of(reading.time, audit.utc_offset)
@@ -104,4 +110,54 @@ fn pair(audit: Audit, logs: Logs, reading: Reading) -> Outcome {
     volts: output.volts,
     state: audit.state_of(target, output.amps),
   })
+}
+
+// What a monitor's file says, and what should become of it, in the terms that claims use.
+
+// A line of a monitor's file, with its reading if that can be read.
+pub spec data Record { file: Text, line: Int, reading: Reading? }
+
+pub spec fn records_in(file: Str, contents: [u8]) -> [Record] {
+  range_list(0, lines.texts_of(contents).size).filter_map(index => record_at(file, contents, index))
+}
+
+spec fn record_at(file: Str, contents: [u8], index: Int) -> Record? {
+  if not lines.is_record(contents, columns, index) { return none }
+  Record { file, line: index + 1, reading: reading_at(contents, index) }
+}
+
+spec fn reading_at(contents: [u8], index: Int) -> Reading? {
+  Reading {
+    coupon: try lines.name_at(contents, index, "coupon"),
+    rectifier: try lines.name_at(contents, index, "rectifier"),
+    time: try lines.time_at(contents, index),
+    potential: try lines.number_at<Millivolts>(contents, index, "millivolts"),
+  }
+}
+
+pub spec fn record_of(entry: Entry) -> Record {
+  Record { file: entry.source.file, line: entry.source.line, reading: reading_of(entry.outcome) }
+}
+
+pub spec fn reading_of(outcome: Outcome) -> Reading? {
+  match outcome {
+    :paired(reading, _) | :unmatched(:unknown_rectifier(reading) | :not_logged(reading)) => reading
+    :unmatched(:unreadable(_)) => none
+  }
+}
+
+// Says that a reading is paired with its hour's output, or else that its reason is true.
+pub spec fn follows_from(outcome: Outcome, audit: Audit, logs: Logs) -> Bool {
+  reading = reading_of(outcome) else return true
+  hour = calendar.hour_of(reading.time, audit.utc_offset)
+  logged = logs.output(reading.rectifier, hour)
+  match outcome {
+    :paired(_, interval) => interval.start == calendar.start_of(hour, audit.utc_offset)
+      and 0s <= reading.time - interval.start < 1h
+      and logged == Output { amps: interval.amps, volts: interval.volts }
+      and audit.targets.get(reading.rectifier) is some(target)
+      and interval.state == audit.state_of(target, interval.amps)
+    :unmatched(:unknown_rectifier(_)) => not audit.targets.has(reading.rectifier)
+    :unmatched(_) => logged is none
+  }
 }
