@@ -8,6 +8,7 @@ import io
 import system { FsError }
 import ./src/audit
 import ./src/calendar
+import ./src/evidence { File }
 import ./src/lines
 import ./src/logs { Logs }
 import ./src/months
@@ -103,22 +104,96 @@ pub fn reconcile(audit: Audit) -> Report fails ReadError uses Folders {
 
   claim never uses files except [Folders.list, Folders.read]
 
-  var logs = Logs {}
-  each_file(:logs, (name, contents) => logs.add_file(name, contents, audit.utc_offset))
+  // Each record of each monitor's file is listed once, in order of file and line.
+  claim every files: List<File> {
+    if succeeds and folder_holds(:monitors, files) {
+      result.readings.map(entry => readings.record_of(entry)) == evidence.records_in(files)
+    }
+  }
 
-  var entries = List<Entry>()
-  each_file(:monitors, (name, contents) => {
-    entries.append(readings.pair_file(audit, logs, name, contents))
-  })
+  // Each damaged line of each log is reported.
+  claim every files: List<File> {
+    if succeeds and folder_holds(:logs, files) {
+      evidence.are_damaged_lines_in(result.log_problems, files)
+    }
+  }
 
-  report.settle(audit, logs, entries)
+  logs = read_logs(audit.utc_offset)
+  report.settle(audit, logs, read_monitors(audit, logs))
 }
 
-fn each_file(folder: Folder, visit: fn(Str, [u8])) fails ReadError {
-  for name in list_names(folder).sorted() {
-    contents = read_file(folder, name)
-    if not summary.is_summary(contents) { visit(name, contents) }
+// Says that the port's answers so far agree with these files, which are in order of name.
+spec fn folder_holds(folder: Folder, files: [File]) -> Bool {
+  (every Folders.list(asked) returned answer {
+    if asked == folder and answer is :names(names) {
+      names.sorted() == files.map(file => file.name)
+    }
+  })
+    and every Folders.read(asked, name) returned answer {
+      if asked == folder and answer is :contents(contents) {
+        every file in files {
+          if file.name == name { file.contents == contents }
+        }
+      }
+    }
+}
+
+fn read_logs(offset: UtcOffset) -> Logs fails ReadError {
+  claim every files: List<File> {
+    if succeeds and folder_holds(:logs, files) {
+      evidence.is_gathered(result, files, offset)
+        and evidence.are_damaged_lines_in(result.problems, files)
+    }
   }
+
+  var logs = Logs {}
+  names = list_names(:logs).sorted()
+  for at, name in names {
+    invariant every files: List<File> {
+      if folder_holds(:logs, files) {
+        names == files.map(file => file.name)
+          and evidence.is_gathered(logs, files[..at], offset)
+          and evidence.are_damaged_lines_in(logs.problems, files[..at])
+      }
+    }
+
+    contents = read_file(:logs, name)
+    if not summary.is_summary(contents) { logs.add_file(name, contents, offset) }
+  }
+
+  logs
+}
+
+fn read_monitors(audit: Audit, logs: Logs) -> List<Entry> fails ReadError {
+  claim every files: List<File> {
+    if succeeds and folder_holds(:monitors, files) {
+      result.map(entry => readings.record_of(entry)) == evidence.records_in(files)
+    }
+  }
+
+  claim if succeeds {
+    every entry in result { readings.follows_from(entry.outcome, audit, logs) }
+  }
+
+  var entries = List<Entry>()
+  names = list_names(:monitors).sorted()
+  for at, name in names {
+    invariant every files: List<File> {
+      if folder_holds(:monitors, files) {
+        names == files.map(file => file.name)
+          and entries.map(entry => readings.record_of(entry)) == evidence.records_in(files[..at])
+      }
+    }
+
+    invariant every entry in entries { readings.follows_from(entry.outcome, audit, logs) }
+
+    contents = read_file(:monitors, name)
+    if not summary.is_summary(contents) {
+      entries.append(readings.pair_file(audit, logs, name, contents))
+    }
+  }
+
+  entries
 }
 
 fn list_names(folder: Folder) -> List<Text> fails ReadError {

@@ -51,9 +51,7 @@ pub fn Logs.add_file(edit self, file: Str, contents: [u8], offset: UtcOffset) {
 
   // Every damaged line is reported.
   claim (old @problems).is_prefix_of(@problems)
-  claim every index in 0..lines.texts_of(contents).size {
-    if is_damaged(contents, index) { @reports(file, index) }
-  }
+  claim are_damaged_lines_in(@problems, file, contents)
 
   sheet = Sheet(contents, columns)
   for index in 0..sheet.size() {
@@ -71,7 +69,7 @@ pub fn Logs.add_file(edit self, file: Str, contents: [u8], offset: UtcOffset) {
 
     invariant (old @problems).is_prefix_of(@problems)
     invariant every done in 0..index {
-      if is_damaged(contents, done) { @reports(file, done) }
+      if is_damaged(contents, done) { is_reported(@problems, file, done) }
     }
 
     found = read_row(sheet, index) catch flaw {
@@ -179,14 +177,20 @@ pub spec fn Logs.has_at_most(self, sample: Sample) -> Bool {
   @output(sample.rectifier, sample.hour) is some(kept) and kept.amps <= sample.output.amps
 }
 
-pub spec fn is_damaged(contents: [u8], index: Int) -> Bool {
+spec fn is_damaged(contents: [u8], index: Int) -> Bool {
   lines.is_record(contents, columns, index) and row_at(contents, index) is none
 }
 
-pub spec fn Logs.reports(self, file: Str, index: Int) -> Bool {
-  any problem in @problems {
+spec fn is_reported(problems: [LogProblem], file: Str, index: Int) -> Bool {
+  any problem in problems {
     problem.source.file == file
       and problem.source.line == index + 1
       and problem.kind is :unreadable(_)
+  }
+}
+
+pub spec fn are_damaged_lines_in(problems: [LogProblem], file: Str, contents: [u8]) -> Bool {
+  every index in 0..lines.texts_of(contents).size {
+    if is_damaged(contents, index) { is_reported(problems, file, index) }
   }
 }

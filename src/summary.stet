@@ -42,6 +42,12 @@ pub fn text_of(report: Report) -> Text {
 // A summary that was saved among the logs mustn't be taken for one on the next run. A file with
 // anything else in it isn't a summary, since passing it over could lose a reading.
 pub fn is_summary(contents: [u8]) -> Bool {
+  claim if result {
+    contents.starts_with(header) and every line in contents[header.size..].parts('\n') {
+      line.trim().size == 0 or is_month_row(line)
+    }
+  }
+
   rows = contents.strip_prefix(header) else return false
   rows.split('\n').all(row => row.trim().is_empty() or is_month_row(row))
 }
