@@ -104,6 +104,39 @@ pub fn reconcile(audit: Audit) -> Report fails ReadError uses Folders {
 
   claim never uses files except [Folders.list, Folders.read]
 
+  // The files show that a protected month had no long outage.
+  claim every files: List<File> {
+    if succeeds and folder_holds(:logs, files) {
+      every month in result.months {
+        if month.is_protected {
+          evidence.has_no_long_outage(files, audit, calendar.span_of(month.month))
+        }
+      }
+    }
+  }
+
+  // No reading passes for a good one if any row says that its rectifier was off.
+  claim every files: List<File> {
+    if succeeds and folder_holds(:logs, files) {
+      every entry in result.readings {
+        if evidence.was_taken_while_off(files, audit, entry) { entry.is_flagged() }
+      }
+    }
+  }
+
+  // The verdicts, the outages and each reading's outcome follow from the rows in the files.
+  claim every files: List<File> {
+    if succeeds and folder_holds(:logs, files) {
+      any gathered: Logs {
+        evidence.is_gathered(gathered, files, audit.utc_offset)
+          and report.is_settled_from(result, audit, gathered)
+          and every entry in result.readings {
+            readings.follows_from(entry.outcome, audit, gathered)
+          }
+      }
+    }
+  }
+
   // Each record of each monitor's file is listed once, in order of file and line.
   claim every files: List<File> {
     if succeeds and folder_holds(:monitors, files) {

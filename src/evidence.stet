@@ -1,8 +1,11 @@
 // What the raw files show, and what a report may say given them. Only claims use this.
 
+import ./audit { Audit }
 import ./calendar { Hour, Span, UtcOffset }
-import ./logs { LogProblem, Logs, Sample }
-import ./readings { Record }
+import ./logs { LogProblem, Logs, Output, Sample }
+import ./readings { Entry, Record }
+import ./outages
+import ./report
 import ./summary
 
 pub data File { name: Text, contents: List<u8> }
@@ -37,4 +40,94 @@ pub spec fn records_in(files: [File]) -> [Record] {
   } else {
     readings.records_in(file.name, file.contents)
   })
+}
+
+// Says that some line of some log shows the rectifier off in that hour.
+spec fn is_logged_off(files: [File], audit: Audit, rectifier: Text, hour: Hour) -> Bool {
+  any output: Output {
+    is_logged(files, audit.utc_offset, Sample { rectifier, hour, output })
+      and output.amps <= audit.off_amps
+  }
+}
+
+// An hour of protection takes a whole row that shows current, and none that denies it.
+spec fn is_shown_running(files: [File], audit: Audit, rectifier: Text, hour: Hour) -> Bool {
+  opaque
+  not is_logged_off(files, audit, rectifier, hour) and any output: Output {
+    is_logged(files, audit.utc_offset, Sample { rectifier, hour, output }) and output.amps > 0
+  }
+}
+
+spec fn runs_during(files: [File], audit: Audit, rectifier: Text, stretch: Span) -> Bool {
+  opaque
+  any hour: Hour {
+    stretch.has(hour) and is_shown_running(files, audit, rectifier, hour)
+  }
+}
+
+// Says that each rectifier ran at some time in any stretch that touches the month and is longer
+// than the allowed hours, wherever that begins or ends.
+pub spec fn has_no_long_outage(files: [File], audit: Audit, month: Span) -> Bool {
+  every rectifier, _ in audit.targets {
+    every stretch: Span {
+      if stretch.overlaps(month) and stretch.hours() > audit.allowed_hours {
+        any hour: Hour {
+          stretch.has(hour) and is_shown_running(files, audit, rectifier, hour)
+        }
+      }
+    }
+  }
+}
+
+pub spec fn was_taken_while_off(files: [File], audit: Audit, entry: Entry) -> Bool {
+  readings.reading_of(entry.outcome) is some(reading)
+    and audit.targets.has(reading.rectifier)
+    and is_logged_off(
+      files,
+      audit,
+      reading.rectifier,
+      calendar.hour_of(reading.time, audit.utc_offset),
+    )
+}
+
+// Carries the rule about long outages from the gathered logs back to the files.
+pub proof fn files_show_no_long_outage(gathered: Logs, files: [File], audit: Audit, month: Span) {
+  require is_gathered(gathered, files, audit.utc_offset)
+  require every rectifier, _ in audit.targets {
+    report.is_never_out_too_long(audit, gathered.history(rectifier), month)
+  }
+
+  about has_no_long_outage(files, audit, month), is_gathered(gathered, files, audit.utc_offset)
+  claim has_no_long_outage(files, audit, month)
+
+  prove every rectifier: Text, stretch: Span {
+    if not outages.was_out(audit, gathered.history(rectifier), stretch) {
+      runs_during(files, audit, rectifier, stretch)
+    }
+  } by {
+    prove every hour: Hour {
+      if outages.was_running(audit, gathered.history(rectifier), hour) {
+        is_shown_running(files, audit, rectifier, hour)
+      }
+    } by {
+      running_hour_is_shown(gathered, files, audit, rectifier, hour)
+    }
+  }
+}
+
+proof fn running_hour_is_shown(
+  gathered: Logs,
+  files: [File],
+  audit: Audit,
+  rectifier: Text,
+  hour: Hour,
+) {
+  require is_gathered(gathered, files, audit.utc_offset)
+  require outages.was_running(audit, gathered.history(rectifier), hour)
+  claim is_shown_running(files, audit, rectifier, hour)
+
+  if gathered.output(rectifier, hour) is some(output) {
+    prove gathered.has(Sample { rectifier, hour, output })
+    prove is_logged(files, audit.utc_offset, Sample { rectifier, hour, output })
+  }
 }

@@ -19,16 +19,8 @@ pub data Report {
 }
 
 pub fn settle(audit: Audit, logs: Logs, take readings: List<Entry>) -> Report {
-  claim result.months.map(month => month.month) == audit.months()
-  claim result.readings == old readings
-  claim every outage in result.outages {
-    outages.was_out(audit, logs.history(outage.rectifier), outage.span)
-  }
-
-  claim every month in result.months {
-    month.is_protected
-      == months.meets_rule(audit, logs, result.outages, calendar.span_of(month.month))
-  }
+  claim result.readings == old readings and result.log_problems == logs.problems
+  claim is_settled_from(result, audit, logs)
 
   // The harm, in terms of the logs alone: no rectifier went without current for more than the
   // allowed hours in a stretch that touches a protected month, wherever that began or ended.
@@ -48,7 +40,24 @@ pub fn settle(audit: Audit, logs: Logs, take readings: List<Entry>) -> Report {
   Report { audit, months: verdicts, outages: found, readings, log_problems: logs.problems }
 }
 
-spec fn is_never_out_too_long(audit: Audit, history: History, month: Span) -> Bool {
+// Says that the report's months and outages are the ones that the logs give.
+pub spec fn is_settled_from(report: Report, audit: Audit, logs: Logs) -> Bool {
+  identical(report.audit, audit)
+    and report.months.map(month => month.month) == audit.months()
+    and (every outage in report.outages {
+      outages.was_out(audit, logs.history(outage.rectifier), outage.span)
+    })
+    and (every rectifier, _ in audit.targets {
+      outages.accounts_for(report.outages, audit, logs.history(rectifier))
+    })
+    and every month in report.months {
+      month.reasons.size > 0
+        and month.is_protected
+          == months.meets_rule(audit, logs, report.outages, calendar.span_of(month.month))
+    }
+}
+
+pub spec fn is_never_out_too_long(audit: Audit, history: History, month: Span) -> Bool {
   every stretch: Span {
     if stretch.overlaps(month) and outages.was_out(audit, history, stretch) {
       stretch.hours() <= audit.allowed_hours
