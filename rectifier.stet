@@ -267,6 +267,10 @@ pub fn DiskSummary.new(take folder: grants.Writable, name: Str) -> DiskSummary {
 
 pub DiskSummary is SummaryFile {
   fn save(self, contents: Str) -> SummaryFile.save uses files {
+    claim before grants.Writable.save(_, name, bytes) { name == @name and bytes == contents.bytes }
+    claim (result is :saved) == (grants.Writable.save returned _)
+    claim never uses files except [grants.Writable.save]
+
     @folder.save(@name, contents) catch e { return :failed(e.reason) }
     :saved
   }
@@ -279,9 +283,14 @@ SaveError is Shown {
 }
 
 // Returns the monthly summary, as CSV.
-pub fn summary_of(report: Report) -> Text { summary.text_of(report) }
+pub fn summary_of(report: Report) -> Text {
+  claim summary.is_summary_of(result, report)
+
+  summary.text_of(report)
+}
 
 pub fn save_summary(report: Report) fails SaveError uses SummaryFile {
+  claim before SummaryFile.save(contents) { summary.is_summary_of(contents, report) }
   claim succeeds == (SummaryFile.save returned :saved)
   claim never uses files except [SummaryFile.save]
 

@@ -10,17 +10,65 @@ const header = "month,verdict,hours,outage_hours,allowed_hours,readings,off_read
 type ReadingCounts { all: Int = 0, off: Int = 0, drifting: Int = 0, unmatched: Int = 0 }
 
 pub fn text_of(report: Report) -> Text {
+  claim is_summary_of(result, report)
+
+  // Reasons hold names from the files, which a spreadsheet mustn't run as formulas.
+  var writer = csv.Writer.for_people(',', line_ending: :lf)
+  rows = rows_of(report)
+  for at, row in rows {
+    invariant writer.separator_byte() == ',' and writer.row_ending() == :lf
+    invariant csv.appends_ignoring_quotes(writer.pending_text(), "", joined(rows[..at]))
+
+    writer.write_row(row)
+    prove joined(rows[..at + 1]) == joined(rows[..at]) + (csv.join_cells(row, row.size, ',') + "\n")
+    proof quotes_are_ignored_piecewise(
+      joined(rows[..at]),
+      csv.join_cells(row, row.size, ',') + "\n",
+    )
+  }
+
+  header + writer.take_text()
+}
+
+// Says that `text` is the header and then a row for each month, if quoting marks are ignored.
+pub spec fn is_summary_of(text: [u8], report: Report) -> Bool {
+  rows = rows_of(report)
+  has_verdicts(rows, report)
+    and text.starts_with(header)
+    and csv.appends_ignoring_quotes(text[header.size..], "", joined(rows))
+}
+
+proof fn quotes_are_ignored_piecewise(first: [u8], second: [u8]) {
+  claim csv.appends_ignoring_quotes(first + second, first, second)
+}
+
+spec fn joined(rows: [List<Text>]) -> [u8] {
+  rows.flat_map(row => csv.join_cells(row, row.size, ',') + "\n")
+}
+
+spec fn has_verdicts(rows: [List<Text>], report: Report) -> Bool {
+  rows.size == report.months.size and every at, month in report.months {
+    rows[at].size == 11
+      and rows[at][0] == "{month.month}"
+      and rows[at][1] == (if month.is_protected { "protected" } else { "not protected" })
+      and rows[at][2] == "{month.hours}"
+      and rows[at][3] == "{month.outage_hours}"
+  }
+}
+
+fn rows_of(report: Report) -> List<List<Text>> {
+  claim has_verdicts(result, report)
+
   counts_by_month = count_readings(report)
 
   // A line that can't be read could belong to any month, so every row owns up to all of them.
   unreadable_lines = report.log_problems.count(problem => problem.kind is :unreadable(_))
     + report.readings.count(entry => entry.outcome is :unmatched(:unreadable(_)))
 
-  // Reasons hold names from the files, which a spreadsheet mustn't run as formulas.
-  var writer = csv.Writer.for_people(',', line_ending: :lf)
+  var rows = List<List<Text>>()
   for month in report.months {
     counts = counts_by_month.get(month.month) else ReadingCounts {}
-    writer.write_row([
+    rows.push([
       "{month.month}",
       if month.is_protected { "protected" } else { "not protected" },
       "{month.hours}",
@@ -36,7 +84,7 @@ pub fn text_of(report: Report) -> Text {
     ])
   }
 
-  header + writer.take_text()
+  rows
 }
 
 // A summary that was saved among the logs mustn't be taken for one on the next run. A file with
