@@ -24,10 +24,14 @@ pub data Audit {
 pub type State = steady | drifting | off
 
 pub fn Audit.months(self) -> List<YearMonth> {
+  claim result.size == ordinal_of(@last_month) - ordinal_of(@first_month) + 1
+  claim every at, month in result { ordinal_of(month) == ordinal_of(@first_month) + at }
   claim every month in result { @period().covers(calendar.span_of(month)) }
 
   @first_month.through(@last_month)
 }
+
+spec fn ordinal_of(month: YearMonth) -> Int { 12 * month.year + month.month }
 
 internal fn Audit.period(self) -> Span {
   Span { start: calendar.span_of(@first_month).start, end: calendar.span_of(@last_month).end }

@@ -29,6 +29,9 @@ pub fn start_of(hour: Hour, offset: UtcOffset) -> Moment { Moment.epoch() + (1h 
 
 pub fn span_of(month: YearMonth) -> Span {
   claim result.hours() == 24 * time.days_in_month(month.year, month.month)
+  claim every moment: Moment, offset: UtcOffset {
+    if result.has(hour_of(moment, offset)) { time.date(moment + offset).year_month() == month }
+  }
 
   start = 24 * month.first_day().day_number()
   Span { start, end: start + 24 * time.days_in_month(month.year, month.month) }

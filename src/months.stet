@@ -57,11 +57,21 @@ spec fn has_unlisted_rectifier(audit: Audit, logs: Logs, month: Span) -> Bool {
   }
 }
 
+// Counts the hours of the month that are in at least one of the outages.
+pub spec fn hours_covered(outages: [Outage], month: Span) -> Int {
+  range_list(0, month.hours()).count(index => is_covered(outages, month.start + index))
+}
+
+spec fn is_covered(outages: [Outage], hour: Int) -> Bool {
+  any outage in outages { outage.span.start <= hour < outage.span.end }
+}
+
 // `all_outages` are those of every rectifier, in any month.
 pub fn judge(audit: Audit, logs: Logs, all_outages: [Outage], month: YearMonth) -> Month {
   claim result.month == month and result.reasons.size > 0
   claim result.is_protected == meets_rule(audit, logs, all_outages, calendar.span_of(month))
   claim result.is_within_its_hours()
+  claim result.outage_hours == hours_covered(all_outages, calendar.span_of(month))
 
   span = calendar.span_of(month)
   outages = all_outages.filter(outage => outage.span.overlaps(span))
@@ -103,10 +113,23 @@ fn unlisted_rectifiers(audit: Audit, logs: Logs, span: Span) -> List<Text> {
 // An hour counts once, however many rectifiers were out in it.
 fn count_outage_hours(outages: [Outage], span: Span) -> Int {
   claim 0 <= result <= span.hours()
+  claim result == hours_covered(outages, span)
 
   var is_out = List.filled(span.hours(), false)
-  for outage in outages {
+  for at, outage in outages {
+    invariant is_out.size == span.hours()
+    invariant every index, was_out in is_out {
+      was_out == is_covered(outages[..at], span.start + index)
+    }
+
     for hour in max(outage.span.start, span.start)..min(outage.span.end, span.end) {
+      invariant is_out.size == span.hours()
+      invariant every index, was_out in is_out {
+        was_out
+          == (is_covered(outages[..at], span.start + index)
+            or outage.span.start <= span.start + index < hour)
+      }
+
       is_out[hour - span.start] = true
     }
   }

@@ -55,12 +55,27 @@ pub spec fn accounts_for(outages: [Outage], audit: Audit, history: History) -> B
   }
 }
 
+// Says that `start` is right, and that an end is only called unknown if no running hour was logged
+// beyond it.
+pub spec fn is_described_truly(outage: Outage, audit: Audit, history: History) -> Bool {
+  outage.start == calendar.start_of(outage.span.start, audit.utc_offset) and every hour: Hour {
+    if was_running(audit, history, hour) {
+      (outage.is_start_known or hour >= outage.span.start)
+        and (outage.is_end_known or hour < outage.span.end)
+    }
+  }
+}
+
 // Returns the outages of all the audit's rectifiers, in order of their starts.
 pub fn find_all(audit: Audit, logs: Logs) -> List<Outage> {
   claim every rectifier, _ in audit.targets { accounts_for(result, audit, logs.history(rectifier)) }
   claim every outage in result {
     audit.targets.has(outage.rectifier)
       and was_out(audit, logs.history(outage.rectifier), outage.span)
+  }
+
+  claim every outage in result {
+    is_described_truly(outage, audit, logs.history(outage.rectifier))
   }
 
   var found = List<Outage>()
@@ -101,6 +116,7 @@ fn find(audit: Audit, rectifier: Str, history: History) -> List<Outage> {
   }
 
   claim accounts_for(result, audit, history)
+  claim every outage in result { is_described_truly(outage, audit, history) }
 
   period = audit.period()
   logged = history.keys().sorted()

@@ -45,13 +45,16 @@ pub spec fn is_settled_from(report: Report, audit: Audit, logs: Logs) -> Bool {
   identical(report.audit, audit)
     and report.months.map(month => month.month) == audit.months()
     and (every outage in report.outages {
-      outages.was_out(audit, logs.history(outage.rectifier), outage.span)
+      audit.targets.has(outage.rectifier)
+        and outages.was_out(audit, logs.history(outage.rectifier), outage.span)
+        and outages.is_described_truly(outage, audit, logs.history(outage.rectifier))
     })
     and (every rectifier, _ in audit.targets {
       outages.accounts_for(report.outages, audit, logs.history(rectifier))
     })
     and every month in report.months {
-      month.reasons.size > 0
+      month.outage_hours == months.hours_covered(report.outages, calendar.span_of(month.month))
+        and month.reasons.size > 0
         and month.is_protected
           == months.meets_rule(audit, logs, report.outages, calendar.span_of(month.month))
     }
