@@ -117,19 +117,11 @@ fn count_outage_hours(outages: [Outage], span: Span) -> Int {
 
   var is_out = List.filled(span.hours(), false)
   for at, outage in outages {
-    invariant is_out.size == span.hours()
     invariant every index, was_out in is_out {
       was_out == is_covered(outages[..at], span.start + index)
     }
 
     for hour in max(outage.span.start, span.start)..min(outage.span.end, span.end) {
-      invariant is_out.size == span.hours()
-      invariant every index, was_out in is_out {
-        was_out
-          == (is_covered(outages[..at], span.start + index)
-            or outage.span.start <= span.start + index < hour)
-      }
-
       is_out[hour - span.start] = true
     }
   }

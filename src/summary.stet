@@ -16,11 +16,9 @@ pub fn text_of(report: Report) -> Text {
   var writer = csv.Writer.for_people(',', line_ending: :lf)
   rows = rows_of(report)
   for at, row in rows {
-    invariant writer.separator_byte() == ',' and writer.row_ending() == :lf
     invariant csv.appends_ignoring_quotes(writer.pending_text(), "", joined(rows[..at]))
 
     writer.write_row(row)
-    prove joined(rows[..at + 1]) == joined(rows[..at]) + (csv.join_cells(row, row.size, ',') + "\n")
     proof quotes_are_ignored_piecewise(
       joined(rows[..at]),
       csv.join_cells(row, row.size, ',') + "\n",
