@@ -68,6 +68,10 @@ test "a time needs an offset" {
   ) fails :bad_time
 }
 
+test "a time has to be in the years 0 to 9999, in UTC" {
+  expect read_time(each("0000-01-01T00:00+23:59", "9999-12-31T23:59:59-23:59")) fails :bad_time
+}
+
 test "a number is rounded to three places, and has to be a real one" {
   expect read_number<Amps>("amps", each("12.3", "+12.300000000000001", "1.23e1")) == 12.3
   expect read_number<Amps>("amps", each("NaN", "inf", "1e30", "12 A")) fails :bad_number("amps")

@@ -34,6 +34,13 @@ test "of two rows that disagree, the lower current stands" {
     == ["1.csv:2: disagrees with an earlier row for the same hour"]
 }
 
+test "rows that disagree only in voltage conflict, and their order doesn't matter" {
+  (low, high) = ("R1,2026-01-05T03:00Z,9.5,24", "R1,2026-01-05T03:00Z,9.5,30")
+  logs = logs_of(each([low, high], [high, low]))
+  expect logs.output_at("R1", "2026-01-05T03:00:00Z") == Output { amps: 9.5, volts: 24.0 }
+  expect logs.problems.map(problem => problem.kind) == [:conflict]
+}
+
 test "a flawed row is reported, and logs nothing" {
   rows = """
     ,2026-01-05T03:00Z,9.5,24

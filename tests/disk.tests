@@ -33,6 +33,13 @@ test "subfolders are read, hidden names aren't, and nothing is changed" {
   expect Fs.changes_tried == changes
 }
 
+test "only a dot hides a name, at any depth" {
+  names = ["_a.csv", "b.csv.bak", "c", "d.old/e.tmp", "d.old/.f.csv", "d.old/.g/h.csv", "~i.csv"]
+  for name in names { Fs.write_file("site/monitors/{name}", "junk") }
+  expect reconcile_site().readings.map(entry => entry.source.file)
+    == ["_a.csv", "b.csv.bak", "c", "d.old/e.tmp", "upload.txt", "~i.csv"]
+}
+
 test "a missing folder isn't taken for an empty one" {
   expect reconcile_site("site/nowhere") fails ReadError { folder: :monitors, .. }
 }

@@ -1,7 +1,7 @@
 // Uses the package and its fakes as an importer's tests would.
 
 import io
-import rectifier { Audit, Folders, ReadError }
+import rectifier { Amps, Audit, Folders, ReadError }
 import ../src/samples { at, january, march, sample_audit }
 
 with rectifier
@@ -44,6 +44,38 @@ test "a rectifier that's wired backward protects nothing" {
     == [(false, 744), (false, 672)]
   expect report.readings.map(entry => "{entry}")
     == ["fake.csv:2: C1 was read with R1 off at -10.000 A"]
+}
+
+test "the audit's own limits decide what's off and drifting" {
+  currents: List<Amps> = [2.5, 2.501, 7.499, 7.5, 12.5, 12.501]
+  Folders.log("R1", "2026-01-01T06:00:00Z", hours: 1410, amps: 10.0)
+  for hour, amps in currents {
+    Folders.log("R1", "2026-01-01T0{hour}:00:00Z", hours: 1, amps: amps)
+    Folders.upload("C1", "R1", "2026-01-01T0{hour}:30:00Z", -900.0)
+  }
+
+  report = rectifier.reconcile(Audit { ..sample_audit(), off_amps: 2.5, drift_percent: 25 })
+  expect report.readings.map(entry => entry.is_flagged()) == [true, true, true, false, false, true]
+  expect report.months.map(month => month.outage_hours) == [1, 0]
+}
+
+test "each rectifier that the audit leaves out is named, in order" {
+  for name in ["R1", "R9", "R3"] {
+    Folders.log(name, "2026-01-01T00:00:00Z", hours: 744, amps: 10.0)
+  }
+
+  expect rectifier.reconcile(sample_audit()).months[0].reasons
+    == [:unlisted_rectifier("R3"), :unlisted_rectifier("R9")]
+}
+
+test "the calendar's ends and the largest numbers can be reported" {
+  time = each("0000-01-01T00:00Z", "9999-12-31T23:59:59Z")
+  number = each("9223372036854775.807", "-9223372036854775.808")
+  Folders.logs["a.csv"] = "rectifier,time,amps,volts\nR1,{time},{number},{number}"
+  Folders.monitors["b.csv"] = "coupon,rectifier,time,millivolts\nC1,R1,{time},{number}"
+  report = rectifier.reconcile(Audit { ..sample_audit(), utc_offset: each(-23h, 23h) })
+  expect report.readings.map(entry => entry.is_flagged()) == [true]
+  expect rectifier.summary_of(report).count(",not protected,") == 2
 }
 
 test "months begin by the pipeline's clock" {
