@@ -3,8 +3,8 @@
 import ./audit { Audit }
 import ./calendar { Hour, Span, UtcOffset }
 import ./logs { LogProblem, Logs, Output, Sample }
-import ./readings { Entry, Record }
 import ./outages
+import ./readings { Entry, Record }
 import ./report
 import ./summary
 
@@ -71,9 +71,7 @@ pub spec fn has_no_long_outage(files: [File], audit: Audit, month: Span) -> Bool
   every rectifier, _ in audit.targets {
     every stretch: Span {
       if stretch.overlaps(month) and stretch.hours() > audit.allowed_hours {
-        any hour: Hour {
-          stretch.has(hour) and is_shown_running(files, audit, rectifier, hour)
-        }
+        runs_during(files, audit, rectifier, stretch)
       }
     }
   }
