@@ -28,7 +28,11 @@ Outage is Shown {
   }
 }
 
-pub fn Outage.hours(self) -> Int { @span.hours() }
+pub fn Outage.hours(self) -> Int {
+  claim result == @span.end - @span.start
+
+  @span.hours()
+}
 
 pub fn Outage.is_length_known(self) -> Bool { @is_start_known and @is_end_known }
 
@@ -42,13 +46,19 @@ pub spec fn was_out(audit: Audit, history: History, stretch: Span) -> Bool {
   }
 }
 
-// Says that in each hour of the audit, a stretch without current shows up as an outage that's at
-// least as long, or whose length is unknown.
-pub spec fn accounts_for(outages: [Outage], audit: Audit, history: History) -> Bool {
+// Says that in each hour of the audit, a stretch without current shows up as an outage of that
+// rectifier that's at least as long, or whose length is unknown.
+pub spec fn accounts_for(
+  outages: [Outage],
+  audit: Audit,
+  rectifier: Str,
+  history: History,
+) -> Bool {
   every stretch: Span, hour: Hour {
     if audit.period().has(hour) and stretch.has(hour) and was_out(audit, history, stretch) {
       any outage in outages {
-        outage.span.has(hour)
+        outage.rectifier == rectifier
+          and outage.span.has(hour)
           and (outage.hours() >= stretch.hours() or not outage.is_length_known())
       }
     }
@@ -68,7 +78,10 @@ pub spec fn is_described_truly(outage: Outage, audit: Audit, history: History) -
 
 // Returns the outages of all the audit's rectifiers, in order of their starts.
 pub fn find_all(audit: Audit, logs: Logs) -> List<Outage> {
-  claim every rectifier, _ in audit.targets { accounts_for(result, audit, logs.history(rectifier)) }
+  claim every rectifier, _ in audit.targets {
+    accounts_for(result, audit, rectifier, logs.history(rectifier))
+  }
+
   claim every outage in result {
     audit.targets.has(outage.rectifier)
       and was_out(audit, logs.history(outage.rectifier), outage.span)
@@ -115,7 +128,7 @@ fn find(audit: Audit, rectifier: Str, history: History) -> List<Outage> {
     if outage.is_end_known { was_running(audit, history, outage.span.end) }
   }
 
-  claim accounts_for(result, audit, history)
+  claim accounts_for(result, audit, rectifier, history)
   claim every outage in result { is_described_truly(outage, audit, history) }
 
   period = audit.period()

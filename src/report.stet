@@ -50,7 +50,7 @@ pub spec fn is_settled_from(report: Report, audit: Audit, logs: Logs) -> Bool {
         and outages.is_described_truly(outage, audit, logs.history(outage.rectifier))
     })
     and (every rectifier, _ in audit.targets {
-      outages.accounts_for(report.outages, audit, logs.history(rectifier))
+      outages.accounts_for(report.outages, audit, rectifier, logs.history(rectifier))
     })
     and every month in report.months {
       month.outage_hours == months.hours_covered(report.outages, calendar.span_of(month.month))
