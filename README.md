@@ -73,14 +73,27 @@ test "an outage that began in January spoils February" with rectifier {
 `Folders.logs` and `Folders.monitors` map names to raw text, and `SummaryFile.contents` is what was saved.
 
 ## What's proved
-These start from the rows and readings as they were read from the files.
-- If a month is protected, no listed rectifier was off or unlogged for more than the allowed hours in any stretch that touches it, wherever that began or ended.
-- A month is protected exactly when the report's outages and the logs meet none of the three conditions above, and it always has a reason. No listed outage includes an hour in which its rectifier ran.
-- A month's outage hours are never more than the hours in that month.
-- A reading that could be read is paired exactly when its rectifier is listed and has a row for that hour. Its interval then includes the reading's time and has that row's output, and it's flagged exactly when that current was off or drifting.
-- Of two rows for one hour, the higher current never replaces the lower.
-- `save_summary` succeeds only if the file was reported as saved.
+These are proved of `reconcile` whenever it returns a report, starting from the bytes of the files that `Folders` lists. They leave out a file that's passed over as a saved summary.
+- If a month is protected, each listed rectifier ran during every stretch that touches it and is longer than the allowed hours, wherever that began or ended. It only ran in an hour if a whole log row shows current above `off_amps`, and no row shows it off or reversed.
+- Every month of the audit is settled, in order. It's protected exactly when the report's outages and the logs meet none of the three conditions above, and it always has a reason.
+- Each hour of those months in which a listed rectifier didn't run is in an outage, and no outage includes an hour in which it ran. An outage's `start` is its first hour, and its length is only called unknown if no running hour was logged before it, or none after it.
+- A month's outage hours are exactly its hours that are in some outage, and never more than the hours in that month.
+- Every line of a monitor's file, apart from blank ones and a good header, is in `readings` once, in order of file and line. It has the values in that line's cells, and is only called unreadable if it is.
+- A reading that could be read is paired exactly when its rectifier is listed and has a row for that hour. Its interval then includes the reading's time and has the output of a row with that hour's lowest current. It's flagged exactly when that current was off or drifting.
+- Every damaged line of a log is in `log_problems`, and counts for no hour.
+
+These are proved of the summary.
+- What's returned or saved is the header and then a row for each of the report's months, with its verdict, hours and outage hours. That ignores the text's quoting marks.
+- `save_summary` succeeds exactly when the file was reported as saved, and `DiskSummary` saves that text under the name that it was given.
 
 The compiler checks that `reconcile` reaches files only through `Folders`, and `save_summary` only through `SummaryFile`. The handles confine those to the two folders and the summary's name at run time. A save goes through a hidden temporary file beside the summary.
 
-These are only tested: reading the files, and that each line of a monitor's file is listed once; the hour at which a month begins; an outage's `start`, its unlogged hours, and that its length is only called unknown when it is; the exact outage hours; which reasons are given; and the summary's text. Whole reports are compared with a slow model, and the disk code is run under simulated faults.
+The proofs rely on Stet's libraries to read times and numbers, and don't rule out a panic. These are only tested:
+- which files `DiskFolders` lists, and that it reads them from the right folder
+- that a saved summary is recognized, and that a row under its header is only taken for a month's if it is one
+- splitting a line that has quotes, and rounding a number of more than three places
+- which flaw a damaged line is given, which rows are reported as conflicts, and that no good row is listed as a problem
+- the order of outages, that each is listed once and touches the audit's months, and their unlogged hours
+- which reasons are given, all wording, and the summary's quoting and its other columns
+
+Whole reports and summaries are compared with a slow model, over several months, clocks, limits and files. The disk code is run under simulated faults, and on real files, links and pipes.
