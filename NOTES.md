@@ -21,6 +21,7 @@
 - Amps, volts and millivolts are rounded to three places as they're read.
 - Rectifiers' names are compared exactly, apart from spaces around them.
 - A cell can't hold a line break.
+- A later line is a different header if it mentions three of the four columns, doesn't end with the file's own header, and isn't a full row with a time. A repeat of the file's own header is just one damaged line.
 - A reading that's uploaded twice is listed, and counted, twice.
 - A symbolic link is read if it leads to a file inside its folder. Any other link, and a pipe or a device, fails the whole call.
 - A file in either folder that holds a summary and nothing else is passed over, so the summary may be saved among the logs. If anything was added to it, each of its lines is reported as unreadable.

@@ -46,7 +46,7 @@ Both folders hold CSV in UTF-8, in any number of files and subfolders. Names tha
     rectifier,time,amps,volts                 coupon,rectifier,time,millivolts
     R1,2026-02-01T09:00-06:00,12.1,24         MP-12,R1,2026-02-01T09:15-06:00,-912
 
-A log row stands for the clock hour that its time is in. A damaged line is reported, and the rest of its file is still read. A file that can't be opened or read fails the whole call.
+A log row stands for the clock hour that its time is in. A damaged line is reported, and the rest of its file is still read. But a file has one header, so if a different one follows, as when files are joined, every line from there on is reported as damaged. A file that can't be opened or read fails the whole call.
 
 An outage is a run of hours in which a rectifier was off or has no log row. A month is protected unless:
 - an outage that touches it is longer than `allowed_hours`, counting its hours in other months
@@ -91,6 +91,7 @@ The compiler checks that `reconcile` reaches files only through `Folders`, and `
 The proofs rely on Stet's libraries to read times and numbers, and don't rule out a panic. These are only tested:
 - which files `DiskFolders` lists, and that it reads them from the right folder
 - that a saved summary is recognized, and that a row under its header is only taken for a month's if it is one
+- that a second, different header is recognized, and that no row is taken for one
 - splitting a line that has quotes, and rounding a number of more than three places
 - which flaw a damaged line is given, which rows are reported as conflicts, and that no good row is listed as a problem
 - the order of outages, that each is listed once and touches the audit's months, and their unlogged hours

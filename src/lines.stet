@@ -11,10 +11,11 @@ Source is Shown {
   fn text(self) -> Text { "{@file}:{@line}" }
 }
 
-// Why a line can't be read. A Text is a column's name.
+// Why a line can't be read. A Text is a column's name, and a Size is a line's number.
 pub type Flaw =
   | not_csv(csv.ErrorKind)
   | bad_header(Text)
+  | other_header(Size)
   | wrong_cell_count
   | blank(Text)
   | bad_time
@@ -25,6 +26,7 @@ Flaw is Shown {
     match self {
       :not_csv(kind) => "{kind.message()}"
       :bad_header(column) => "the file's first line needs one column named {column}"
+      :other_header(line) => "line {line} is a different header, so it needs a file of its own"
       :wrong_cell_count => "the line doesn't have one cell for each column"
       :blank(column) => "{column} is blank"
       :bad_time => "time isn't a date and a time with an offset, such as 2026-01-31T08:00Z"
@@ -65,9 +67,12 @@ pub type Sheet {
   texts: List<[u8]>,
   header_index: Size,
   header: Header,
+  // The header only holds for the lines before this index.
+  end: Size,
 }
   claim @texts == texts_of(@contents) and @header_index == header_index_of(@contents)
   claim @header.describes(cells_at(@contents, @header_index), @columns)
+  claim every index in 0..@texts.size { (index >= @end) == is_cut_off(@contents, @columns, index) }
 
 pub fn Sheet.new(contents: [u8], columns: [Str]) -> Sheet {
   claim result.contents == contents and result.columns == columns
@@ -77,7 +82,9 @@ pub fn Sheet.new(contents: [u8], columns: [Str]) -> Sheet {
 
   // If every line is blank, none will be given this flaw.
   header = read_header(split(texts[header_index]) else :flawed(:wrong_cell_count), columns)
-  Sheet { contents, columns, texts, header_index, header }
+  end = texts.find_where(text => is_other_header(text, texts[header_index], columns))
+    else texts.size
+  Sheet { contents, columns, texts, header_index, header, end }
 }
 
 pub fn Sheet.size(self) -> Size {
@@ -92,15 +99,20 @@ pub fn Sheet.line(self, index: Size) -> Line? {
   require index < @size()
   claim (result is not none) == is_record(@contents, @columns, index)
   claim if result is some(:cells(cells)) {
-    cells.size == @columns.size
+    not is_cut_off(@contents, @columns, index)
+      and cells.size == @columns.size
       and every at, column in @columns { cell_at(@contents, index, column) == cells[at] }
   } else {
-    @columns.is_empty() or any column in @columns { cell_at(@contents, index, column) is none }
+    is_cut_off(@contents, @columns, index)
+      or @columns.is_empty()
+      or any column in @columns { cell_at(@contents, index, column) is none }
   }
 
   line = try split(@texts[index])
   match @header {
-    :found(layout) => if index == @header_index { none } else { layout.pick(line) }
+    :found(_) if index == @header_index => none
+    :found(_) if index >= @end => :flawed(:other_header(@end + 1))
+    :found(layout) => layout.pick(line)
     :unusable(flaw) => :flawed(flaw)
   }
 }
@@ -152,6 +164,23 @@ fn read_header(line: Line, columns: [Str]) -> Header {
   :found(Layout { width: names.size, positions })
 }
 
+// Where files were joined, the rows below such a line may have their volts where the amps were.
+// It's matched loosely, since it may be damaged, or run on from a row that had no line feed.
+fn is_other_header(text: [u8], header: [u8], columns: [Str]) -> Bool {
+  lowered = text.trim().lower_ascii()
+  2 * columns.count(column => lowered.contains(column)) > columns.size
+    and not lowered.ends_with(header.trim().lower_ascii())
+    and not is_dated_row(text, header)
+}
+
+// A row's own cells, such as its notes, may mention the columns.
+fn is_dated_row(text: [u8], header: [u8]) -> Bool {
+  split(text) is some(:cells(cells))
+    and split(header) is some(:cells(names))
+    and cells.size == names.size
+    and cells.any(cell => zone.parse_iso8601(cell) is not none)
+}
+
 fn Layout.pick(self, line: Line) -> Line {
   :cells(cells) = line else return line
   if cells.size != @width { return :flawed(:wrong_cell_count) }
@@ -188,6 +217,15 @@ pub spec fn texts_of(contents: [u8]) -> [List<u8>] {
 // The header is the first line that isn't blank.
 spec fn header_index_of(contents: [u8]) -> Int {
   texts_of(contents).find_where(text => not is_blank_line(text)) else 0
+}
+
+// Says that a line is a different header from the file's own, or comes after one.
+pub spec fn is_cut_off(contents: [u8], columns: [Str], index: Int) -> Bool {
+  opaque
+  texts = texts_of(contents)
+  any at in 0..texts.size {
+    at <= index and is_other_header(texts[at], texts[header_index_of(contents)], columns)
+  }
 }
 
 spec fn is_blank_line(text: [u8]) -> Bool { text.trim().size == 0 }

@@ -145,6 +145,7 @@ fn record(edit history: History, hour: Hour, output: Output) -> Bool {
 
 // The row that a line of a log spells out, if it's whole.
 spec fn row_at(contents: [u8], index: Int) -> Row? {
+  if lines.is_cut_off(contents, columns, index) { return none }
   Row {
     rectifier: try lines.name_at(contents, index, "rectifier"),
     time: try lines.time_at(contents, index),

@@ -127,6 +127,7 @@ spec fn record_at(file: Str, contents: [u8], index: Int) -> Record? {
 }
 
 spec fn reading_at(contents: [u8], index: Int) -> Reading? {
+  if lines.is_cut_off(contents, columns, index) { return none }
   Reading {
     coupon: try lines.name_at(contents, index, "coupon"),
     rectifier: try lines.name_at(contents, index, "rectifier"),

@@ -18,6 +18,35 @@ test "volts under a later header don't pass for amps" {
     == [(false, 44), (false, 672)]
 }
 
+fn problems_in(log: Str) -> List<Text> {
+  Folders.logs["a.csv"] = log
+  rectifier.reconcile(sample_audit()).log_problems.map(problem => "{problem}")
+}
+
+test "each line from a different header on is reported" {
+  log = """
+    rectifier,time,amps,volts
+    R1,2026-01-01T00:00Z,10,24
+    rectifier,time,volts,amps
+
+    R1,2026-01-01T01:00Z,24,10
+    """
+  expect problems_in(log) == [
+    "a.csv:3: line 3 is a different header, so it needs a file of its own",
+    "a.csv:5: line 3 is a different header, so it needs a file of its own",
+  ]
+}
+
+test "a note or a row of units isn't taken for a header" {
+  log = """
+    rectifier,time,amps,volts,note
+    ,,Amps,Volts,
+    R1,2026-01-01T00:00Z,10,24,"checked rectifier, time, amps, volts"
+    R1,2026-01-01T01:00Z,10,24,
+    """
+  expect problems_in(log) == ["a.csv:2: rectifier is blank"]
+}
+
 type Column = Int where 0 <= it < 4
 type Header = plain | quoted | capitals | after_byte_order_mark | misnamed(Column)
 
