@@ -59,6 +59,14 @@ test "the audit's own limits decide what's off and drifting" {
   expect report.months.map(month => month.outage_hours) == [1, 0]
 }
 
+test "a reading taken during a surge is flagged, although its hour has a steady row too" {
+  Folders.log("R1", "2026-01-10T09:00:00Z", hours: 1, amps: 10.0)
+  Folders.log("R1", "2026-01-10T09:30:00Z", hours: 1, amps: 30.0)
+  Folders.upload("C1", "R1", "2026-01-10T09:30:00Z", -1400.0)
+  expect rectifier.reconcile(sample_audit()).readings.map(entry => "{entry}")
+    == ["fake.csv:2: C1 was read with R1 drifting at 30.000 A"]
+}
+
 test "each rectifier that the audit leaves out is named, in order" {
   for name in ["R1", "R9", "R3"] {
     Folders.log(name, "2026-01-01T00:00:00Z", hours: 744, amps: 10.0)
