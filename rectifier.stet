@@ -115,11 +115,11 @@ pub fn reconcile(audit: Audit) -> Report fails ReadError uses Folders {
     }
   }
 
-  // No reading passes for a good one if any row says that its rectifier was off.
+  // No reading passes for a good one if any row says that its rectifier was off or drifting.
   claim every files: List<File> {
     if succeeds and folder_holds(:logs, files) {
       every entry in result.readings {
-        if evidence.was_taken_while_off(files, audit, entry) { entry.is_flagged() }
+        if evidence.was_taken_while_unsteady(files, audit, entry) { entry.is_flagged() }
       }
     }
   }

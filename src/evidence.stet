@@ -77,15 +77,15 @@ pub spec fn has_no_long_outage(files: [File], audit: Audit, month: Span) -> Bool
   }
 }
 
-pub spec fn was_taken_while_off(files: [File], audit: Audit, entry: Entry) -> Bool {
-  readings.reading_of(entry.outcome) is some(reading)
-    and audit.targets.has(reading.rectifier)
-    and is_logged_off(
-      files,
-      audit,
-      reading.rectifier,
-      calendar.hour_of(reading.time, audit.utc_offset),
-    )
+// Says that some line of some log shows the reading's rectifier off or drifting in its hour.
+pub spec fn was_taken_while_unsteady(files: [File], audit: Audit, entry: Entry) -> Bool {
+  reading = readings.reading_of(entry.outcome) else return false
+  target = audit.targets.get(reading.rectifier) else return false
+  hour = calendar.hour_of(reading.time, audit.utc_offset)
+  any output: Output {
+    is_logged(files, audit.utc_offset, Sample { rectifier: reading.rectifier, hour, output })
+      and audit.state_of(target, output.amps) != :steady
+  }
 }
 
 // Carries the rule about long outages from the gathered logs back to the files.
