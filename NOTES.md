@@ -17,7 +17,7 @@
 6. Only the two folders are read, and only the summary path is written.
 
 ## Other rules
-- Of two log rows for one rectifier and hour, the lower current stands. If they differ, the later line is reported as a conflict.
+- Of two log rows for one rectifier and hour, the lower current stands. But if that's steady and the higher one is drifting, readings are paired with the higher. If they differ, the later line is reported as a conflict.
 - Amps, volts and millivolts are rounded to three places as they're read.
 - Rectifiers' names are compared exactly, apart from spaces around them.
 - A cell can't hold a line break.

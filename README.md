@@ -79,7 +79,7 @@ These are proved of `reconcile` whenever it returns a report, starting from the 
 - Each hour of those months in which a listed rectifier didn't run is in an outage, and no outage includes an hour in which it ran. An outage's `start` is its first hour, and its length is only called unknown if no running hour was logged before it, or none after it.
 - A month's outage hours are exactly its hours that are in some outage, and never more than the hours in that month.
 - Every line of a monitor's file, apart from blank ones and a good header, is in `readings` once, in order of file and line. It has the values in that line's cells, and is only called unreadable if it is.
-- A reading that could be read is paired exactly when its rectifier is listed and has a row for that hour. Its interval then includes the reading's time and has the output of a row with that hour's lowest current. It's flagged exactly when that current was off or drifting.
+- A reading that could be read is paired exactly when its rectifier is listed and has a row for that hour. Its interval then includes the reading's time and has the output of that hour's lowest row, or of its highest if the lowest is steady and the highest isn't. It's flagged exactly when some row of that hour is off or drifting.
 - Every damaged line of a log is in `log_problems`, and counts for no hour.
 
 These are proved of the summary.

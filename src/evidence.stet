@@ -17,13 +17,13 @@ pub spec fn is_logged(files: [File], offset: UtcOffset, sample: Sample) -> Bool 
   }
 }
 
-// Says that `gathered` has just the hours that the files have, each with its lowest current.
+// Says that `gathered` has just the hours that the files have, each with its extremes.
 pub spec fn is_gathered(gathered: Logs, files: [File], offset: UtcOffset) -> Bool {
   (every sample: Sample {
     if gathered.has(sample) { is_logged(files, offset, sample) }
   })
     and every sample: Sample {
-      if is_logged(files, offset, sample) { gathered.has_at_most(sample) }
+      if is_logged(files, offset, sample) { gathered.brackets(sample) }
     }
 }
 
@@ -124,8 +124,8 @@ proof fn running_hour_is_shown(
   require outages.was_running(audit, gathered.history(rectifier), hour)
   claim is_shown_running(files, audit, rectifier, hour)
 
-  if gathered.output(rectifier, hour) is some(output) {
-    prove gathered.has(Sample { rectifier, hour, output })
-    prove is_logged(files, audit.utc_offset, Sample { rectifier, hour, output })
+  if gathered.extremes(rectifier, hour) is some(kept) {
+    prove gathered.has(Sample { rectifier, hour, output: kept.lowest })
+    prove is_logged(files, audit.utc_offset, Sample { rectifier, hour, output: kept.lowest })
   }
 }

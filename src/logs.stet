@@ -1,4 +1,4 @@
-// Gathers rectifier logs into one output for each rectifier and hour.
+// Gathers rectifier logs into the lowest and highest output for each rectifier and hour.
 
 import ./audit { Amps }
 import ./calendar { Hour, UtcOffset }
@@ -10,8 +10,11 @@ pub type Volts = Decimal(3)
 pub data Output { amps: Amps, volts: Volts }
 Output is Ordered
 
+// An hour's lowest and highest outputs, which are the same unless its rows disagree.
+pub data Extremes { lowest: Output, highest: Output } where lowest.amps <= highest.amps
+
 // One rectifier's output, in the hours that were logged.
-pub type History = Map<Hour, Output>
+pub type History = Map<Hour, Extremes>
 
 // A line of a log that's flawed, or that disagrees with an earlier one about the same hour.
 pub data LogProblem { source: Source, kind: LogProblemKind }
@@ -32,7 +35,7 @@ type Row { rectifier: Text, time: Moment, output: Output }
 
 pub fn Logs.history(self, rectifier: Str) -> History { @histories.get(rectifier) else Map() }
 
-pub fn Logs.output(self, rectifier: Str, hour: Hour) -> Output? {
+pub fn Logs.extremes(self, rectifier: Str, hour: Hour) -> Extremes? {
   history = try @histories.get(rectifier)
   history.get(hour)
 }
@@ -40,13 +43,13 @@ pub fn Logs.output(self, rectifier: Str, hour: Hour) -> Output? {
 const columns: [Str; 4] = ["rectifier", "time", "amps", "volts"]
 
 pub fn Logs.add_file(edit self, file: Str, contents: [u8], offset: UtcOffset) {
-  // No output is made up, and no row is overruled by a higher current.
+  // No output is made up, and no row is overruled by another.
   claim every sample: Sample {
     if @has(sample) { (old self).has(sample) or says(contents, offset, sample) }
   }
 
   claim every sample: Sample {
-    if (old self).has_at_most(sample) or says(contents, offset, sample) { @has_at_most(sample) }
+    if (old self).brackets(sample) or says(contents, offset, sample) { @brackets(sample) }
   }
 
   // Every damaged line is reported.
@@ -60,11 +63,11 @@ pub fn Logs.add_file(edit self, file: Str, contents: [u8], offset: UtcOffset) {
     }
 
     invariant every sample: Sample {
-      if (old self).has_at_most(sample) { @has_at_most(sample) }
+      if (old self).brackets(sample) { @brackets(sample) }
     }
 
     invariant every done in 0..index {
-      if sample_at(contents, done, offset) is some(sample) { @has_at_most(sample) }
+      if sample_at(contents, done, offset) is some(sample) { @brackets(sample) }
     }
 
     invariant (old @problems).is_prefix_of(@problems)
@@ -97,7 +100,7 @@ fn Logs.add(edit self, rectifier: Str, hour: Hour, output: Output) -> Bool {
   }
 
   claim every sample: Sample {
-    if (old self).has_at_most(sample) or sample == added { @has_at_most(sample) }
+    if (old self).brackets(sample) or sample == added { @brackets(sample) }
   }
 
   claim @problems == old @problems
@@ -123,21 +126,27 @@ fn read_row(sheet: Sheet, index: Size) -> Row? fails Flaw {
   }
 }
 
-// Returns false if the hour already had another output. The lower one stands, so that no row can
-// hide an outage, and the order of the files doesn't matter.
+// Returns false if the hour already had another output. Both extremes are kept, so that no row can
+// hide an outage or a surge, and the order of the files doesn't matter.
 fn record(edit history: History, hour: Hour, output: Output) -> Bool {
-  claim history.get(hour) is some(kept) and kept.amps <= output.amps
+  claim history.get(hour) is some(kept) and kept.brackets(output)
   claim every logged, earlier in old history {
-    history.get(logged) is some(kept) and kept.amps <= earlier.amps
+    history.get(logged) is some(kept)
+      and kept.lowest.amps <= earlier.lowest.amps
+      and earlier.highest.amps <= kept.highest.amps
   }
 
-  claim every logged, kept in history {
-    (old history).get(logged) == kept or (logged == hour and kept == output)
+  claim every logged: Hour, extreme: Output {
+    if history.get(logged) is some(kept) and kept.has(extreme) {
+      ((old history).get(logged) is some(earlier) and earlier.has(extreme))
+        or (logged == hour and extreme == output)
+    }
   }
 
-  edit kept = history.get_or_insert(hour, output)
-  agrees = kept == output
-  if output < kept { kept = output }
+  edit kept = history.get_or_insert(hour, Extremes { lowest: output, highest: output })
+  agrees = kept.lowest == output
+  if output < kept.lowest { kept.lowest = output }
+  if output > kept.highest { kept.highest = output }
   agrees
 }
 
@@ -169,13 +178,19 @@ pub spec fn says(contents: [u8], offset: UtcOffset, sample: Sample) -> Bool {
   any index in 0..lines.texts_of(contents).size { sample_at(contents, index, offset) == sample }
 }
 
-pub spec fn Logs.has(self, sample: Sample) -> Bool {
-  @output(sample.rectifier, sample.hour) == sample.output
+spec fn Extremes.has(self, output: Output) -> Bool { output == @lowest or output == @highest }
+
+spec fn Extremes.brackets(self, output: Output) -> Bool {
+  @lowest.amps <= output.amps <= @highest.amps
 }
 
-// Says that the sample's hour is logged, with its current or a lower one.
-pub spec fn Logs.has_at_most(self, sample: Sample) -> Bool {
-  @output(sample.rectifier, sample.hour) is some(kept) and kept.amps <= sample.output.amps
+pub spec fn Logs.has(self, sample: Sample) -> Bool {
+  @extremes(sample.rectifier, sample.hour) is some(kept) and kept.has(sample.output)
+}
+
+// Says that the sample's hour is logged, and that its current is within that hour's extremes.
+pub spec fn Logs.brackets(self, sample: Sample) -> Bool {
+  @extremes(sample.rectifier, sample.hour) is some(kept) and kept.brackets(sample.output)
 }
 
 spec fn is_damaged(contents: [u8], index: Int) -> Bool {

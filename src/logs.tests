@@ -10,7 +10,7 @@ fn logs_of(files: [Str]) -> Logs {
 }
 
 fn Logs.output_at(self, rectifier: Str, moment: Str) -> Output? {
-  @output(rectifier, calendar.hour_of(at(moment), 0h))
+  @extremes(rectifier, calendar.hour_of(at(moment), 0h))?.lowest
 }
 
 test "a row stands for the hour that its time is in" {

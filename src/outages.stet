@@ -37,7 +37,7 @@ pub fn Outage.hours(self) -> Int {
 pub fn Outage.is_length_known(self) -> Bool { @is_start_known and @is_end_known }
 
 pub spec fn was_running(audit: Audit, history: History, hour: Hour) -> Bool {
-  history.get(hour) is some(output) and output.amps > audit.off_amps
+  history.get(hour) is some(extremes) and extremes.lowest.amps > audit.off_amps
 }
 
 pub spec fn was_out(audit: Audit, history: History, stretch: Span) -> Bool {
@@ -153,8 +153,8 @@ fn running_hours(audit: Audit, history: History) -> List<Hour> {
   }
 
   var hours = List<Hour>()
-  for hour, output in history {
-    if not audit.is_off(output.amps) { hours.push(hour) }
+  for hour, extremes in history {
+    if not audit.is_off(extremes.lowest.amps) { hours.push(hour) }
   }
 
   hours.sorted()

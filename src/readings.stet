@@ -1,9 +1,9 @@
 // Pairs each coupon reading with the hour of its rectifier's log in which it was taken.
 
-import ./audit { Amps, Audit, State }
+import ./audit { Amps, Audit, State, TargetAmps }
 import ./calendar
 import ./lines { Flaw, Line, Sheet, Source }
-import ./logs { Logs, Output, Volts }
+import ./logs { Extremes, Logs, Output, Volts }
 
 pub type Millivolts = Decimal(3)
 
@@ -103,7 +103,12 @@ fn pair(audit: Audit, logs: Logs, reading: Reading) -> Outcome {
 
   target = audit.targets.get(reading.rectifier) else return :unmatched(:unknown_rectifier(reading))
   taken_in = calendar.hour_of(reading.time, audit.utc_offset)
-  output = logs.output(reading.rectifier, taken_in) else return :unmatched(:not_logged(reading))
+  extremes = logs.extremes(reading.rectifier, taken_in) else return :unmatched(:not_logged(reading))
+
+  // The lowest current stands, unless it would hide a surge.
+  hides_surge = audit.state_of(target, extremes.lowest.amps) == :steady
+    and audit.state_of(target, extremes.highest.amps) != :steady
+  output = if hides_surge { extremes.highest } else { extremes.lowest }
   :paired(reading, Interval {
     start: calendar.start_of(taken_in, audit.utc_offset),
     amps: output.amps,
@@ -151,14 +156,34 @@ pub spec fn reading_of(outcome: Outcome) -> Reading? {
 pub spec fn follows_from(outcome: Outcome, audit: Audit, logs: Logs) -> Bool {
   reading = reading_of(outcome) else return true
   hour = calendar.hour_of(reading.time, audit.utc_offset)
-  logged = logs.output(reading.rectifier, hour)
+  logged = logs.extremes(reading.rectifier, hour)
   match outcome {
     :paired(_, interval) => interval.start == calendar.start_of(hour, audit.utc_offset)
       and 0s <= reading.time - interval.start < 1h
-      and logged == Output { amps: interval.amps, volts: interval.volts }
+      and logged is some(extremes)
       and audit.targets.get(reading.rectifier) is some(target)
-      and interval.state == audit.state_of(target, interval.amps)
+      and is_true_to(interval, extremes, audit, target)
     :unmatched(:unknown_rectifier(_)) => not audit.targets.has(reading.rectifier)
     :unmatched(_) => logged is none
+  }
+}
+
+// Says that an interval is only steady if both extremes are, and only has the highest to show that.
+spec fn is_true_to(
+  interval: Interval,
+  extremes: Extremes,
+  audit: Audit,
+  target: TargetAmps,
+) -> Bool {
+  output = Output { amps: interval.amps, volts: interval.volts }
+  interval.state == audit.state_of(target, output.amps) and match interval.state {
+    :steady =>
+      output == extremes.lowest and audit.state_of(target, extremes.highest.amps) == :steady
+    :off => output == extremes.lowest
+    :drifting => if audit.state_of(target, extremes.lowest.amps) == :steady {
+      output == extremes.highest
+    } else {
+      output == extremes.lowest
+    }
   }
 }

@@ -3,7 +3,7 @@
 import time { YearMonth }
 import ./audit { Amps, Audit }
 import ./calendar
-import ./logs { History, Output }
+import ./logs { Extremes, History, Output }
 
 pub const january = YearMonth { year: 2026, month: 1 }
 pub const february = YearMonth { year: 2026, month: 2 }
@@ -25,7 +25,10 @@ pub fn history_of(first: Str, runs: [(Int, Amps?)]) -> History {
   var history: History = Map(), hour = calendar.hour_of(at(first), 0h)
   for (hours, current) in runs {
     if current is some(amps) {
-      for logged in hour..hour + hours { history[logged] = Output { amps, volts: 24.0 } }
+      output = Output { amps, volts: 24.0 }
+      for logged in hour..hour + hours {
+        history[logged] = Extremes { lowest: output, highest: output }
+      }
     }
 
     hour += hours

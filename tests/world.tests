@@ -118,7 +118,10 @@ fn World.upset(self, unit: Unit, hour: Int) -> Upset? {
 pub fn World.milliamps(self, unit: Unit, hour: Int) -> Int? {
   match @upset(unit, hour) else return unit.target {
     :logged(current) => @milliamps_of(unit, current)
-    :also_logged(current) => min(unit.target, @milliamps_of(unit, current))
+    :also_logged(current) => {
+      other = @milliamps_of(unit, current)
+      if other > unit.target + @leeway(unit) { other } else { min(unit.target, other) }
+    }
     :missing | :damaged | :under_bad_header => none
   }
 }
