@@ -67,6 +67,16 @@ test "a reading taken during a surge is flagged, although its hour has a steady 
     == ["fake.csv:2: C1 was read with R1 drifting at 30.000 A"]
 }
 
+test "a space before a name in the audit doesn't make it another rectifier" {
+  for name in ["R1", "R2"] {
+    Folders.log(name, "2026-01-01T00:00:00Z", hours: 1416, amps: 10.0)
+  }
+
+  var audit = sample_audit()
+  for name in "R1, R2".split(',') { audit.targets[name] = 10.0 }
+  expect rectifier.reconcile(audit).months.map(month => month.is_protected) == [true, true]
+}
+
 test "each rectifier that the audit leaves out is named, in order" {
   for name in ["R1", "R9", "R3"] {
     Folders.log(name, "2026-01-01T00:00:00Z", hours: 744, amps: 10.0)
