@@ -19,7 +19,7 @@
 ## Other rules
 - Of two log rows for one rectifier and hour, the lower current stands. But if that's steady and the higher one is drifting, readings are paired with the higher. If they differ, the later line is reported as a conflict.
 - Amps, volts and millivolts are rounded to three places as they're read.
-- Rectifiers' names are compared exactly, apart from spaces around them.
+- Rectifiers' names are compared exactly, apart from spaces around them, in the files and in the audit. If two of an audit's names are then the same, the later target stands.
 - A cell can't hold a line break.
 - A later line is a different header if it mentions three of the four columns, doesn't end with the file's own header, and isn't a full row with a time. A repeat of the file's own header is just one damaged line.
 - A reading that's uploaded twice is listed, and counted, twice.

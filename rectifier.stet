@@ -98,6 +98,8 @@ ReadError is Shown {
 // Reads both folders, and settles each month of the audit. It fails if any file can't be read, as
 // a record that was settled without it might be wrong. Damaged lines are listed in the report.
 pub fn reconcile(audit: Audit) -> Report fails ReadError uses Folders {
+  spec asked = audit.with_trimmed_names()
+
   claim if succeeds {
     every month in result.months { month.is_within_its_hours() }
   }
@@ -109,7 +111,7 @@ pub fn reconcile(audit: Audit) -> Report fails ReadError uses Folders {
     if succeeds and folder_holds(:logs, files) {
       every month in result.months {
         if month.is_protected {
-          evidence.has_no_long_outage(files, audit, calendar.span_of(month.month))
+          evidence.has_no_long_outage(files, asked, calendar.span_of(month.month))
         }
       }
     }
@@ -119,7 +121,7 @@ pub fn reconcile(audit: Audit) -> Report fails ReadError uses Folders {
   claim every files: List<File> {
     if succeeds and folder_holds(:logs, files) {
       every entry in result.readings {
-        if evidence.was_taken_while_unsteady(files, audit, entry) { entry.is_flagged() }
+        if evidence.was_taken_while_unsteady(files, asked, entry) { entry.is_flagged() }
       }
     }
   }
@@ -128,10 +130,10 @@ pub fn reconcile(audit: Audit) -> Report fails ReadError uses Folders {
   claim every files: List<File> {
     if succeeds and folder_holds(:logs, files) {
       any gathered: Logs {
-        evidence.is_gathered(gathered, files, audit.utc_offset)
-          and report.is_settled_from(result, audit, gathered)
+        evidence.is_gathered(gathered, files, asked.utc_offset)
+          and report.is_settled_from(result, asked, gathered)
           and every entry in result.readings {
-            readings.follows_from(entry.outcome, audit, gathered)
+            readings.follows_from(entry.outcome, asked, gathered)
           }
       }
     }
@@ -151,8 +153,9 @@ pub fn reconcile(audit: Audit) -> Report fails ReadError uses Folders {
     }
   }
 
-  logs = read_logs(audit.utc_offset)
-  report.settle(audit, logs, read_monitors(audit, logs))
+  trimmed = audit.with_trimmed_names()
+  logs = read_logs(trimmed.utc_offset)
+  report.settle(trimmed, logs, read_monitors(trimmed, logs))
 }
 
 // Says that the port's answers so far agree with these files, which are in order of name.

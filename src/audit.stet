@@ -33,6 +33,19 @@ pub fn Audit.months(self) -> List<YearMonth> {
 
 spec fn ordinal_of(month: YearMonth) -> Int { 12 * month.year + month.month }
 
+// The files' names are trimmed as they're read, so the audit's have to be too.
+pub fn Audit.with_trimmed_names(self) -> Audit {
+  claim identical(result, Audit { ..self, targets: result.targets })
+  claim every name, _ in @targets { result.targets.has(name.trim()) }
+  claim every trimmed, target in result.targets {
+    any name, given in @targets { name.trim() == trimmed and given == target }
+  }
+
+  var targets = Map<Text, TargetAmps>()
+  for name, target in @targets { targets[name.trim()] = target }
+  Audit { ..self, targets }
+}
+
 internal fn Audit.period(self) -> Span {
   Span { start: calendar.span_of(@first_month).start, end: calendar.span_of(@last_month).end }
 }

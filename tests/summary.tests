@@ -54,7 +54,7 @@ test "a summary is passed over, whatever its month and its rectifiers' names" (
   month: YearMonth,
   name: Text,
 ) {
-  targets: Map<Text, TargetAmps> = Map.of_pairs([(name, 10.0), ("=R\n\"1\",\r", 10.0)])
+  targets: Map<Text, TargetAmps> = Map.of_pairs([(name, 10.0), ("=R\n\"1\",\r2", 10.0)])
   audit = Audit { first_month: month, last_month: month, allowed_hours: 24, targets }
   report = rectifier.reconcile(audit)
   Folders.logs["summary.csv"] = rectifier.summary_of(report)
