@@ -7,6 +7,13 @@
 - **What if the logs don't show where an outage began or ended?** It could be of any length, so its months aren't protected until the neighboring logs are added. The same goes for the month in which a rectifier was installed or retired, and for a month that isn't over.
 - **What are "off" and "drifting"?** SPEC.md gives no numbers. The caller gives each rectifier's target current, and can change the defaults: off at 0.1 A or less, and drifting beyond 10% of the target.
 - **What do the files look like?** SPEC.md doesn't say, so they're CSV, with the columns in README.md.
+- **Should a damaged line stop a month from being protected?** Here it only counts for no hour. So a month is still protected if rows of 0 A with blank volts overlap another log's good rows, or if all of an unlisted rectifier's rows are damaged. The summary counts such lines, but doesn't count conflicts.
+- **Is a last line with no line feed whole?** Here it is, since many programs write files that way. But a file that was cut short inside its last number is then misread without a word: -912 mV as -9, or 5.0E-02 A as 5.0. Refusing such lines would lose the last row of those programs' files.
+- **Should joined files be read under their own headers?** Here a different header ends what can be read. One that mentions only two of the columns, such as `rectifier,time,V,A`, is taken for a damaged line, as a row of units is, so the rows below it are still read under the first header.
+- **Is any current too high to believe?** Here none is, so a meter that's stuck at 65535 A protects its month, although its readings are flagged.
+- **Should an unlisted rectifier count against a month in which it logged nothing?** Here it doesn't, even if it has rows before and after, since only `targets` says what the pipeline has.
+- **Does a log row stand for its clock hour, or for the hour from its own time?** Here it's the pipeline's clock hour. If a logger writes on UTC's hours and the clock is at +05:30, a reading at 09:45Z is paired with the row of 10:00Z. A row that's two seconds early leaves its hour unlogged.
+- **Should a save refuse to replace a file that isn't a summary?** Here it replaces whatever has the name that the caller gave, even a raw log.
 
 ## Rules that must always hold
 1. A month is never called protected if a single outage in it exceeds the allowed hours, even one that began the month before.

@@ -51,7 +51,7 @@ A log row stands for the clock hour that its time is in. A damaged line is repor
 An outage is a run of hours in which a rectifier was off or has no log row. A month is protected unless:
 - an outage that touches it is longer than `allowed_hours`, counting its hours in other months
 - the logs don't show where such an outage began or ended, so include the neighboring months' logs
-- it has log rows for a rectifier that isn't in `targets`
+- a readable log row in it is for a rectifier that isn't in `targets`
 
 A month's `outage_hours` are those in which at least one rectifier was out. Coupon potentials and drift are reported, but don't decide the verdict. NOTES.md lists the choices that an owner may want to change.
 
@@ -74,12 +74,12 @@ test "an outage that began in January spoils February" with rectifier {
 
 ## What's proved
 These are proved of `reconcile` whenever it returns a report, starting from the bytes of the files that `Folders` lists. They leave out a file that's passed over as a saved summary.
-- If a month is protected, each listed rectifier ran during every stretch that touches it and is longer than the allowed hours, wherever that began or ended. It only ran in an hour if a whole log row shows current above `off_amps`, and no row shows it off or reversed.
+- If a month is protected, each listed rectifier ran at some time in every stretch that touches it and is longer than the allowed hours, wherever that began or ended. It only ran in an hour if a whole log row shows current above `off_amps`, and no whole row shows it off or reversed.
 - Every month of the audit is settled, in order. It's protected exactly when the report's outages and the logs meet none of the three conditions above, and it always has a reason.
 - Each hour of those months in which a listed rectifier didn't run is in an outage, and no outage includes an hour in which it ran. An outage's `start` is its first hour, and its length is only called unknown if no running hour was logged before it, or none after it.
 - A month's outage hours are exactly its hours that are in some outage, and never more than the hours in that month.
 - Every line of a monitor's file, apart from blank ones and a good header, is in `readings` once, in order of file and line. It has the values in that line's cells, and is only called unreadable if it is.
-- A reading that could be read is paired exactly when its rectifier is listed and has a row for that hour. Its interval then includes the reading's time and has the output of that hour's lowest row, or of its highest if the lowest is steady and the highest isn't. It's flagged exactly when some row of that hour is off or drifting.
+- A reading that could be read is paired exactly when its rectifier is listed and has a row for that hour. Its interval then includes the reading's time and has the output of that hour's lowest row, or of its highest if the lowest is steady and the highest isn't. It's flagged exactly when some whole row of that hour is off or drifting.
 - Every damaged line of a log is in `log_problems`, and counts for no hour.
 
 These are proved of the summary.
