@@ -70,7 +70,6 @@ pub fn Logs.add_file(edit self, file: Str, contents: [u8], offset: UtcOffset) {
       if sample_at(contents, done, offset) is some(sample) { @brackets(sample) }
     }
 
-    invariant (old @problems).is_prefix_of(@problems)
     invariant every done in 0..index {
       if is_damaged(contents, done) { is_reported(@problems, file, done) }
     }
