@@ -1,7 +1,7 @@
 // Which of a file's later lines are headers, and so end what can be read.
 
 import rectifier { Folders }
-import ./february { log_with, readings_of, settle, verdict_of }
+import ./february { log_with, readings_of, rows, settle, verdict_of }
 
 with rectifier
 
@@ -31,4 +31,10 @@ test "a failed reading that mentions the columns costs only itself" {
     "b.csv:3: C1 was read with R1 steady at 10.000 A",
     "b.csv:4: C1 was read with R1 steady at 10.000 A",
   ]
+}
+
+test "a header that names only two of the columns ends what can be read" {
+  Folders.logs["a.csv"] = log_with("rectifier,time,V,A\n{rows(0, 480, "24,0")}", hours: 480)
+  report = settle()
+  expect verdict_of(report) == (false, 456) and report.log_problems.size == 481
 }
