@@ -1,6 +1,6 @@
 // Which of a file's later lines are headers, and so end what can be read.
 
-import rectifier { Folders }
+import rectifier { Folder, Folders }
 import ./february { log_with, readings_of, rows, settle, verdict_of }
 
 with rectifier
@@ -37,4 +37,131 @@ test "a header that names only two of the columns ends what can be read" {
   Folders.logs["a.csv"] = log_with("rectifier,time,V,A\n{rows(0, 480, "24,0")}", hours: 480)
   report = settle()
   expect verdict_of(report) == (false, 456) and report.log_problems.size == 481
+}
+
+type Column = Int where 0 <= it < 4
+type Place = Int where 0 <= it < 5
+
+table Dress     | before: Str | after: Str {
+  plain         | ""          | ""
+  spaced        | " "         | "\t "
+  quoted        | "\""        | "\""
+  spaced_quoted | " \" "      | "\" "
+  single_quoted | "'"         | "'"
+}
+
+// Only a `name` is just a column's name. A `mention` and a `list` have names among other words.
+type Cell = name(Column) | note | mention(Column) | list | time | blank | latin_1
+type Change = put(Place, Cell) | swap(Place, Place) | add_first(Cell) | add_last(Cell) | drop_last
+
+// A file's own header, and a later line that's made by changing it.
+data Draft {
+  is_log: Bool,
+  swaps: List<(Column, Column)>,
+  has_note: Bool,
+  changes: List<Change>,
+  dresses: [Dress; 5],
+  has_capitals: Bool,
+} where changes.size <= 4
+
+fn Draft.columns(self) -> List<Text> {
+  if @is_log { return ["rectifier", "time", "amps", "volts"] }
+  ["coupon", "rectifier", "time", "millivolts"]
+}
+
+fn Draft.header(self) -> List<Cell> {
+  var cells: List<Cell> = [:name(0), :name(1), :name(2), :name(3)]
+  for (first, second) in @swaps { cells.swap(first, second) }
+  if @has_note { cells.push(:note) }
+  cells
+}
+
+fn Draft.line(self) -> List<Cell> {
+  var cells = @header()
+  for change in @changes {
+    match change {
+      :put(place, cell) => cells[place % cells.size] = cell
+      :swap(first, second) => cells.swap(first % cells.size, second % cells.size)
+      :add_first(cell) => cells.insert(0, cell)
+      :add_last(cell) => cells.push(cell)
+      :drop_last => if cells.size > 2 { _ = cells.pop() }
+    }
+  }
+
+  cells
+}
+
+// A `name` is written as that column's item of `values`.
+fn spell(cell: Cell, values: [Text], dress: Dress = :plain) -> List<u8> {
+  word: Text = match cell {
+    :name(column) => values[column]
+    :note => "note"
+    :mention(column) => "{values[column]} 12"
+    :list => return concat(["\"checked {values.join(", ")}, all good\""])
+    :time => "2026-02-10 00:30Z"
+    :blank => ""
+    :latin_1 => return concat([[0xb0], "C"])
+  }
+
+  concat([dress.before, word, dress.after])
+}
+
+// The later line is line 3, between two good rows.
+fn Draft.contents(self) -> List<u8> {
+  time = "2026-02-10T00:00Z"
+  values: List<Text> = if @is_log { ["R1", time, "10", "24"] } else { ["C1", "R1", time, "-900"] }
+  header = @header().map(cell => spell(cell, @columns())).join(",")
+  row = @header().map(cell => spell(cell, values)).join(",")
+  cells = @line()
+  line = List.filled_by(cells.size, at => spell(cells[at], @columns(), @dresses[at % 5])).join(",")
+  concat([
+    header,
+    "\n",
+    row,
+    "\n",
+    if @has_capitals { line.upper_ascii() } else { line },
+    "\n",
+    row,
+  ])
+}
+
+// README.md's rule, in terms of what the cells were made from.
+fn Draft.is_different_header(self) -> Bool {
+  (header, line) = (@header(), @line())
+  var names = 0, is_units = @is_log
+  for at, cell in line {
+    :name(column) = cell else continue
+    names += 1
+    if column < 2 or header.get(at) != cell { is_units = false }
+  }
+
+  is_full_row = line.size == header.size and line.has(:time)
+  names >= 2 and not is_full_row and not is_units and line != header
+}
+
+// Returns the numbers of the lines that can't be read.
+fn Draft.lost_lines(self) -> List<Int> {
+  folder: Folder = if @is_log { :logs } else { :monitors }
+  report = with Folders = OneFile { folder, contents: @contents() } { settle() }
+  report.log_problems.map(problem => Int(problem.source.line))
+    + report.readings.filter(entry => entry.time() is none).map(entry => Int(entry.source.line))
+}
+
+// The package's own fake only holds UTF-8.
+data OneFile { folder: Folder, contents: List<u8> }
+
+OneFile is Folders {
+  fn list(self, folder: Folder) -> Folders.list {
+    :names(if folder == @folder { ["a.csv"] } else { [] })
+  }
+
+  fn read(self, _folder: Folder, _name: Str) -> Folders.read { :contents(@contents) }
+}
+
+test "a line that isn't a different header costs only itself" (draft: Draft) {
+  if not draft.is_different_header() { expect draft.lost_lines() == [3] }
+}
+
+test "no row below a different header is read" (draft: Draft) {
+  if draft.is_different_header() { expect draft.lost_lines() == [3, 4] }
 }
