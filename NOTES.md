@@ -9,7 +9,6 @@
 - **What do the files look like?** SPEC.md doesn't say, so they're CSV, with the columns in README.md.
 - **Should a damaged line stop a month from being protected?** Here it only counts for no hour. So a month is still protected if rows of 0 A with blank volts overlap another log's good rows, or if all of an unlisted rectifier's rows are damaged. The summary counts such lines, but doesn't count conflicts.
 - **Is a last line with no line feed whole?** Here it is, since many programs write files that way. But a file that was cut short inside its last number is then misread without a word: -912 mV as -9, or 5.0E-02 A as 5.0. Refusing such lines would lose the last row of those programs' files.
-- **Should joined files be read under their own headers?** Here a different header ends what can be read. One that mentions only two of the columns, such as `rectifier,time,V,A`, is taken for a damaged line, as a row of units is, so the rows below it are still read under the first header.
 - **Is any current too high to believe?** Here none is, so a meter that's stuck at 65535 A protects its month, although its readings are flagged.
 - **Should an unlisted rectifier count against a month in which it logged nothing?** Here it doesn't, even if it has rows before and after, since only `targets` says what the pipeline has.
 - **Does a log row stand for its clock hour, or for the hour from its own time?** Here it's the pipeline's clock hour. If a logger writes on UTC's hours and the clock is at +05:30, a reading at 09:45Z is paired with the row of 10:00Z. A row that's two seconds early leaves its hour unlogged.
@@ -22,13 +21,15 @@
 4. A reading taken while its rectifier was off or drifting is always flagged.
 5. A missing, damaged or repeated log row never passes for an hour of protection.
 6. Only the two folders are read, and only the summary path is written.
+7. A line that isn't a header costs only itself, and no row below a different header is read.
 
 ## Other rules
 - Of two log rows for one rectifier and hour, the lower current stands. But if that's steady and the higher one is drifting, readings are paired with the higher. If they differ, the later line is reported as a conflict.
 - Amps, volts and millivolts are rounded to three places as they're read.
 - Rectifiers' names are compared exactly, apart from spaces around them, in the files and in the audit. If two of an audit's names are then the same, the later target stands.
 - A cell can't hold a line break.
-- A later line is a different header if it mentions three of the four columns, doesn't end with the file's own header, and isn't a full row with a time. A repeat of the file's own header is just one damaged line.
+- A repeat of a file's own header costs only its line even if it runs on from a row that had no line feed, so long as that row has its year and doesn't end with a comma.
+- A later header is recognized even if it isn't good CSV or UTF-8. Single quotes and a byte-order mark in it are ignored, and so are all its double quotes if one is never closed.
 - A reading that's uploaded twice is listed, and counted, twice.
 - A symbolic link is read if it leads to a file inside its folder. Any other link, and a pipe or a device, fails the whole call.
 - A file in either folder that holds a summary and nothing else is passed over, so the summary may be saved among the logs. If anything was added to it, each of its lines is reported as unreadable.

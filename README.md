@@ -46,7 +46,11 @@ Both folders hold CSV in UTF-8, in any number of files and subfolders. Names tha
     rectifier,time,amps,volts                 coupon,rectifier,time,millivolts
     R1,2026-02-01T09:00-06:00,12.1,24         MP-12,R1,2026-02-01T09:15-06:00,-912
 
-A log row stands for the clock hour that its time is in. A damaged line is reported, and the rest of its file is still read. But a file has one header, so if a different one follows, as when files are joined, every line from there on is reported as damaged. A file that can't be opened or read fails the whole call.
+A log row stands for the clock hour that its time is in. A damaged line is reported, and the rest of its file is still read. A file that can't be opened or read fails the whole call.
+
+A file has one header, so if a different one follows, as when files are joined, every line from there on is reported as damaged. A later line is a header when two or more of its cells are each just the name of one of the four columns, ignoring case, spaces and quotes. A full row with a time is never one. Nor is a row of units, which names only amps and volts, in the places that they already have. A repeat of the file's own header costs only itself.
+
+**No rule can recognize every header.** One with fewer than two of the names, such as `unit,time,V,A`, is taken for a damaged line. The rows below it are then read under the first header, so their volts can pass for amps. Keep each logger's output in a file of its own.
 
 An outage is a run of hours in which a rectifier was off or has no log row. A month is protected unless:
 - an outage that touches it is longer than `allowed_hours`, counting its hours in other months

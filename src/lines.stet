@@ -3,6 +3,7 @@
 
 import csv
 import zone
+import ./headers { byte_order_mark, is_other_header }
 
 // A file's name below its folder, and a line in it, counted from 1.
 pub data Source { file: Text, line: Size }
@@ -44,8 +45,6 @@ pub fn Line.cells_or_fail(self) -> [Text] fails Flaw {
     :flawed(flaw) => fail flaw
   }
 }
-
-const byte_order_mark = "\u{feff}"
 
 type Header = found(Layout) | unusable(Flaw)
 type Layout { width: Size, positions: List<Size> }
@@ -162,23 +161,6 @@ fn read_header(line: Line, columns: [Str]) -> Header {
   }
 
   :found(Layout { width: names.size, positions })
-}
-
-// Where files were joined, the rows below such a line may have their volts where the amps were.
-// It's matched loosely, since it may be damaged, or run on from a row that had no line feed.
-fn is_other_header(text: [u8], header: [u8], columns: [Str]) -> Bool {
-  lowered = text.trim().lower_ascii()
-  2 * columns.count(column => lowered.contains(column)) > columns.size
-    and not lowered.ends_with(header.trim().lower_ascii())
-    and not is_dated_row(text, header)
-}
-
-// A row's own cells, such as its notes, may mention the columns.
-fn is_dated_row(text: [u8], header: [u8]) -> Bool {
-  split(text) is some(:cells(cells))
-    and split(header) is some(:cells(names))
-    and cells.size == names.size
-    and cells.any(cell => zone.parse_iso8601(cell) is not none)
 }
 
 fn Layout.pick(self, line: Line) -> Line {

@@ -78,7 +78,7 @@ pub fn pair_file(audit: Audit, logs: Logs, file: Str, contents: [u8]) -> List<En
 
 // Returns none for a line that isn't a record.
 fn pair_line(audit: Audit, logs: Logs, sheet: Sheet, index: Size) -> Outcome? {
-  proved require sheet.columns == columns, index < sheet.size()
+  proved require sheet.columns == columns, index < lines.texts_of(sheet.contents).size
   claim (result is not none) == lines.is_record(sheet.contents, columns, index)
   claim if result is some(outcome) {
     reading_of(outcome) == reading_at(sheet.contents, index) and follows_from(outcome, audit, logs)

@@ -21,14 +21,14 @@ pub fn log_with(middle: Str, hours: Int = 0) -> Text {
 // Uploads a reading at a quarter past the hour.
 pub fn read_coupon(hour: Int) { Folders.upload("C1", "R1", "{time_of(hour) + 15m}", -900.0) }
 
-pub fn settle() -> Report { rectifier.reconcile(Audit { ..sample_audit(), first_month: february }) }
+pub fn settle() -> Report {
+  rectifier.reconcile(Audit { ..sample_audit(), first_month: february })
+}
 
 pub fn verdict_of(report: Report) -> (Bool, Int) {
   (report.months[0].is_protected, report.months[0].outage_hours)
 }
 
-pub fn problems_of(report: Report) -> List<Text> {
-  report.log_problems.map(problem => "{problem}")
-}
+pub fn problems_of(report: Report) -> List<Text> { report.log_problems.map(problem => "{problem}") }
 
 pub fn readings_of(report: Report) -> List<Text> { report.readings.map(entry => "{entry}") }
