@@ -32,3 +32,5 @@ pub fn verdict_of(report: Report) -> (Bool, Int) {
 pub fn problems_of(report: Report) -> List<Text> { report.log_problems.map(problem => "{problem}") }
 
 pub fn readings_of(report: Report) -> List<Text> { report.readings.map(entry => "{entry}") }
+
+pub fn outages_of(report: Report) -> List<Text> { report.outages.map(outage => "{outage}") }
