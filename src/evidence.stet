@@ -1,8 +1,8 @@
 // What the raw files show, and what a report may say given them. Only claims use this.
 
-import ./audit { Audit }
+import ./audit { Amps, Audit }
 import ./calendar { Hour, Span, UtcOffset }
-import ./logs { LogProblem, Logs, Output, Sample }
+import ./logs { LogProblem, Logs, Sample, Volts }
 import ./outages
 import ./readings { Entry, Record }
 import ./report
@@ -23,7 +23,7 @@ pub spec fn is_gathered(gathered: Logs, files: [File], offset: UtcOffset) -> Boo
     if gathered.has(sample) { is_logged(files, offset, sample) }
   })
     and every sample: Sample {
-      if is_logged(files, offset, sample) { gathered.brackets(sample) }
+      if is_logged(files, offset, sample) and sample.counts() { gathered.brackets(sample) }
     }
 }
 
@@ -42,19 +42,19 @@ pub spec fn records_in(files: [File]) -> [Record] {
   })
 }
 
-// Says that some line of some log shows the rectifier off in that hour.
+// Says that some line of some log shows the rectifier off in that hour, with or without its volts.
 spec fn is_logged_off(files: [File], audit: Audit, rectifier: Text, hour: Hour) -> Bool {
-  any output: Output {
-    is_logged(files, audit.utc_offset, Sample { rectifier, hour, output })
-      and output.amps <= audit.off_amps
+  any amps: Amps, volts: Volts? {
+    is_logged(files, audit.utc_offset, Sample { rectifier, hour, amps, volts })
+      and amps <= audit.off_amps
   }
 }
 
-// An hour of protection takes a whole row that shows current, and none that denies it.
+// An hour of protection takes a whole row that shows current, and no line that denies it.
 spec fn is_shown_running(files: [File], audit: Audit, rectifier: Text, hour: Hour) -> Bool {
   opaque
-  not is_logged_off(files, audit, rectifier, hour) and any output: Output {
-    is_logged(files, audit.utc_offset, Sample { rectifier, hour, output }) and output.amps > 0
+  not is_logged_off(files, audit, rectifier, hour) and any amps: Amps, volts: Volts {
+    is_logged(files, audit.utc_offset, Sample { rectifier, hour, amps, volts }) and amps > 0
   }
 }
 
@@ -77,14 +77,15 @@ pub spec fn has_no_long_outage(files: [File], audit: Audit, month: Span) -> Bool
   }
 }
 
-// Says that some line of some log shows the reading's rectifier off or drifting in its hour.
+// Says that some line of some log shows the reading's rectifier off in its hour, or some whole row
+// shows it drifting.
 pub spec fn was_taken_while_unsteady(files: [File], audit: Audit, entry: Entry) -> Bool {
   reading = readings.reading_of(entry.outcome) else return false
   target = audit.targets.get(reading.rectifier) else return false
   hour = calendar.hour_of(reading.time, audit.utc_offset)
-  any output: Output {
-    is_logged(files, audit.utc_offset, Sample { rectifier: reading.rectifier, hour, output })
-      and audit.state_of(target, output.amps) != :steady
+  is_logged_off(files, audit, reading.rectifier, hour) or any amps: Amps, volts: Volts {
+    is_logged(files, audit.utc_offset, Sample { rectifier: reading.rectifier, hour, amps, volts })
+      and audit.state_of(target, amps) != :steady
   }
 }
 
@@ -125,7 +126,8 @@ proof fn running_hour_is_shown(
   claim is_shown_running(files, audit, rectifier, hour)
 
   if gathered.extremes(rectifier, hour) is some(kept) {
-    prove gathered.has(Sample { rectifier, hour, output: kept.lowest })
-    prove is_logged(files, audit.utc_offset, Sample { rectifier, hour, output: kept.lowest })
+    lowest = Sample { rectifier, hour, amps: kept.lowest.amps, volts: kept.lowest.volts }
+    prove gathered.has(lowest)
+    prove is_logged(files, audit.utc_offset, lowest)
   }
 }

@@ -49,7 +49,9 @@ pub fn Logs.add_file(edit self, file: Str, contents: [u8], offset: UtcOffset) {
   }
 
   claim every sample: Sample {
-    if (old self).brackets(sample) or says(contents, offset, sample) { @brackets(sample) }
+    if (old self).brackets(sample) or (says(contents, offset, sample) and sample.counts()) {
+      @brackets(sample)
+    }
   }
 
   // Every damaged line is reported.
@@ -67,7 +69,7 @@ pub fn Logs.add_file(edit self, file: Str, contents: [u8], offset: UtcOffset) {
     }
 
     invariant every done in 0..index {
-      if sample_at(contents, done, offset) is some(sample) { @brackets(sample) }
+      if sample_at(contents, done, offset) is some(sample) and sample.counts() { @brackets(sample) }
     }
 
     invariant every done in 0..index {
@@ -92,7 +94,7 @@ pub fn Logs.add_file(edit self, file: Str, contents: [u8], offset: UtcOffset) {
 
 // Returns false if the hour already had another output.
 fn Logs.add(edit self, rectifier: Str, hour: Hour, output: Output) -> Bool {
-  spec added = Sample { rectifier, hour, output }
+  spec added = Sample { rectifier, hour, amps: output.amps, volts: output.volts }
 
   claim every sample: Sample {
     if @has(sample) { (old self).has(sample) or sample == added }
@@ -128,7 +130,7 @@ fn read_row(sheet: Sheet, index: Size) -> Row? fails Flaw {
 // Returns false if the hour already had another output. Both extremes are kept, so that no row can
 // hide an outage or a surge, and the order of the files doesn't matter.
 fn record(edit history: History, hour: Hour, output: Output) -> Bool {
-  claim history.get(hour) is some(kept) and kept.brackets(output)
+  claim history.get(hour) is some(kept) and kept.brackets(output.amps)
   claim every logged, earlier in old history {
     history.get(logged) is some(kept)
       and kept.lowest.amps <= earlier.lowest.amps
@@ -164,13 +166,20 @@ spec fn row_at(contents: [u8], index: Int) -> Row? {
   }
 }
 
-// One rectifier's output in one hour.
-pub data Sample { rectifier: Text, hour: Hour, output: Output }
+// What a line shows of one rectifier in one hour, even if its volts can't be read.
+pub data Sample { rectifier: Text, hour: Hour, amps: Amps, volts: Volts? }
 
 spec fn sample_at(contents: [u8], index: Int, offset: UtcOffset) -> Sample? {
-  row = try row_at(contents, index)
-  Sample { rectifier: row.rectifier, hour: calendar.hour_of(row.time, offset), output: row.output }
+  if lines.is_cut_off(contents, columns, index) { return none }
+  Sample {
+    rectifier: try lines.name_at(contents, index, "rectifier"),
+    hour: calendar.hour_of(try lines.time_at(contents, index), offset),
+    amps: try lines.number_at<Amps>(contents, index, "amps"),
+    volts: lines.number_at<Volts>(contents, index, "volts"),
+  }
 }
+
+pub spec fn Sample.counts(self) -> Bool { @volts is not none }
 
 // Says that some line of a log has this sample.
 pub spec fn says(contents: [u8], offset: UtcOffset, sample: Sample) -> Bool {
@@ -179,17 +188,17 @@ pub spec fn says(contents: [u8], offset: UtcOffset, sample: Sample) -> Bool {
 
 spec fn Extremes.has(self, output: Output) -> Bool { output == @lowest or output == @highest }
 
-spec fn Extremes.brackets(self, output: Output) -> Bool {
-  @lowest.amps <= output.amps <= @highest.amps
-}
+spec fn Extremes.brackets(self, amps: Amps) -> Bool { @lowest.amps <= amps <= @highest.amps }
 
 pub spec fn Logs.has(self, sample: Sample) -> Bool {
-  @extremes(sample.rectifier, sample.hour) is some(kept) and kept.has(sample.output)
+  volts = sample.volts else return false
+  @extremes(sample.rectifier, sample.hour) is some(kept)
+    and kept.has(Output { amps: sample.amps, volts })
 }
 
 // Says that the sample's hour is logged, and that its current is within that hour's extremes.
 pub spec fn Logs.brackets(self, sample: Sample) -> Bool {
-  @extremes(sample.rectifier, sample.hour) is some(kept) and kept.brackets(sample.output)
+  @extremes(sample.rectifier, sample.hour) is some(kept) and kept.brackets(sample.amps)
 }
 
 spec fn is_damaged(contents: [u8], index: Int) -> Bool {
