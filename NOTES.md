@@ -7,7 +7,6 @@
 - **What if the logs don't show where an outage began or ended?** It could be of any length, so its months aren't protected until the neighboring logs are added. The same goes for the month in which a rectifier was installed or retired, and for a month that isn't over.
 - **What are "off" and "drifting"?** SPEC.md gives no numbers. The caller gives each rectifier's target current, and can change the defaults: off at 0.1 A or less, and drifting beyond 10% of the target.
 - **What do the files look like?** SPEC.md doesn't say, so they're CSV, with the columns in README.md.
-- **Should a damaged line stop a month from being protected?** Here it only counts for no hour. So a month is still protected if rows of 0 A with blank volts overlap another log's good rows, or if all of an unlisted rectifier's rows are damaged. The summary counts such lines, but doesn't count conflicts.
 - **Is a last line with no line feed whole?** Here it is, since many programs write files that way. But a file that was cut short inside its last number is then misread without a word: -912 mV as -9, or 5.0E-02 A as 5.0. Refusing such lines would lose the last row of those programs' files.
 - **Is any current too high to believe?** Here none is, so a meter that's stuck at 65535 A protects its month, although its readings are flagged.
 - **Should an unlisted rectifier count against a month in which it logged nothing?** Here it doesn't, even if it has rows before and after, since only `targets` says what the pipeline has.
@@ -17,14 +16,17 @@
 ## Rules that must always hold
 1. A month is never called protected if a single outage in it exceeds the allowed hours, even one that began the month before.
 2. A month's outage hours never add up to more than the hours in that month.
-3. Every coupon reading is paired with exactly one rectifier interval, or reported as unmatched with a reason.
+3. Every coupon reading is paired with exactly one rectifier interval, or reported as unmatched with a reason, and no voltage is made up.
 4. A reading taken while its rectifier was off or drifting is always flagged.
 5. A missing, damaged or repeated log row never passes for an hour of protection.
 6. Only the two folders are read, and only the summary path is written.
 7. A line that isn't a header costs only itself, and no row below a different header is read.
+8. An hour never counts as running if a row shows the rectifier off, with or without its volts.
 
 ## Other rules
-- Of two log rows for one rectifier and hour, the lower current stands. But if that's steady and the higher one is drifting, readings are paired with the higher. If they differ, the later line is reported as a conflict.
+- Of two log rows for one rectifier and hour, the lower current stands. But if that's steady and the higher one is drifting, readings are paired with the higher. If they differ, the later line is reported as a conflict. Conflicts are only between whole rows.
+- A line only lacks its volts if it's good CSV and UTF-8, with a cell for each column. One that's cut short before that cell counts for nothing, even at 0 A.
+- A damaged line that counts for nothing doesn't stop a month from being protected, even if it's an unlisted rectifier's. The summary counts damaged lines, but not conflicts.
 - Amps, volts and millivolts are rounded to three places as they're read.
 - Rectifiers' names are compared exactly, apart from spaces around them, in the files and in the audit. If two of an audit's names are then the same, the later target stands.
 - A cell can't hold a line break.

@@ -126,11 +126,18 @@ pub fn reconcile(audit: Audit) -> Report fails ReadError uses Folders {
     }
   }
 
+  // No current or voltage is made up.
+  claim every files: List<File> {
+    if succeeds and folder_holds(:logs, files) {
+      every entry in result.readings { evidence.has_logged_output(files, asked, entry) }
+    }
+  }
+
   // The verdicts, the outages and each reading's outcome follow from the rows in the files.
   claim every files: List<File> {
     if succeeds and folder_holds(:logs, files) {
       any gathered: Logs {
-        evidence.is_gathered(gathered, files, asked.utc_offset)
+        evidence.is_gathered(gathered, files, asked)
           and report.is_settled_from(result, asked, gathered)
           and every entry in result.readings {
             readings.follows_from(entry.outcome, asked, gathered)
@@ -154,7 +161,7 @@ pub fn reconcile(audit: Audit) -> Report fails ReadError uses Folders {
   }
 
   trimmed = audit.with_trimmed_names()
-  logs = read_logs(trimmed.utc_offset)
+  logs = read_logs(trimmed)
   report.settle(trimmed, logs, read_monitors(trimmed, logs))
 }
 
@@ -174,10 +181,10 @@ spec fn folder_holds(folder: Folder, files: [File]) -> Bool {
     }
 }
 
-fn read_logs(offset: UtcOffset) -> Logs fails ReadError {
+fn read_logs(audit: Audit) -> Logs fails ReadError {
   claim every files: List<File> {
     if succeeds and folder_holds(:logs, files) {
-      evidence.is_gathered(result, files, offset)
+      evidence.is_gathered(result, files, audit)
         and evidence.are_damaged_lines_in(result.problems, files)
     }
   }
@@ -188,13 +195,13 @@ fn read_logs(offset: UtcOffset) -> Logs fails ReadError {
     invariant every files: List<File> {
       if folder_holds(:logs, files) {
         names == files.map(file => file.name)
-          and evidence.is_gathered(logs, files[..at], offset)
+          and evidence.is_gathered(logs, files[..at], audit)
           and evidence.are_damaged_lines_in(logs.problems, files[..at])
       }
     }
 
     contents = read_file(:logs, name)
-    if not summary.is_summary(contents) { logs.add_file(name, contents, offset) }
+    if not summary.is_summary(contents) { logs.add_file(name, contents, audit) }
   }
 
   logs

@@ -17,13 +17,17 @@ pub spec fn is_logged(files: [File], offset: UtcOffset, sample: Sample) -> Bool 
   }
 }
 
-// Says that `gathered` has just the hours that the files have, each with its extremes.
-pub spec fn is_gathered(gathered: Logs, files: [File], offset: UtcOffset) -> Bool {
+// Says that `gathered` has just the hours of the lines that count, each with its extremes.
+pub spec fn is_gathered(gathered: Logs, files: [File], audit: Audit) -> Bool {
   (every sample: Sample {
-    if gathered.has(sample) { is_logged(files, offset, sample) }
+    if gathered.has(sample) {
+      is_logged(files, audit.utc_offset, sample) and sample.counts(audit)
+    }
   })
     and every sample: Sample {
-      if is_logged(files, offset, sample) and sample.counts() { gathered.brackets(sample) }
+      if is_logged(files, audit.utc_offset, sample) and sample.counts(audit) {
+        gathered.brackets(sample)
+      }
     }
 }
 
@@ -89,14 +93,25 @@ pub spec fn was_taken_while_unsteady(files: [File], audit: Audit, entry: Entry) 
   }
 }
 
+// Says that a paired reading's current and voltage, or its lack of one, are some line's.
+pub spec fn has_logged_output(files: [File], audit: Audit, entry: Entry) -> Bool {
+  :paired(reading, interval) = entry.outcome else return true
+  is_logged(files, audit.utc_offset, Sample {
+    rectifier: reading.rectifier,
+    hour: calendar.hour_of(reading.time, audit.utc_offset),
+    amps: interval.amps,
+    volts: interval.volts,
+  })
+}
+
 // Carries the rule about long outages from the gathered logs back to the files.
 pub proof fn files_show_no_long_outage(gathered: Logs, files: [File], audit: Audit, month: Span) {
-  require is_gathered(gathered, files, audit.utc_offset)
+  require is_gathered(gathered, files, audit)
   require every rectifier, _ in audit.targets {
     report.is_never_out_too_long(audit, gathered.history(rectifier), month)
   }
 
-  about has_no_long_outage(files, audit, month), is_gathered(gathered, files, audit.utc_offset)
+  about has_no_long_outage(files, audit, month), is_gathered(gathered, files, audit)
   claim has_no_long_outage(files, audit, month)
 
   prove every rectifier: Text, stretch: Span {
@@ -114,6 +129,27 @@ pub proof fn files_show_no_long_outage(gathered: Logs, files: [File], audit: Aud
   }
 }
 
+// Carries the rule about flags back to the files.
+pub proof fn unsteady_reading_is_flagged(
+  gathered: Logs,
+  files: [File],
+  audit: Audit,
+  entry: Entry,
+) {
+  require is_gathered(gathered, files, audit), readings.follows_from(entry.outcome, audit, gathered)
+
+  about was_taken_while_unsteady(files, audit, entry), is_gathered(gathered, files, audit)
+  claim if was_taken_while_unsteady(files, audit, entry) { entry.is_flagged() }
+
+  if readings.reading_of(entry.outcome) is some(reading) {
+    hour = calendar.hour_of(reading.time, audit.utc_offset)
+    if gathered.off_without_volts(reading.rectifier, hour) is some(amps) {
+      prove gathered.has(Sample { rectifier: reading.rectifier, hour, amps, volts: none })
+      prove amps <= audit.off_amps
+    }
+  }
+}
+
 proof fn running_hour_is_shown(
   gathered: Logs,
   files: [File],
@@ -121,7 +157,7 @@ proof fn running_hour_is_shown(
   rectifier: Text,
   hour: Hour,
 ) {
-  require is_gathered(gathered, files, audit.utc_offset)
+  require is_gathered(gathered, files, audit)
   require outages.was_running(audit, gathered.history(rectifier), hour)
   claim is_shown_running(files, audit, rectifier, hour)
 

@@ -1,9 +1,9 @@
-import ./samples { at }
+import ./samples { at, sample_audit }
 
 fn logs_of(files: [Str]) -> Logs {
   var logs = Logs {}
   for index, rows in files {
-    logs.add_file("{index}.csv", "rectifier,time,amps,volts\n{rows}", 0h)
+    logs.add_file("{index}.csv", "rectifier,time,amps,volts\n{rows}", sample_audit())
   }
 
   logs
@@ -23,7 +23,7 @@ test "a row stands for the hour that its time is in" {
 
 test "overlapping downloads that agree aren't a problem" {
   logs = logs_of(["R1,2026-01-05T03:00Z,9.5,24", "R1,2026-01-05T03:00Z,9.50,24.0"])
-  expect logs.histories.get("R1")?.size == 1 and logs.problems.is_empty()
+  expect logs.history("R1").hours().size == 1 and logs.problems.is_empty()
 }
 
 test "of two rows that disagree, the lower current stands" {

@@ -2,7 +2,7 @@
 
 import time { YearMonth }
 import ./audit { Audit }
-import ./calendar { Span }
+import ./calendar { Hour, Span }
 import ./logs { Logs }
 import ./outages { Outage }
 
@@ -53,7 +53,7 @@ pub spec fn meets_rule(audit: Audit, logs: Logs, outages: [Outage], month: Span)
 
 spec fn has_unlisted_rectifier(audit: Audit, logs: Logs, month: Span) -> Bool {
   any name, history in logs.histories {
-    not audit.targets.has(name) and any hour, _ in history { month.has(hour) }
+    not audit.targets.has(name) and any hour: Hour { history.has(hour) and month.has(hour) }
   }
 }
 
@@ -104,7 +104,7 @@ fn unlisted_rectifiers(audit: Audit, logs: Logs, span: Span) -> List<Text> {
 
   var names = List<Text>()
   for name, history in logs.histories {
-    if not audit.targets.has(name) and history.any((hour, _) => span.has(hour)) { names.push(name) }
+    if not audit.targets.has(name) and history.has_hour_in(span) { names.push(name) }
   }
 
   names.sorted()

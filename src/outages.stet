@@ -37,7 +37,9 @@ pub fn Outage.hours(self) -> Int {
 pub fn Outage.is_length_known(self) -> Bool { @is_start_known and @is_end_known }
 
 pub spec fn was_running(audit: Audit, history: History, hour: Hour) -> Bool {
-  history.get(hour) is some(extremes) and extremes.lowest.amps > audit.off_amps
+  not history.off_without_volts.has(hour)
+    and history.whole_rows.get(hour) is some(extremes)
+    and extremes.lowest.amps > audit.off_amps
 }
 
 pub spec fn was_out(audit: Audit, history: History, stretch: Span) -> Bool {
@@ -132,9 +134,9 @@ fn find(audit: Audit, rectifier: Str, history: History) -> List<Outage> {
   claim every outage in result { is_described_truly(outage, audit, history) }
 
   period = audit.period()
-  logged = history.keys().sorted()
+  logged = history.hours().sorted()
   running = running_hours(audit, history)
-  extent = extend_to(period, history)
+  extent = extend_to(period, logged)
   gaps(running, extent).filter(gap => gap.overlaps(period)).map(gap => Outage {
     rectifier,
     start: calendar.start_of(gap.start, audit.utc_offset),
@@ -153,20 +155,21 @@ fn running_hours(audit: Audit, history: History) -> List<Hour> {
   }
 
   var hours = List<Hour>()
-  for hour, extremes in history {
-    if not audit.is_off(extremes.lowest.amps) { hours.push(hour) }
+  for hour, extremes in history.whole_rows {
+    is_off = audit.is_off(extremes.lowest.amps) or history.off_without_volts.has(hour)
+    if not is_off { hours.push(hour) }
   }
 
   hours.sorted()
 }
 
 // Widens the period to take in every hour that was logged.
-fn extend_to(period: Span, history: History) -> Span {
+fn extend_to(period: Span, logged: [Hour]) -> Span {
   claim result.start <= period.start and period.end <= result.end
-  claim every hour, _ in history { result.has(hour) }
+  claim every hour in logged { result.has(hour) }
 
   var start = period.start, end = period.end
-  for hour, _ in history {
+  for hour in logged {
     start = min(start, hour)
     end = max(end, hour + 1)
   }

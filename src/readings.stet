@@ -9,8 +9,9 @@ pub type Millivolts = Decimal(3)
 
 pub data Reading { coupon: Text, rectifier: Text, time: Moment, potential: Millivolts }
 
-// What a rectifier delivered in the hour that begins at `start`.
-pub data Interval { start: Moment, amps: Amps, volts: Volts, state: State }
+// What a rectifier delivered in the hour that begins at `start`. It has no volts if its current is
+// only known from a line whose volts can't be read.
+pub data Interval { start: Moment, amps: Amps, volts: Volts?, state: State }
 
 // What became of one line of a monitor's file.
 pub data Entry { source: Source, outcome: Outcome }
@@ -103,14 +104,26 @@ fn pair(audit: Audit, logs: Logs, reading: Reading) -> Outcome {
 
   target = audit.targets.get(reading.rectifier) else return :unmatched(:unknown_rectifier(reading))
   taken_in = calendar.hour_of(reading.time, audit.utc_offset)
-  extremes = logs.extremes(reading.rectifier, taken_in) else return :unmatched(:not_logged(reading))
+  start = calendar.start_of(taken_in, audit.utc_offset)
+  whole_rows = logs.extremes(reading.rectifier, taken_in)
+  if logs.off_without_volts(reading.rectifier, taken_in) is some(amps)
+      and not (whole_rows is some(whole) and whole.lowest.amps <= amps) {
+    return :paired(reading, Interval {
+      start,
+      amps,
+      volts: none,
+      state: audit.state_of(target, amps),
+    })
+  }
+
+  extremes = whole_rows else return :unmatched(:not_logged(reading))
 
   // The lowest current stands, unless it would hide a surge.
   hides_surge = audit.state_of(target, extremes.lowest.amps) == :steady
     and audit.state_of(target, extremes.highest.amps) != :steady
   output = if hides_surge { extremes.highest } else { extremes.lowest }
   :paired(reading, Interval {
-    start: calendar.start_of(taken_in, audit.utc_offset),
+    start,
     amps: output.amps,
     volts: output.volts,
     state: audit.state_of(target, output.amps),
@@ -156,15 +169,23 @@ pub spec fn reading_of(outcome: Outcome) -> Reading? {
 pub spec fn follows_from(outcome: Outcome, audit: Audit, logs: Logs) -> Bool {
   reading = reading_of(outcome) else return true
   hour = calendar.hour_of(reading.time, audit.utc_offset)
-  logged = logs.extremes(reading.rectifier, hour)
+  whole_rows = logs.extremes(reading.rectifier, hour)
+  without_volts = logs.off_without_volts(reading.rectifier, hour)
   match outcome {
     :paired(_, interval) => interval.start == calendar.start_of(hour, audit.utc_offset)
       and 0s <= reading.time - interval.start < 1h
-      and logged is some(extremes)
       and audit.targets.get(reading.rectifier) is some(target)
-      and is_true_to(interval, extremes, audit, target)
+      and interval.state == audit.state_of(target, interval.amps)
+      and if interval.volts is none {
+        without_volts == interval.amps
+          and if whole_rows is some(extremes) { interval.amps < extremes.lowest.amps }
+      } else {
+        whole_rows is some(extremes)
+          and is_true_to(interval, extremes, audit, target)
+          and if without_volts is some(amps) { extremes.lowest.amps <= amps }
+      }
     :unmatched(:unknown_rectifier(_)) => not audit.targets.has(reading.rectifier)
-    :unmatched(_) => logged is none
+    :unmatched(_) => whole_rows is none and without_volts is none
   }
 }
 
@@ -175,8 +196,9 @@ spec fn is_true_to(
   audit: Audit,
   target: TargetAmps,
 ) -> Bool {
-  output = Output { amps: interval.amps, volts: interval.volts }
-  interval.state == audit.state_of(target, output.amps) and match interval.state {
+  volts = interval.volts else return false
+  output = Output { amps: interval.amps, volts }
+  match interval.state {
     :steady =>
       output == extremes.lowest and audit.state_of(target, extremes.highest.amps) == :steady
     :off => output == extremes.lowest

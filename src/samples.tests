@@ -22,12 +22,12 @@ pub fn sample_audit() -> Audit {
 
 // A history that starts at `first`, and has each current for that many hours. None is unlogged.
 pub fn history_of(first: Str, runs: [(Int, Amps?)]) -> History {
-  var history: History = Map(), hour = calendar.hour_of(at(first), 0h)
+  var history = History {}, hour = calendar.hour_of(at(first), 0h)
   for (hours, current) in runs {
     if current is some(amps) {
       output = Output { amps, volts: 24.0 }
       for logged in hour..hour + hours {
-        history[logged] = Extremes { lowest: output, highest: output }
+        history.whole_rows[logged] = Extremes { lowest: output, highest: output }
       }
     }
 

@@ -68,7 +68,7 @@ fn Line.outcome(self, site: World) -> Outcome {
   :paired(reading, Interval {
     start: site.start() + 1h * hour,
     amps: world.amps_of(milliamps),
-    volts: 24.0,
+    volts: if site.off_without_volts(@unit, hour) is none { 24.0 } else { none },
     state: site.state(@unit, hour) else panic("the hour was logged"),
   })
 }

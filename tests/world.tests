@@ -51,7 +51,16 @@ pub data Spot { boundary: Position, offset: Nearby }
 
 // A Step is a milliamp to either side of a limit.
 type Current = zero | reversed | off_limit(Step) | low_limit(Step) | high_limit(Step)
-type Upset = logged(Current) | also_logged(Current) | missing | damaged | under_bad_header
+
+type Upset =
+  | logged(Current)
+  | also_logged(Current)
+  | without_volts(Current)
+  | also_without_volts(Current)
+  | missing
+  | damaged
+  | under_bad_header
+
 data Event { unit: Unit, spot: Spot, hours: Few, upset: Upset }
 
 // The logs run from hour `first` to `last_offset` hours after the last month.
@@ -114,7 +123,7 @@ fn World.upset(self, unit: Unit, hour: Int) -> Upset? {
   )?.upset
 }
 
-// Returns none for an hour with no good row.
+// Returns none for an hour with no line that counts.
 pub fn World.milliamps(self, unit: Unit, hour: Int) -> Int? {
   match @upset(unit, hour) else return unit.target {
     :logged(current) => @milliamps_of(unit, current)
@@ -122,8 +131,17 @@ pub fn World.milliamps(self, unit: Unit, hour: Int) -> Int? {
       other = @milliamps_of(unit, current)
       if other > unit.target + @leeway(unit) { other } else { min(unit.target, other) }
     }
+    :without_volts(_) => @off_without_volts(unit, hour)
+    :also_without_volts(_) => @off_without_volts(unit, hour) else unit.target
     :missing | :damaged | :under_bad_header => none
   }
+}
+
+// Returns the current of the hour's line without volts, if it has one that's off.
+pub fn World.off_without_volts(self, unit: Unit, hour: Int) -> Int? {
+  :without_volts(current) | :also_without_volts(current) = try @upset(unit, hour) else return none
+  milliamps = @milliamps_of(unit, current)
+  if milliamps <= @off_limit.milliamps { milliamps } else { none }
 }
 
 pub fn World.state(self, unit: Unit, hour: Int) -> State? {
@@ -160,7 +178,8 @@ pub fn World.logs(self) -> LogFiles {
     for unit in Unit.all {
       row = "{unit.name},{start + 1h * hour}"
       target = amps_of(unit.target)
-      match @upset(unit, hour) {
+      upset = @upset(unit, hour)
+      match upset {
         none => log.push("{row},{target},24")
         some(:logged(current)) => log.push("{row},{amps_of(@milliamps_of(unit, current))},24")
         some(:also_logged(current)) => {
@@ -168,6 +187,12 @@ pub fn World.logs(self) -> LogFiles {
           repeats.push("24,{other},{row}")
           log.push("{row},{target},24")
           if other != target { problems.push("b.csv:{log.size}") }
+        }
+        some(:without_volts(current) | :also_without_volts(current)) => {
+          if upset is some(:also_without_volts(_)) { repeats.push("24,{target},{row}") }
+          log.push("{row},{amps_of(@milliamps_of(unit, current))},")
+          damaged_lines += 1
+          problems.push("b.csv:{log.size}")
         }
         some(:missing) => {}
         some(:damaged) => {
