@@ -1,0 +1,41 @@
+// Log rows whose current is too high to believe.
+
+import csv
+import rectifier { Folders, Report }
+import ./february {
+  log_with, outages_of, problems_of, read_coupon, readings_of, rows, settle, verdict_of,
+}
+
+with rectifier
+
+const header = "rectifier,time,amps,volts\n"
+const too_high = "amps is too high to believe, at more than ten times the target"
+
+fn unreadable_lines(report: Report) -> Text { csv.rows(rectifier.summary_of(report), ',')[1][9] }
+
+test "a stuck meter doesn't protect a month" {
+  Folders.logs["a.csv"] = log_with(rows(0, 240, "65535,24"), hours: 240)
+  read_coupon(1)
+
+  report = settle()
+  expect verdict_of(report) == (false, 240)
+  expect outages_of(report) == ["R1 was out for 240 hours (240 unlogged) from 2026-02-10T00:00:00Z"]
+  expect problems_of(report) == List.filled_by(240, index => "a.csv:{242 + index}: {too_high}")
+  expect unreadable_lines(report) == "240"
+  expect readings_of(report) == ["fake.csv:2: C1 was read with R1 drifting at 65535.000 A"]
+}
+
+test "ten times the target is believed, and so is another row beside one that's higher" {
+  Folders.logs["a.csv"] = log_with(rows(0, 1, "100,24") + rows(1, 2, "100.001,24"), hours: 2)
+  read_coupon(1)
+
+  alone = settle()
+  expect verdict_of(alone) == (true, 1)
+  expect outages_of(alone) == ["R1 was out for 1 hour (1 unlogged) from 2026-02-10T01:00:00Z"]
+  expect problems_of(alone) == ["a.csv:243: {too_high}"]
+
+  Folders.logs["b.csv"] = header + rows(1, 2, "10,24")
+  beside = settle()
+  expect verdict_of(beside) == (true, 0) and beside.outages.is_empty()
+  expect readings_of(beside) == ["fake.csv:2: C1 was read with R1 drifting at 100.001 A"]
+}
