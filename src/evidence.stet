@@ -3,7 +3,7 @@
 import ./audit { Amps, Audit }
 import ./calendar { Hour, Span, UtcOffset }
 import ./logs { LogProblem, Logs, Sample, Volts }
-import ./outages
+import ./outages { Outage }
 import ./readings { Entry, Record }
 import ./report
 import ./summary
@@ -54,11 +54,24 @@ spec fn is_logged_off(files: [File], audit: Audit, rectifier: Text, hour: Hour) 
   }
 }
 
-// An hour of protection takes a whole row that shows current, and no line that denies it.
+// An hour of protection takes a whole row with a believable current, and no line that denies it.
 spec fn is_shown_running(files: [File], audit: Audit, rectifier: Text, hour: Hour) -> Bool {
   opaque
+  target = audit.targets.get(rectifier) else return false
   not is_logged_off(files, audit, rectifier, hour) and any amps: Amps, volts: Volts {
-    is_logged(files, audit.utc_offset, Sample { rectifier, hour, amps, volts }) and amps > 0
+    is_logged(files, audit.utc_offset, Sample { rectifier, hour, amps, volts })
+      and 0 < amps.units <= 10 * target.units
+  }
+}
+
+// Says that each hour of the audit is in one of a rectifier's outages, unless it's shown running.
+pub spec fn are_idle_hours_in(found: [Outage], files: [File], audit: Audit) -> Bool {
+  every rectifier, _ in audit.targets {
+    every hour: Hour {
+      if audit.period().has(hour) and not is_shown_running(files, audit, rectifier, hour) {
+        any outage in found { outage.rectifier == rectifier and outage.span.has(hour) }
+      }
+    }
   }
 }
 
@@ -115,7 +128,8 @@ pub proof fn files_show_no_long_outage(gathered: Logs, files: [File], audit: Aud
   claim has_no_long_outage(files, audit, month)
 
   prove every rectifier: Text, stretch: Span {
-    if not outages.was_out(audit, gathered.history(rectifier), stretch) {
+    if audit.targets.has(rectifier)
+        and not outages.was_out(audit, gathered.history(rectifier), stretch) {
       runs_during(files, audit, rectifier, stretch)
     }
   } by {
@@ -158,7 +172,8 @@ proof fn running_hour_is_shown(
   hour: Hour,
 ) {
   require is_gathered(gathered, files, audit)
-  require outages.was_running(audit, gathered.history(rectifier), hour)
+  require audit.targets.has(rectifier),
+    outages.was_running(audit, gathered.history(rectifier), hour)
   claim is_shown_running(files, audit, rectifier, hour)
 
   if gathered.extremes(rectifier, hour) is some(kept) {
