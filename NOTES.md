@@ -8,7 +8,6 @@
 - **What are "off" and "drifting"?** SPEC.md gives no numbers. The caller gives each rectifier's target current, and can change the defaults: off at 0.1 A or less, and drifting beyond 10% of the target.
 - **What do the files look like?** SPEC.md doesn't say, so they're CSV, with the columns in README.md.
 - **Is a last line with no line feed whole?** Here it is, since many programs write files that way. But a file that was cut short inside its last number is then misread without a word: -912 mV as -9, or 5.0E-02 A as 5.0. Refusing such lines would lose the last row of those programs' files.
-- **Is any current too high to believe?** Here none is, so a meter that's stuck at 65535 A protects its month, although its readings are flagged.
 - **Should an unlisted rectifier count against a month in which it logged nothing?** Here it doesn't, even if it has rows before and after, since only `targets` says what the pipeline has.
 - **Does a log row stand for its clock hour, or for the hour from its own time?** Here it's the pipeline's clock hour. If a logger writes on UTC's hours and the clock is at +05:30, a reading at 09:45Z is paired with the row of 10:00Z. A row that's two seconds early leaves its hour unlogged.
 - **Should a save refuse to replace a file that isn't a summary?** Here it replaces whatever has the name that the caller gave, even a raw log.
@@ -21,10 +20,11 @@
 5. A missing, damaged or repeated log row never passes for an hour of protection.
 6. Only the two folders are read, and only the summary path is written.
 7. A line that isn't a header costs only itself, and no row below a different header is read.
-8. An hour never counts as running if a row shows the rectifier off, with or without its volts.
+8. An hour never counts as running if a row shows the rectifier off, with or without its volts, or if all its currents are too high to believe.
 
 ## Other rules
 - Of two log rows for one rectifier and hour, the lower current stands. But if that's steady and the higher one is drifting, readings are paired with the higher. If they differ, the later line is reported as a conflict. Conflicts are only between whole rows.
+- Only a whole row of a listed rectifier can be too high to believe. Its readings are flagged by `off_amps` and `drift_percent` alone, so a `drift_percent` above 900 can leave them steady.
 - A line only lacks its volts if it's good CSV and UTF-8, with a cell for each column. One that's cut short before that cell counts for nothing, even at 0 A.
 - A damaged line that counts for nothing doesn't stop a month from being protected, even if it's an unlisted rectifier's. The summary counts damaged lines, but not conflicts.
 - Amps, volts and millivolts are rounded to three places as they're read.

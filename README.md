@@ -50,11 +50,13 @@ A log row stands for the clock hour that its time is in. A damaged line is repor
 
 A damaged line of a log counts for nothing, unless its only flaw is blank or unreadable volts and its current is off. Then it's still reported, but its hour is a logged hour of being off, whatever other rows say. A reading in that hour is paired with the lowest current and flagged as off. Its interval's `volts` is none, unless a whole row has that same current.
 
+A row of more than ten times its rectifier's target is too high to believe, as from a stuck meter. It's listed in `log_problems` as `:too_high`, besides any conflict, and the summary counts it with the unreadable lines. An hour with only such rows is an unlogged hour of outage, but readings in it are still paired and flagged. **A meter that's stuck at ten times the target or less is believed.**
+
 A file has one header, so if a different one follows, as when files are joined, every line from there on is reported as damaged. A later line is a header when two or more of its cells are each just the name of one of the four columns, ignoring case, spaces and quotes. A full row with a time is never one. Nor is a row of units, which names only amps and volts, in the places that they already have. A repeat of the file's own header costs only itself.
 
 **No rule can recognize every header.** One with fewer than two of the names, such as `unit,time,V,A`, is taken for a damaged line. The rows below it are then read under the first header, so their volts can pass for amps. Keep each logger's output in a file of its own.
 
-An outage is a run of hours in which a rectifier was off or has no log row. A month is protected unless:
+An outage is a run of hours in which a rectifier was off or has no believable log row. A month is protected unless:
 - an outage that touches it is longer than `allowed_hours`, counting its hours in other months
 - the logs don't show where such an outage began or ended, so include the neighboring months' logs
 - a whole log row in it, or a line that's off and only lacks its volts, is for a rectifier that isn't in `targets`
@@ -80,7 +82,7 @@ test "an outage that began in January spoils February" with rectifier {
 
 ## What's proved
 These are proved of `reconcile` whenever it returns a report, starting from the bytes of the files that `Folders` lists. They leave out a file that's passed over as a saved summary.
-- If a month is protected, each listed rectifier ran at some time in every stretch that touches it and is longer than the allowed hours, wherever that began or ended. It only ran in an hour if a whole log row shows current above `off_amps`, and no row shows it off or reversed, with or without its volts.
+- If a month is protected, each listed rectifier ran at some time in every stretch that touches it and is longer than the allowed hours, wherever that began or ended. It only ran in an hour if a whole log row shows current above `off_amps` and at most ten times its target, and no row shows it off or reversed, with or without its volts.
 - Every month of the audit is settled, in order. It's protected exactly when the report's outages and the logs meet none of the three conditions above, and it always has a reason.
 - Each hour of those months in which a listed rectifier didn't run is in an outage, and no outage includes an hour in which it ran. An outage's `start` is its first hour, and its length is only called unknown if no running hour was logged before it, or none after it.
 - A month's outage hours are exactly its hours that are in some outage, and never more than the hours in that month.
@@ -88,6 +90,7 @@ These are proved of `reconcile` whenever it returns a report, starting from the 
 - A reading that could be read is paired exactly when its rectifier is listed and has a row for that hour, which is whole, or is off and only lacks its volts. Its interval then includes the reading's time and has the current of the lowest such row, or of the highest if the lowest is steady and the highest isn't. It's flagged exactly when one of those rows is off or drifting.
 - An interval's current and voltage come from one line of the logs. It has no voltage exactly when no whole row of its hour has that current.
 - Every damaged line of a log is in `log_problems`. It counts for no hour, unless it's off and only lacks its volts.
+- Every whole row that's too high to believe is in `log_problems`, with that reason.
 
 These are proved of the summary.
 - What's returned or saved is the header and then a row for each of the report's months, with its verdict, hours and outage hours. That ignores the text's quoting marks.

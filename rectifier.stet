@@ -160,10 +160,10 @@ pub fn reconcile(audit: Audit) -> Report fails ReadError uses Folders {
     }
   }
 
-  // Each damaged line of each log is reported.
+  // Each line of each log that's damaged, or too high to believe, is reported.
   claim every files: List<File> {
     if succeeds and folder_holds(:logs, files) {
-      evidence.are_damaged_lines_in(result.log_problems, files)
+      evidence.are_bad_lines_in(result.log_problems, files, asked)
     }
   }
 
@@ -192,7 +192,7 @@ fn read_logs(audit: Audit) -> Logs fails ReadError {
   claim every files: List<File> {
     if succeeds and folder_holds(:logs, files) {
       evidence.is_gathered(result, files, audit)
-        and evidence.are_damaged_lines_in(result.problems, files)
+        and evidence.are_bad_lines_in(result.problems, files, audit)
     }
   }
 
@@ -203,7 +203,7 @@ fn read_logs(audit: Audit) -> Logs fails ReadError {
       if folder_holds(:logs, files) {
         names == files.map(file => file.name)
           and evidence.is_gathered(logs, files[..at], audit)
-          and evidence.are_damaged_lines_in(logs.problems, files[..at])
+          and evidence.are_bad_lines_in(logs.problems, files[..at], audit)
       }
     }
 

@@ -1,4 +1,4 @@
-// What a caller asks to have settled, and what counts as off or drifting.
+// What a caller asks to have settled, and what counts as off, drifting or too high to believe.
 
 import time { YearMonth }
 import ./calendar { Span, UtcOffset }
@@ -51,6 +51,14 @@ internal fn Audit.period(self) -> Span {
 }
 
 internal fn Audit.is_off(self, amps: Amps) -> Bool { amps <= @off_amps }
+
+// A meter that's stuck at such a current doesn't show that its rectifier ran. A rectifier that
+// isn't listed has no target to go by.
+internal fn Audit.is_too_high(self, rectifier: Str, amps: Amps) -> Bool {
+  claim result == (@targets.get(rectifier) is some(target) and amps.units > 10 * target.units)
+
+  @targets.get(rectifier) is some(target) and i128(amps.units) > 10 * i128(target.units)
+}
 
 internal fn Audit.state_of(self, target: TargetAmps, amps: Amps) -> State {
   spec is_on = amps > @off_amps

@@ -31,10 +31,10 @@ pub spec fn is_gathered(gathered: Logs, files: [File], audit: Audit) -> Bool {
     }
 }
 
-pub spec fn are_damaged_lines_in(problems: [LogProblem], files: [File]) -> Bool {
+pub spec fn are_bad_lines_in(problems: [LogProblem], files: [File], audit: Audit) -> Bool {
   every file in files {
     summary.is_summary(file.contents)
-      or logs.are_damaged_lines_in(problems, file.name, file.contents)
+      or logs.are_bad_lines_in(problems, file.name, file.contents, audit)
   }
 }
 
@@ -121,7 +121,7 @@ pub spec fn has_logged_output(files: [File], audit: Audit, entry: Entry) -> Bool
 pub proof fn files_show_no_long_outage(gathered: Logs, files: [File], audit: Audit, month: Span) {
   require is_gathered(gathered, files, audit)
   require every rectifier, _ in audit.targets {
-    report.is_never_out_too_long(audit, gathered.history(rectifier), month)
+    report.is_never_out_too_long(audit, rectifier, gathered.history(rectifier), month)
   }
 
   about has_no_long_outage(files, audit, month), is_gathered(gathered, files, audit)
@@ -129,17 +129,52 @@ pub proof fn files_show_no_long_outage(gathered: Logs, files: [File], audit: Aud
 
   prove every rectifier: Text, stretch: Span {
     if audit.targets.has(rectifier)
-        and not outages.was_out(audit, gathered.history(rectifier), stretch) {
+        and not outages.was_out(audit, rectifier, gathered.history(rectifier), stretch) {
       runs_during(files, audit, rectifier, stretch)
     }
   } by {
     prove every hour: Hour {
-      if outages.was_running(audit, gathered.history(rectifier), hour) {
+      if outages.was_running(audit, rectifier, gathered.history(rectifier), hour) {
         is_shown_running(files, audit, rectifier, hour)
       }
     } by {
       running_hour_is_shown(gathered, files, audit, rectifier, hour)
     }
+  }
+}
+
+// Carries the rule that no outage is missed back to the files.
+pub proof fn idle_hours_are_in_outages(
+  gathered: Logs,
+  files: [File],
+  audit: Audit,
+  found: [Outage],
+) {
+  require is_gathered(gathered, files, audit)
+  require every rectifier, _ in audit.targets {
+    outages.accounts_for(found, audit, rectifier, gathered.history(rectifier))
+  }
+
+  about are_idle_hours_in(found, files, audit), is_gathered(gathered, files, audit)
+  claim are_idle_hours_in(found, files, audit)
+
+  prove every rectifier: Text, hour: Hour {
+    if audit.targets.has(rectifier)
+        and audit.period().has(hour)
+        and not is_shown_running(files, audit, rectifier, hour) {
+      any outage in found { outage.rectifier == rectifier and outage.span.has(hour) }
+    }
+  } by {
+    prove if outages.was_running(audit, rectifier, gathered.history(rectifier), hour) {
+      is_shown_running(files, audit, rectifier, hour)
+    } by {
+      running_hour_is_shown(gathered, files, audit, rectifier, hour)
+    }
+
+    prove outages.was_out(audit, rectifier, gathered.history(rectifier), Span {
+      start: hour,
+      end: hour + 1,
+    })
   }
 }
 
@@ -173,7 +208,7 @@ proof fn running_hour_is_shown(
 ) {
   require is_gathered(gathered, files, audit)
   require audit.targets.has(rectifier),
-    outages.was_running(audit, gathered.history(rectifier), hour)
+    outages.was_running(audit, rectifier, gathered.history(rectifier), hour)
   claim is_shown_running(files, audit, rectifier, hour)
 
   if gathered.extremes(rectifier, hour) is some(kept) {

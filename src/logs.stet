@@ -33,14 +33,16 @@ pub fn History.has_hour_in(self, span: Span) -> Bool {
     or @off_without_volts.any((hour, _) => span.has(hour))
 }
 
-// A line of a log that's flawed, or that disagrees with an earlier one about the same hour.
+// A line of a log that's flawed, or too high to believe, or that disagrees with an earlier one
+// about the same hour. A row that's both of the last two is listed twice.
 pub data LogProblem { source: Source, kind: LogProblemKind }
-pub type LogProblemKind = unreadable(Flaw) | conflict
+pub type LogProblemKind = unreadable(Flaw) | too_high | conflict
 
 LogProblem is Shown {
   fn text(self) -> Text {
     match @kind {
       :unreadable(flaw) => "{@source}: {flaw}"
+      :too_high => "{@source}: amps is too high to believe, at more than ten times the target"
       :conflict => "{@source}: disagrees with an earlier row for the same hour"
     }
   }
@@ -78,9 +80,9 @@ pub fn Logs.add_file(edit self, file: Str, contents: [u8], audit: Audit) {
     if (old self).brackets(sample) or counts_in(contents, audit, sample) { @brackets(sample) }
   }
 
-  // Every damaged line is reported.
+  // Every line that's damaged or too high is reported.
   claim (old @problems).is_prefix_of(@problems)
-  claim are_damaged_lines_in(@problems, file, contents)
+  claim are_bad_lines_in(@problems, file, contents, audit)
 
   sheet = Sheet(contents, columns)
   for index in 0..sheet.size() {
@@ -102,6 +104,10 @@ pub fn Logs.add_file(edit self, file: Str, contents: [u8], audit: Audit) {
       if is_damaged(contents, done) { is_reported(@problems, file, done) }
     }
 
+    invariant every done in 0..index {
+      if is_too_high(contents, done, audit) { is_reported_too_high(@problems, file, done) }
+    }
+
     found = read_row(sheet, index, audit.utc_offset) catch flaw {
       @problems.push(problem_at(file, index, :unreadable(flaw)))
       continue
@@ -113,6 +119,8 @@ pub fn Logs.add_file(edit self, file: Str, contents: [u8], audit: Audit) {
 
       // A damaged line can show that a rectifier was off, but never that it ran.
       if not audit.is_off(row.sample.amps) { continue }
+    } else if audit.is_too_high(row.sample.rectifier, row.sample.amps) {
+      @problems.push(problem_at(file, index, :too_high))
     }
 
     if not @add(row.sample) { @problems.push(problem_at(file, index, :conflict)) }
@@ -266,8 +274,27 @@ spec fn is_reported(problems: [LogProblem], file: Str, index: Int) -> Bool {
   }
 }
 
-pub spec fn are_damaged_lines_in(problems: [LogProblem], file: Str, contents: [u8]) -> Bool {
-  every index in 0..lines.texts_of(contents).size {
-    if is_damaged(contents, index) { is_reported(problems, file, index) }
+spec fn is_too_high(contents: [u8], index: Int, audit: Audit) -> Bool {
+  sample = sample_at(contents, index, audit.utc_offset) else return false
+  sample.volts is not none and audit.is_too_high(sample.rectifier, sample.amps)
+}
+
+spec fn is_reported_too_high(problems: [LogProblem], file: Str, index: Int) -> Bool {
+  any problem in problems {
+    problem.source.file == file and problem.source.line == index + 1 and problem.kind is :too_high
   }
+}
+
+pub spec fn are_bad_lines_in(
+  problems: [LogProblem],
+  file: Str,
+  contents: [u8],
+  audit: Audit,
+) -> Bool {
+  (every index in 0..lines.texts_of(contents).size {
+    if is_damaged(contents, index) { is_reported(problems, file, index) }
+  })
+    and every index in 0..lines.texts_of(contents).size {
+      if is_too_high(contents, index, audit) { is_reported_too_high(problems, file, index) }
+    }
 }

@@ -8,7 +8,8 @@ import ./logs { History, Logs }
 pub type Outage {
   pub readonly rectifier: Text,
   pub readonly start: Moment,
-  // How many of its hours have no log row. The rest were logged as off.
+  // How many of its hours have no log row, or only rows that are too high to believe. The rest were
+  // logged as off.
   pub readonly unlogged_hours: Int,
   // These are false if no running hour was logged before it, or after it. It may then have begun
   // earlier than `start`, or lasted longer than `hours()`.
@@ -36,15 +37,16 @@ pub fn Outage.hours(self) -> Int {
 
 pub fn Outage.is_length_known(self) -> Bool { @is_start_known and @is_end_known }
 
-pub spec fn was_running(audit: Audit, history: History, hour: Hour) -> Bool {
+pub spec fn was_running(audit: Audit, rectifier: Str, history: History, hour: Hour) -> Bool {
   not history.off_without_volts.has(hour)
     and history.whole_rows.get(hour) is some(extremes)
     and extremes.lowest.amps > audit.off_amps
+    and not audit.is_too_high(rectifier, extremes.lowest.amps)
 }
 
-pub spec fn was_out(audit: Audit, history: History, stretch: Span) -> Bool {
+pub spec fn was_out(audit: Audit, rectifier: Str, history: History, stretch: Span) -> Bool {
   every hour: Hour {
-    if stretch.has(hour) { not was_running(audit, history, hour) }
+    if stretch.has(hour) { not was_running(audit, rectifier, history, hour) }
   }
 }
 
@@ -57,7 +59,9 @@ pub spec fn accounts_for(
   history: History,
 ) -> Bool {
   every stretch: Span, hour: Hour {
-    if audit.period().has(hour) and stretch.has(hour) and was_out(audit, history, stretch) {
+    if audit.period().has(hour)
+        and stretch.has(hour)
+        and was_out(audit, rectifier, history, stretch) {
       any outage in outages {
         outage.rectifier == rectifier
           and outage.span.has(hour)
@@ -71,7 +75,7 @@ pub spec fn accounts_for(
 // beyond it.
 pub spec fn is_described_truly(outage: Outage, audit: Audit, history: History) -> Bool {
   outage.start == calendar.start_of(outage.span.start, audit.utc_offset) and every hour: Hour {
-    if was_running(audit, history, hour) {
+    if was_running(audit, outage.rectifier, history, hour) {
       (outage.is_start_known or hour >= outage.span.start)
         and (outage.is_end_known or hour < outage.span.end)
     }
@@ -86,7 +90,7 @@ pub fn find_all(audit: Audit, logs: Logs) -> List<Outage> {
 
   claim every outage in result {
     audit.targets.has(outage.rectifier)
-      and was_out(audit, logs.history(outage.rectifier), outage.span)
+      and was_out(audit, outage.rectifier, logs.history(outage.rectifier), outage.span)
   }
 
   claim every outage in result {
@@ -107,57 +111,72 @@ pub fn find_all(audit: Audit, logs: Logs) -> List<Outage> {
 fn find(audit: Audit, rectifier: Str, history: History) -> List<Outage> {
   // No outage is missed.
   claim every hour: Hour {
-    if audit.period().has(hour) and not was_running(audit, history, hour) {
+    if audit.period().has(hour) and not was_running(audit, rectifier, history, hour) {
       any outage in result { outage.span.has(hour) }
     }
   }
 
   // None is made up.
   claim every outage in result {
-    outage.rectifier == rectifier and was_out(audit, history, outage.span)
+    outage.rectifier == rectifier and was_out(audit, rectifier, history, outage.span)
   }
 
   // None is cut short or split in two.
   claim every outage in result {
     if outage.is_start_known {
       any hour: Hour {
-        hour == outage.span.start - 1 and was_running(audit, history, hour)
+        hour == outage.span.start - 1 and was_running(audit, rectifier, history, hour)
       }
     }
   }
 
   claim every outage in result {
-    if outage.is_end_known { was_running(audit, history, outage.span.end) }
+    if outage.is_end_known { was_running(audit, rectifier, history, outage.span.end) }
   }
 
   claim accounts_for(result, audit, rectifier, history)
   claim every outage in result { is_described_truly(outage, audit, history) }
 
   period = audit.period()
-  logged = history.hours().sorted()
-  running = running_hours(audit, history)
-  extent = extend_to(period, logged)
+  off = off_hours(audit, rectifier, history)
+  running = running_hours(audit, rectifier, history)
+  extent = extend_to(period, history.hours())
   gaps(running, extent).filter(gap => gap.overlaps(period)).map(gap => Outage {
     rectifier,
     start: calendar.start_of(gap.start, audit.utc_offset),
-    unlogged_hours: gap.hours() - count_within(logged, gap),
+    unlogged_hours: gap.hours() - count_within(off, gap),
     is_start_known: gap.start > extent.start,
     is_end_known: gap.end < extent.end,
     span: gap,
   })
 }
 
-fn running_hours(audit: Audit, history: History) -> List<Hour> {
+fn running_hours(audit: Audit, rectifier: Str, history: History) -> List<Hour> {
   claim result.is_sorted()
-  claim every hour in result { was_running(audit, history, hour) }
+  claim every hour in result { was_running(audit, rectifier, history, hour) }
   claim every hour: Hour {
-    if was_running(audit, history, hour) { result.has(hour) }
+    if was_running(audit, rectifier, history, hour) { result.has(hour) }
   }
 
   var hours = List<Hour>()
   for hour, extremes in history.whole_rows {
     is_off = audit.is_off(extremes.lowest.amps) or history.off_without_volts.has(hour)
-    if not is_off { hours.push(hour) }
+    if not is_off and not audit.is_too_high(rectifier, extremes.lowest.amps) { hours.push(hour) }
+  }
+
+  hours.sorted()
+}
+
+// Returns the hours that were logged as off, in order. A tiny target can make a row both off and
+// too high to believe, and it then doesn't count.
+fn off_hours(audit: Audit, rectifier: Str, history: History) -> List<Hour> {
+  var hours = history.off_without_volts.keys()
+  for hour, extremes in history.whole_rows {
+    if audit.is_off(extremes.lowest.amps)
+        and not audit.is_too_high(rectifier, extremes.lowest.amps)
+        and not history.off_without_volts.has(hour) {
+      hours.push(hour)
+    }
   }
 
   hours.sorted()

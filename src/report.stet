@@ -27,7 +27,12 @@ pub fn settle(audit: Audit, logs: Logs, take readings: List<Entry>) -> Report {
   claim every month in result.months {
     every rectifier, _ in audit.targets {
       if month.is_protected {
-        is_never_out_too_long(audit, logs.history(rectifier), calendar.span_of(month.month))
+        is_never_out_too_long(
+          audit,
+          rectifier,
+          logs.history(rectifier),
+          calendar.span_of(month.month),
+        )
       }
     }
   }
@@ -46,7 +51,7 @@ pub spec fn is_settled_from(report: Report, audit: Audit, logs: Logs) -> Bool {
     and report.months.map(month => month.month) == audit.months()
     and (every outage in report.outages {
       audit.targets.has(outage.rectifier)
-        and outages.was_out(audit, logs.history(outage.rectifier), outage.span)
+        and outages.was_out(audit, outage.rectifier, logs.history(outage.rectifier), outage.span)
         and outages.is_described_truly(outage, audit, logs.history(outage.rectifier))
     })
     and (every rectifier, _ in audit.targets {
@@ -60,9 +65,14 @@ pub spec fn is_settled_from(report: Report, audit: Audit, logs: Logs) -> Bool {
     }
 }
 
-pub spec fn is_never_out_too_long(audit: Audit, history: History, month: Span) -> Bool {
+pub spec fn is_never_out_too_long(
+  audit: Audit,
+  rectifier: Str,
+  history: History,
+  month: Span,
+) -> Bool {
   every stretch: Span {
-    if stretch.overlaps(month) and outages.was_out(audit, history, stretch) {
+    if stretch.overlaps(month) and outages.was_out(audit, rectifier, history, stretch) {
       stretch.hours() <= audit.allowed_hours
     }
   }

@@ -60,8 +60,10 @@ fn rows_of(report: Report) -> List<List<Text>> {
   counts_by_month = count_readings(report)
 
   // A line that can't be read could belong to any month, so every row owns up to all of them.
-  unreadable_lines = report.log_problems.count(problem => problem.kind is :unreadable(_))
-    + report.readings.count(entry => entry.outcome is :unmatched(:unreadable(_)))
+  // Rows that are too high to believe are counted with them.
+  unreadable_lines = report.log_problems.count(
+    problem => problem.kind is :unreadable(_) | :too_high
+  ) + report.readings.count(entry => entry.outcome is :unmatched(:unreadable(_)))
 
   var rows = List<List<Text>>()
   for month in report.months {

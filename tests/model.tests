@@ -23,7 +23,7 @@ fn expect_outages(site: World, unit: Unit, report: Report) {
 
     own_hours = hours_from(first, first + outage.hours())
     expect own_hours.all(hour => site.is_out(unit, hour))
-    expect outage.unlogged_hours == own_hours.count(hour => site.state(unit, hour) is none)
+    expect outage.unlogged_hours == own_hours.count(hour => site.is_unlogged(unit, hour))
     expect outage.is_start_known == not site.is_out(unit, first - 1)
     expect outage.is_end_known == not site.is_out(unit, first + outage.hours())
     listed += own_hours.filter(hour => 0 <= hour < site.end())

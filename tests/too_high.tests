@@ -1,7 +1,8 @@
 // Log rows whose current is too high to believe.
 
 import csv
-import rectifier { Folders, Report }
+import rectifier { Audit, Folders, Report, TargetAmps }
+import ../src/samples { sample_audit }
 import ./february {
   log_with, outages_of, problems_of, read_coupon, readings_of, rows, settle, verdict_of,
 }
@@ -38,4 +39,43 @@ test "ten times the target is believed, and so is another row beside one that's 
   beside = settle()
   expect verdict_of(beside) == (true, 0) and beside.outages.is_empty()
   expect readings_of(beside) == ["fake.csv:2: C1 was read with R1 drifting at 100.001 A"]
+}
+
+test "a row that's too high and in conflict is listed for both, and counted once" {
+  Folders.logs["a.csv"] = header + rows(0, 1, "10,24") + rows(0, 1, "65535,24")
+  report = settle()
+  expect problems_of(report)
+    == ["a.csv:3: {too_high}", "a.csv:3: disagrees with an earlier row for the same hour"]
+  expect unreadable_lines(report) == "1"
+}
+
+test "a high line with no volts is only damaged, and an unlisted rectifier's is never too high" {
+  Folders.logs["a.csv"] = log_with(rows(0, 1, "65535,") + rows(0, 1, "65535,24", "R9"))
+  report = settle()
+  expect problems_of(report) == ["a.csv:242: volts is blank"]
+  expect report.months[0].reasons == [:unlisted_rectifier("R9")]
+}
+
+test "a stuck meter doesn't show where an outage began" {
+  Folders.logs["a.csv"] = header + rows(-218, -215, "65535,24") + rows(-215, 480, "10,24")
+  report = settle()
+  expect verdict_of(report) == (false, 1)
+  expect outages_of(report)
+    == ["R1 was out for at least 3 hours (3 unlogged) from 2026-01-31T22:00:00Z"]
+}
+
+fn audit_with(target: TargetAmps) -> Audit {
+  Audit { ..sample_audit(), targets: Map.of_pairs([("R1", target)]) }
+}
+
+test "a row that's both off and too high leaves its hour unlogged" {
+  Folders.logs["a.csv"] = header + rows(0, 1, "0.05,24") + rows(1, 2, "0.051,24")
+  report = rectifier.reconcile(audit_with(0.005))
+  expect problems_of(report) == ["a.csv:3: {too_high}"]
+  expect report.outages.map(outage => outage.hours() - outage.unlogged_hours) == [1]
+}
+
+test "no current is too high for the largest target" {
+  Folders.logs["a.csv"] = header + rows(0, 1, "9223372036854775.807,24")
+  expect rectifier.reconcile(audit_with(9223372036854775.807)).log_problems.is_empty()
 }

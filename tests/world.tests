@@ -50,7 +50,14 @@ type MonthCount = Int where 1 <= it <= 3
 pub data Spot { boundary: Position, offset: Nearby }
 
 // A Step is a milliamp to either side of a limit.
-type Current = zero | reversed | off_limit(Step) | low_limit(Step) | high_limit(Step)
+type Current =
+  | zero
+  | reversed
+  | off_limit(Step)
+  | low_limit(Step)
+  | high_limit(Step)
+  | ten_times(Step)
+  | stuck
 
 type Upset =
   | logged(Current)
@@ -113,6 +120,8 @@ fn World.milliamps_of(self, unit: Unit, current: Current) -> Int {
     :off_limit(step) => @off_limit.milliamps + step
     :low_limit(step) => unit.target - @leeway(unit) + step
     :high_limit(step) => unit.target + @leeway(unit) + step
+    :ten_times(step) => 10 * unit.target + step
+    :stuck => 65_535_000
   }
 }
 
@@ -151,7 +160,18 @@ pub fn World.state(self, unit: Unit, hour: Int) -> State? {
   if unit.target - leeway <= milliamps <= unit.target + leeway { :steady } else { :drifting }
 }
 
-pub fn World.is_out(self, unit: Unit, hour: Int) -> Bool { @state(unit, hour) is none | some(:off) }
+fn World.is_too_high(self, unit: Unit, current: Current) -> Bool {
+  @milliamps_of(unit, current) > 10 * unit.target
+}
+
+pub fn World.is_unlogged(self, unit: Unit, hour: Int) -> Bool {
+  @state(unit, hour) is none
+    or (@upset(unit, hour) is some(:logged(current)) and @is_too_high(unit, current))
+}
+
+pub fn World.is_out(self, unit: Unit, hour: Int) -> Bool {
+  @is_unlogged(unit, hour) or @state(unit, hour) == :off
+}
 
 // Says whether some hour of the month is among more than the allowed hours of outage in a row.
 pub fn World.has_long_outage(self, unit: Unit, month: Int) -> Bool {
@@ -172,7 +192,7 @@ pub fn World.logs(self) -> LogFiles {
   var repeats: List<Text> = ["volts,amps,rectifier,time"]
   var log: List<Text> = ["rectifier,time,amps,volts"]
   var unusable: List<Text> = ["rectifier,time,current,volts"]
-  var problems = List<Text>(), damaged_lines = 0
+  var problems = List<Text>(), high_repeats = List<Text>(), bad_lines = 0
   start = @start()
   for hour in reverse @first..@end() + @last_offset {
     for unit in Unit.all {
@@ -181,23 +201,30 @@ pub fn World.logs(self) -> LogFiles {
       upset = @upset(unit, hour)
       match upset {
         none => log.push("{row},{target},24")
-        some(:logged(current)) => log.push("{row},{amps_of(@milliamps_of(unit, current))},24")
+        some(:logged(current)) => {
+          log.push("{row},{amps_of(@milliamps_of(unit, current))},24")
+          if @is_too_high(unit, current) {
+            bad_lines += 1
+            problems.push("b.csv:{log.size}")
+          }
+        }
         some(:also_logged(current)) => {
           other = amps_of(@milliamps_of(unit, current))
           repeats.push("24,{other},{row}")
           log.push("{row},{target},24")
+          if @is_too_high(unit, current) { high_repeats.push("a.csv:{repeats.size}") }
           if other != target { problems.push("b.csv:{log.size}") }
         }
         some(:without_volts(current) | :also_without_volts(current)) => {
           if upset is some(:also_without_volts(_)) { repeats.push("24,{target},{row}") }
           log.push("{row},{amps_of(@milliamps_of(unit, current))},")
-          damaged_lines += 1
+          bad_lines += 1
           problems.push("b.csv:{log.size}")
         }
         some(:missing) => {}
         some(:damaged) => {
           log.push("{row},{target}")
-          damaged_lines += 1
+          bad_lines += 1
           problems.push("b.csv:{log.size}")
         }
         some(:under_bad_header) => unusable.push("{row},{target},24")
@@ -209,7 +236,7 @@ pub fn World.logs(self) -> LogFiles {
   files = [("c.csv", unusable), ("b.csv", log), ("a.csv", repeats)]
   LogFiles {
     files: Map.of(files, ((name, lines)) => (copy name, lines.join("\n"))),
-    problems,
-    unreadable_lines: damaged_lines + unusable.size,
+    problems: high_repeats + problems,
+    unreadable_lines: high_repeats.size + bad_lines + unusable.size,
   }
 }
