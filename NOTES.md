@@ -1,17 +1,5 @@
 # Notes
 
-## Open questions
-- **Should a coupon's potential decide a month?** SPEC.md gives no criterion, such as -850 mV, so it doesn't. A month can be protected although its coupons read poorly, or its rectifiers drifted.
-- **Is an hour with no log row an outage?** Here it is, since nothing shows that current flowed. Each outage says how many of its hours were unlogged.
-- **Does an outage that runs on into the next month count in full against the first?** Here it does. SPEC.md only says so of the month that it runs into.
-- **What if the logs don't show where an outage began or ended?** It could be of any length, so its months aren't protected until the neighboring logs are added. The same goes for the month in which a rectifier was installed or retired, and for a month that isn't over.
-- **What are "off" and "drifting"?** SPEC.md gives no numbers. The caller gives each rectifier's target current, and can change the defaults: off at 0.1 A or less, and drifting beyond 10% of the target.
-- **What do the files look like?** SPEC.md doesn't say, so they're CSV, with the columns in README.md.
-- **Is a last line with no line feed whole?** Here it is, since many programs write files that way. But a file that was cut short inside its last number is then misread without a word: -912 mV as -9, or 5.0E-02 A as 5.0. Refusing such lines would lose the last row of those programs' files.
-- **Should an unlisted rectifier count against a month in which it logged nothing?** Here it doesn't, even if it has rows before and after, since only `targets` says what the pipeline has.
-- **Does a log row stand for its clock hour, or for the hour from its own time?** Here it's the pipeline's clock hour. If a logger writes on UTC's hours and the clock is at +05:30, a reading at 09:45Z is paired with the row of 10:00Z. A row that's two seconds early leaves its hour unlogged.
-- **Should a save refuse to replace a file that isn't a summary?** Here it replaces whatever has the name that the caller gave, even a raw log.
-
 ## Rules that must always hold
 1. A month is never called protected if a single outage in it exceeds the allowed hours, even one that began the month before.
 2. A month's outage hours never add up to more than the hours in that month.
@@ -23,6 +11,10 @@
 8. An hour never counts as running if a row shows the rectifier off, with or without its volts, or if all its currents are too high to believe.
 
 ## Other rules
+- Each outage says how many of its hours were unlogged.
+- A month isn't protected if it isn't over, or if a listed rectifier was installed or retired in it, since the logs don't show that outage's whole length.
+- An unlisted rectifier doesn't count against a month in which it logged nothing, even if it has rows before and after.
+- A log row's hour is by the pipeline's clock, and not from the row's own time. If a logger writes on UTC's hours and the clock is at +05:30, a reading at 09:45Z is paired with the row of 10:00Z. A row that's two seconds early leaves its hour unlogged.
 - Of two log rows for one rectifier and hour, the lower current stands. But if that's steady and the higher one is drifting, readings are paired with the higher. If they differ, the later line is reported as a conflict. Conflicts are only between whole rows.
 - Only a whole row of a listed rectifier can be too high to believe. Its readings are flagged by `off_amps` and `drift_percent` alone, so a `drift_percent` above 900 can leave them steady.
 - A line only lacks its volts if it's good CSV and UTF-8, with a cell for each column. One that's cut short before that cell counts for nothing, even at 0 A.

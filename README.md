@@ -36,7 +36,9 @@ fn main() {
 
 A report has `months`, `outages`, `readings` and `log_problems`. Each of its `readings` has a file and line, and is either `:paired(reading, interval)` or `:unmatched(why)`. The summary is CSV with a row for each month, and `summary_of(report)` returns it without saving it.
 
-An audit may also set `off_amps` (0.1 by default) and `drift_percent` (10). Its `utc_offset` (0h) says when months begin, and doesn't follow summer time.
+**A save replaces whatever file has the name that you gave, even a raw log.**
+
+A rectifier is off at `off_amps` or less (0.1 by default), and drifting when it's further from its target than `drift_percent` (10). An audit may set both. Its `utc_offset` (0h) says when months begin, and doesn't follow summer time.
 
 demo/ has a longer program and sample files. Build it with `stet build demo/main.stet -o tmp/demo`, and run `tmp/demo` from this folder.
 
@@ -47,6 +49,8 @@ Both folders hold CSV in UTF-8, in any number of files and subfolders. Names tha
     R1,2026-02-01T09:00-06:00,12.1,24         MP-12,R1,2026-02-01T09:15-06:00,-912
 
 A log row stands for the clock hour that its time is in. A damaged line is reported, and the rest of its file is still read. A file that can't be opened or read fails the whole call.
+
+**A last line with no line feed is taken as whole.** So a file that was cut short inside its last number is misread without a warning, as -9 mV for -912.
 
 A damaged line of a log counts for nothing, unless its only flaw is blank or unreadable volts and its current is off. Then it's still reported, but its hour is a logged hour of being off, whatever other rows say. A reading in that hour is paired with the lowest current and flagged as off. Its interval's `volts` is none, unless a whole row has that same current.
 
@@ -61,7 +65,7 @@ An outage is a run of hours in which a rectifier was off or has no believable lo
 - the logs don't show where such an outage began or ended, so include the neighboring months' logs
 - a whole log row in it, or a line that's off and only lacks its volts, is for a rectifier that isn't in `targets`
 
-A month's `outage_hours` are those in which at least one rectifier was out. Coupon potentials and drift are reported, but don't decide the verdict. NOTES.md lists the choices that an owner may want to change.
+A month's `outage_hours` are those in which at least one rectifier was out. Coupon potentials and drift are reported, but don't decide the verdict. NOTES.md has the finer rules.
 
 ## Testing without files
 A test that says `with rectifier` gets empty folders, and a summary file, in memory.

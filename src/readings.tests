@@ -25,6 +25,11 @@ test "a reading is flagged if its rectifier was off or drifting" {
   ]
 }
 
+test "a last line with no line feed is taken as whole, even if it was cut short" {
+  [entry] = entries_of("C1,R1,2026-01-05T00:00Z,-9") else panic("one entry")
+  expect entry.outcome is :paired(reading, _) and reading.potential == -9.0
+}
+
 test "a reading that can't be paired says why" {
   rows = """
     C1,R1,2026-01-05T03:00Z,-900

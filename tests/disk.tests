@@ -68,6 +68,12 @@ test "only the summary is written, and the next run doesn't take it for a raw fi
   expect reconcile_site() == report
 }
 
+test "a save replaces even a raw log" {
+  report = reconcile_site()
+  save_to("logs/2026/january.csv", report)
+  expect Fs.files.get("site/logs/2026/january.csv") == copy rectifier.summary_of(report).bytes
+}
+
 test "the summary's name can't lead out of its folder" {
   files = Fs.files
   expect save_to(each("../summary.csv", "/summary.csv", ""), reconcile_site()) fails _
