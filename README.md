@@ -105,7 +105,7 @@ The compiler checks that `reconcile` reaches files only through `Folders`, and `
 The proofs rely on Stet's libraries to read times and numbers, and don't rule out a panic. These are only tested:
 - which files `DiskFolders` lists, and that it reads them from the right folder
 - that a saved summary is recognized, and that a row under its header is only taken for a month's if it is one
-- that a second, different header is recognized, and that no row is taken for one
+- that a second, different header is recognized, and that no other line is taken for one
 - splitting a line that has quotes, and rounding a number of more than three places
 - which flaw a damaged line is given, which rows are reported as conflicts, and that no good row is listed as a problem
 - the order of outages, that each is listed once and touches the audit's months, and their unlogged hours
