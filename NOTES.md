@@ -9,6 +9,9 @@
 6. Only the two folders are read, and only the summary path is written.
 7. A line that isn't a header costs only itself, and no row below a different header is read.
 8. An hour never counts as running if a row shows the rectifier off, with or without its volts, or if all its currents are too high to believe.
+9. A month is protected exactly when all its records are, and no record is protected if one of its coupons fails.
+10. Repeating a reading, or reordering readings, never changes a coupon's result.
+11. A record's outage hours and drifting hours together never exceed the hours in its month.
 
 ## Other rules
 - Each outage says how many of its hours were unlogged.
@@ -18,14 +21,16 @@
 - Of two log rows for one rectifier and hour, the lower current stands. But if that's steady and the higher one is drifting, readings are paired with the higher. If they differ, the later line is reported as a conflict. Conflicts are only between whole rows.
 - Only a whole row of a listed rectifier can be too high to believe. Its readings are flagged by `off_amps` and `drift_percent` alone, so a `drift_percent` above 900 can leave them steady.
 - A line only lacks its volts if it's good CSV and UTF-8, with a cell for each column. One that's cut short before that cell counts for nothing, even at 0 A.
-- A damaged line that counts for nothing doesn't stop a month from being protected, even if it's an unlisted rectifier's. The summary counts damaged lines, but not conflicts.
+- A damaged line that counts for nothing doesn't stop a month from being protected, even if it's an unlisted rectifier's. Both summaries count damaged lines, but not conflicts.
 - Amps, volts and millivolts are rounded to three places as they're read.
-- Rectifiers' names are compared exactly, apart from spaces around them, in the files and in the audit. If two of an audit's names are then the same, the later target stands.
+- Rectifiers' and coupons' names are compared exactly, apart from spaces around them, in the files and in the audit. If two of an audit's rectifiers then have the same name, the later target stands.
+- A coupon that's named twice among those that must report has one result. One with a blank name always fails, as no reading can have that name.
+- A tolerance below 0 makes an audit invalid, as one above 100 does. Even at 100, a coupon that must report fails if no reading counts.
 - A cell can't hold a line break.
 - A repeat of a file's own header costs only its line even if it runs on from a row that had no line feed, so long as that row has its year and doesn't end with a comma.
 - A later header is recognized even if it isn't good CSV or UTF-8. Single quotes and a byte-order mark in it are ignored, and so are all its double quotes if one is never closed.
-- A reading that's uploaded twice is listed, and counted, twice.
+- A reading that's uploaded twice is listed twice, and is twice among the monthly summary's `readings`. It counts once toward its coupon's result.
 - A symbolic link is read if it leads to a file inside its folder. Any other link, and a pipe or a device, fails the whole call.
-- A file in either folder that holds a summary and nothing else is passed over, so the summary may be saved among the logs. If anything was added to it, each of its lines is reported as unreadable.
-- Each row of the summary is one line, so a line break in a rectifier's name is written as a space.
+- A file in either folder that holds one summary, of either kind, and nothing else is passed over, so a summary may be saved among the logs. If anything was added to it, each of its lines is reported as unreadable.
+- Each row of a summary is one line, so a line break in a rectifier's or a coupon's name is written as a space.
 - Times in reasons are in UTC, whatever the pipeline's clock.
