@@ -14,6 +14,7 @@ import ./src/logs { Logs }
 import ./src/months
 import ./src/outages
 import ./src/readings
+import ./src/records
 import ./src/report
 import ./src/summary
 
@@ -24,6 +25,7 @@ pub type UtcOffset = calendar.UtcOffset
 
 pub type Report = report.Report
 pub type Month = months.Month
+pub type Record = records.Record
 pub type Reason = months.Reason
 pub type Outage = outages.Outage
 

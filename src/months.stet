@@ -17,7 +17,7 @@ pub data Month {
 }
 
 pub type Reason =
-  // Why a month is protected. The number is the length of its longest outage, in hours.
+  // Why a month or a record is protected. The number is the length of its longest outage, in hours.
   | no_outage
   | outages_within_allowance(Int)
   // Why it isn't.
@@ -87,19 +87,19 @@ pub fn judge(audit: Audit, logs: Logs, all_outages: [Outage], month: YearMonth) 
   }
 }
 
-fn objection_to(outage: Outage, allowed_hours: Size) -> Reason? {
+pub fn objection_to(outage: Outage, allowed_hours: Size) -> Reason? {
   if outage.hours() > allowed_hours { return :outage_too_long(outage) }
   if not outage.is_length_known() { return :outage_of_unknown_length(outage) }
   none
 }
 
-fn approval_of(outages: [Outage]) -> Reason {
+pub fn approval_of(outages: [Outage]) -> Reason {
   longest = outages.map(outage => outage.hours()).max() else return :no_outage
   :outages_within_allowance(longest)
 }
 
 // If these were passed over, leaving a dead rectifier out of the audit would protect the month.
-fn unlisted_rectifiers(audit: Audit, logs: Logs, span: Span) -> List<Text> {
+pub fn unlisted_rectifiers(audit: Audit, logs: Logs, span: Span) -> List<Text> {
   claim result.is_empty() == not has_unlisted_rectifier(audit, logs, span)
 
   var names = List<Text>()
@@ -111,7 +111,7 @@ fn unlisted_rectifiers(audit: Audit, logs: Logs, span: Span) -> List<Text> {
 }
 
 // An hour counts once, however many rectifiers were out in it.
-fn count_outage_hours(outages: [Outage], span: Span) -> Int {
+pub fn count_outage_hours(outages: [Outage], span: Span) -> Int {
   claim 0 <= result <= span.hours()
   claim result == hours_covered(outages, span)
 

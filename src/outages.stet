@@ -44,6 +44,14 @@ pub spec fn was_running(audit: Audit, rectifier: Str, history: History, hour: Ho
     and not audit.is_too_high(rectifier, extremes.lowest.amps)
 }
 
+pub fn is_running(audit: Audit, logs: Logs, rectifier: Str, hour: Hour) -> Bool {
+  claim result == was_running(audit, rectifier, logs.history(rectifier), hour)
+
+  extremes = logs.extremes(rectifier, hour) else return false
+  is_off = audit.is_off(extremes.lowest.amps) or logs.off_without_volts(rectifier, hour) is not none
+  not is_off and not audit.is_too_high(rectifier, extremes.lowest.amps)
+}
+
 pub spec fn was_out(audit: Audit, rectifier: Str, history: History, stretch: Span) -> Bool {
   every hour: Hour {
     if stretch.has(hour) { not was_running(audit, rectifier, history, hour) }

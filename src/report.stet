@@ -6,11 +6,15 @@ import ./logs { History, LogProblem, Logs }
 import ./months { Month }
 import ./outages { Outage }
 import ./readings { Entry }
+import ./records { Record }
 
 pub data Report {
   audit: Audit,
   // One for each month of the audit, in order.
   months: List<Month>,
+  // One for each of those months and each listed rectifier, and one for each unlisted rectifier
+  // that counts against a month. They're in order of month, and then of name.
+  records: List<Record>,
   // Every outage that touches those months, in order of their starts.
   outages: List<Outage>,
   // Every reading in the monitors' files, whatever its month, in order of file and line.
@@ -42,7 +46,14 @@ pub fn settle(audit: Audit, logs: Logs, take readings: List<Entry>) -> Report {
   found = outages.find_all(audit, logs)
   verdicts = audit.months().map(month => months.judge(audit, logs, found, month))
 
-  Report { audit, months: verdicts, outages: found, readings, log_problems: logs.problems }
+  Report {
+    audit,
+    months: verdicts,
+    records: audit.months().flat_map(month => records.judge_all(audit, logs, found, month)),
+    outages: found,
+    readings,
+    log_problems: logs.problems,
+  }
 }
 
 // Says that the report's months and outages are the ones that the logs give.

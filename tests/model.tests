@@ -1,6 +1,7 @@
 // Compares the package, from files to report, with the slow model in world.tests.
 
-import rectifier { Folders, Month, Outage, Reason, Report }
+import rectifier { Folders, Month, Outage, Reason, Record, Report }
+import time { YearMonth }
 import ./world { Spot, Unit, World }
 
 with rectifier
@@ -40,6 +41,12 @@ fn expect_month(site: World, index: Int, month: Month, outages: [Outage]) {
   expect month.outage_hours
     == hours_from(start, end).count(hour => Unit.all.any(unit => site.is_out(unit, hour)))
 
+  expect month.reasons == reasons_of(site, index, outages)
+  expect month.is_protected == (month.reasons is [:no_outage | :outages_within_allowance(_)])
+}
+
+fn reasons_of(site: World, month: Int, outages: [Outage]) -> List<Reason> {
+  (start, end) = (site.month_start(month), site.month_start(month + 1))
   var reasons = List<Reason>(), longest = 0
   for outage in outages {
     first = first_hour_of(outage, site)
@@ -52,11 +59,22 @@ fn expect_month(site: World, index: Int, month: Month, outages: [Outage]) {
     }
   }
 
-  if month.is_protected {
-    reasons.push(if longest == 0 { :no_outage } else { :outages_within_allowance(longest) })
-  }
+  if not reasons.is_empty() { return reasons }
+  [if longest == 0 { :no_outage } else { :outages_within_allowance(longest) }]
+}
 
-  expect not month.reasons.is_empty() and month.reasons == reasons
+fn record_of(site: World, month: Int, unit: Unit, outages: [Outage]) -> Record {
+  hours = hours_from(site.month_start(month), site.month_start(month + 1))
+  Record {
+    month: YearMonth.parse(site.month_name(month)) else panic("not a month"),
+    rectifier: unit.name,
+    outage_hours: hours.count(hour => site.is_out(unit, hour)),
+    drifting_hours: hours.count(
+      hour => not site.is_out(unit, hour) and site.state(unit, hour) == :drifting
+    ),
+    is_protected: not site.has_long_outage(unit, month),
+    reasons: reasons_of(site, month, outages.filter(outage => outage.rectifier == unit.name)),
+  }
 }
 
 test "verdicts, outages and log problems agree with the model" (site: World) {
@@ -71,6 +89,9 @@ test "verdicts, outages and log problems agree with the model" (site: World) {
 
   expect report.months.size == site.month_count
   for index, month in report.months { expect_month(site, index, month, report.outages) }
+
+  expect report.records == hours_from(0, site.month_count)
+    .flat_map(month => Unit.all.map(unit => record_of(site, month, unit, report.outages)))
 }
 
 test "each reading has one outcome, which agrees with the model" (
