@@ -313,7 +313,22 @@ pub fn save_summary(report: Report) fails SaveError uses SummaryFile {
   claim succeeds == (SummaryFile.save returned :saved)
   claim never uses files except [SummaryFile.save]
 
-  reason: FsError = match SummaryFile.save(summary_of(report)) {
+  save(summary_of(report))
+}
+
+// Returns the summary by rectifier, as CSV with a row for each record.
+pub fn summary_by_rectifier_of(report: Report) -> Text { summary.text_by_rectifier_of(report) }
+
+// This replaces the monthly summary if that was saved to the same SummaryFile.
+pub fn save_summary_by_rectifier(report: Report) fails SaveError uses SummaryFile {
+  claim succeeds == (SummaryFile.save returned :saved)
+  claim never uses files except [SummaryFile.save]
+
+  save(summary_by_rectifier_of(report))
+}
+
+fn save(contents: Str) fails SaveError {
+  reason: FsError = match SummaryFile.save(contents) {
     :saved => return
     :failed(why) => why
     :timed_out => :busy

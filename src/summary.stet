@@ -1,20 +1,34 @@
-// Writes a report as CSV, with one row for each month.
+// Writes a report as CSV, with one row for each month, or one for each record.
 
 import csv
 import time { YearMonth }
+import ./calendar
+import ./months { Reason }
 import ./report { Report }
 
 const header = "month,verdict,hours,outage_hours,allowed_hours,readings,off_readings,"
   + "drifting_readings,unmatched_readings,unreadable_lines_in_all_files,reasons\n"
+
+const header_by_rectifier = "month,rectifier,verdict,hours,outage_hours,drifting_hours,coupons,"
+  + "failed_coupons,unreadable_lines_in_all_files,reasons\n"
 
 type ReadingCounts { all: Int = 0, off: Int = 0, drifting: Int = 0, unmatched: Int = 0 }
 
 pub fn text_of(report: Report) -> Text {
   claim is_summary_of(result, report)
 
-  // Reasons hold names from the files, which a spreadsheet mustn't run as formulas.
+  header + csv_of(rows_of(report))
+}
+
+pub fn text_by_rectifier_of(report: Report) -> Text {
+  header_by_rectifier + csv_of(rows_by_rectifier_of(report))
+}
+
+fn csv_of(rows: [List<Text>]) -> Text {
+  claim csv.appends_ignoring_quotes(result, "", joined(rows))
+
+  // Cells hold names from the files, which a spreadsheet mustn't run as formulas.
   var writer = csv.Writer.for_people(',', line_ending: :lf)
-  rows = rows_of(report)
   for at, row in rows {
     invariant csv.appends_ignoring_quotes(writer.pending_text(), "", joined(rows[..at]))
 
@@ -25,7 +39,7 @@ pub fn text_of(report: Report) -> Text {
     )
   }
 
-  header + writer.take_text()
+  writer.take_text()
 }
 
 // Says that `text` is the header and then a row for each month, if quoting marks are ignored.
@@ -58,19 +72,13 @@ fn rows_of(report: Report) -> List<List<Text>> {
   claim has_verdicts(result, report)
 
   counts_by_month = count_readings(report)
-
-  // A line that can't be read could belong to any month, so every row owns up to all of them.
-  // Rows that are too high to believe are counted with them.
-  unreadable_lines = report.log_problems.count(
-    problem => problem.kind is :unreadable(_) | :too_high
-  ) + report.readings.count(entry => entry.outcome is :unmatched(:unreadable(_)))
-
+  unreadable_lines = count_unreadable_lines(report)
   var rows = List<List<Text>>()
   for month in report.months {
     counts = counts_by_month.get(month.month) else ReadingCounts {}
     rows.push([
       "{month.month}",
-      if month.is_protected { "protected" } else { "not protected" },
+      verdict_of(month.is_protected),
       "{month.hours}",
       "{month.outage_hours}",
       "{report.audit.allowed_hours}",
@@ -79,21 +87,60 @@ fn rows_of(report: Report) -> List<List<Text>> {
       "{counts.drifting}",
       "{counts.unmatched}",
       "{unreadable_lines}",
-      // A name in the audit may have a line break, and `is_summary` reads a line at a time.
-      month.reasons.map(reason => "{reason}").join("; ").replace("\n", " "),
+      cell_of(month.reasons),
     ])
   }
 
   rows
 }
 
+fn rows_by_rectifier_of(report: Report) -> List<List<Text>> {
+  unreadable_lines = count_unreadable_lines(report)
+  report.records.map(record => [
+    "{record.month}",
+    on_one_line(record.rectifier),
+    verdict_of(record.is_protected),
+    "{calendar.span_of(record.month).hours()}",
+    "{record.outage_hours}",
+    "{record.drifting_hours}",
+    "0",
+    "0",
+    "{unreadable_lines}",
+    cell_of(record.reasons),
+  ])
+}
+
+fn verdict_of(is_protected: Bool) -> Str {
+  if is_protected { "protected" } else { "not protected" }
+}
+
+fn cell_of(reasons: [Reason]) -> Text { on_one_line(reasons.map(reason => "{reason}").join("; ")) }
+
+// A name in the audit may have a line break, and `is_summary` reads a line at a time.
+fn on_one_line(text: Str) -> Text { text.replace("\n", " ") }
+
+// A line that can't be read could belong to any month, so every row owns up to all of them. Rows
+// that are too high to believe are counted with them.
+fn count_unreadable_lines(report: Report) -> Int {
+  report.log_problems.count(problem => problem.kind is :unreadable(_) | :too_high)
+    + report.readings.count(entry => entry.outcome is :unmatched(:unreadable(_)))
+}
+
 // A summary that was saved among the logs mustn't be taken for one on the next run. A file with
 // anything else in it isn't a summary, since passing it over could lose a reading.
 pub fn is_summary(contents: [u8]) -> Bool {
   claim if result {
-    contents.starts_with(header) and every line in contents[header.size..].parts('\n') {
+    (contents.starts_with(header) and every line in contents[header.size..].parts('\n') {
       line.trim().size == 0 or is_month_row(line)
-    }
+    })
+      or (contents.starts_with(header_by_rectifier)
+        and every line in contents[header_by_rectifier.size..].parts('\n') {
+          line.trim().size == 0 or is_record_row(line)
+        })
+  }
+
+  if contents.strip_prefix(header_by_rectifier) is some(rows) {
+    return rows.split('\n').all(row => row.trim().is_empty() or is_record_row(row))
   }
 
   rows = contents.strip_prefix(header) else return false
@@ -101,11 +148,24 @@ pub fn is_summary(contents: [u8]) -> Bool {
 }
 
 fn is_month_row(line: [u8]) -> Bool {
-  text = line.trim().utf8() else return false
-  [cells] = (csv.rows(text, ',') catch _ { return false }) else return false
+  cells = cells_of(line) else return false
   cells.size == header.split(',').count()
     and YearMonth.parse(cells[0]) is not none
     and cells[1] is "protected" | "not protected"
+}
+
+fn is_record_row(line: [u8]) -> Bool {
+  cells = cells_of(line) else return false
+  cells.size == header_by_rectifier.split(',').count()
+    and YearMonth.parse(cells[0]) is not none
+    and cells[2] is "protected" | "not protected"
+    and cells[3..9].all(cell => cell.to_u64() is not none)
+}
+
+fn cells_of(line: [u8]) -> List<Text>? {
+  text = try line.trim().utf8()
+  [cells] = (csv.rows(text, ',') catch _ { return none }) else return none
+  cells
 }
 
 fn count_readings(report: Report) -> Map<YearMonth, ReadingCounts> {

@@ -68,6 +68,19 @@ test "only the summary is written, and the next run doesn't take it for a raw fi
   expect reconcile_site() == report
 }
 
+test "the summary by rectifier is all that its save writes, and isn't taken for a raw file" {
+  name = each("records.csv", "logs/records.csv", "monitors/records.csv")
+  report = reconcile_site()
+  var expected = copy Fs.files
+  expected["site/{name}"] = copy rectifier.summary_by_rectifier_of(report).bytes
+  with SummaryFile = DiskSummary.new(grants.writable("site"), name) {
+    rectifier.save_summary_by_rectifier(report)
+  }
+
+  expect Fs.files == expected
+  expect reconcile_site() == report
+}
+
 test "a save replaces even a raw log" {
   report = reconcile_site()
   save_to("logs/2026/january.csv", report)
