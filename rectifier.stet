@@ -22,6 +22,11 @@ pub type Audit = audit.Audit
 pub type Amps = audit.Amps
 pub type TargetAmps = audit.TargetAmps
 pub type UtcOffset = calendar.UtcOffset
+pub type Criterion = audit.Criterion
+pub type Coupon = audit.Coupon
+pub type Millivolts = audit.Millivolts
+pub type CriterionMillivolts = audit.CriterionMillivolts
+pub type TolerancePercent = audit.TolerancePercent
 
 pub type Report = report.Report
 pub type Month = months.Month
@@ -33,7 +38,6 @@ pub type Entry = readings.Entry
 pub type Outcome = readings.Outcome
 pub type Mismatch = readings.Mismatch
 pub type Reading = readings.Reading
-pub type Millivolts = readings.Millivolts
 pub type Interval = readings.Interval
 pub type Volts = logs.Volts
 pub type State = audit.State

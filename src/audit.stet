@@ -6,6 +6,24 @@ import ./calendar { Span, UtcOffset }
 pub type Amps = Decimal(3)
 pub type TargetAmps = Amps where it > 0
 
+pub type Millivolts = Decimal(3)
+pub type CriterionMillivolts = Millivolts where it < 0
+pub type TolerancePercent = Int where 0 <= it <= 100
+
+// Two rectifiers may each have a coupon of the same name. Coupons are ordered by rectifier first.
+pub data Coupon { rectifier: Text, name: Text }
+Coupon is Ordered
+
+// What coupons are judged by.
+pub data Criterion {
+  // A reading misses if it's less negative than this.
+  millivolts: CriterionMillivolts,
+  // A coupon fails if more than this share of its readings in a month miss.
+  tolerance_percent: TolerancePercent = 0,
+  // Each of these fails in a month in which none of its readings counts.
+  must_report: List<Coupon> = [],
+}
+
 pub data Audit {
   first_month: YearMonth,
   last_month: YearMonth,
@@ -19,7 +37,19 @@ pub data Audit {
   drift_percent: u16 = 10,
   // Months and hours begin by this clock.
   utc_offset: UtcOffset = 0h,
-} where first_month <= last_month, targets.size > 0, off_amps >= 0
+  // Without one, coupons decide nothing.
+  criterion: Criterion? = none,
+}
+  where first_month <= last_month,
+    targets.size > 0,
+    off_amps >= 0,
+    are_rectifiers_listed(criterion, targets)
+
+fn are_rectifiers_listed(criterion: Criterion?, targets: Map<Text, TargetAmps>) -> Bool {
+  some(given) = criterion else return true
+  listed = Set.of(targets.map((name, _) => copy name.trim()))
+  given.must_report.all(coupon => listed.has(coupon.rectifier.trim()))
+}
 
 pub type State = steady | drifting | off
 
@@ -35,7 +65,7 @@ spec fn ordinal_of(month: YearMonth) -> Int { 12 * month.year + month.month }
 
 // The files' names are trimmed as they're read, so the audit's have to be too.
 pub fn Audit.with_trimmed_names(self) -> Audit {
-  claim identical(result, Audit { ..self, targets: result.targets })
+  claim identical(result, Audit { ..self, targets: result.targets, criterion: result.criterion })
   claim every name, _ in @targets { result.targets.has(name.trim()) }
   claim every trimmed, target in result.targets {
     any name, given in @targets { name.trim() == trimmed and given == target }
@@ -43,7 +73,16 @@ pub fn Audit.with_trimmed_names(self) -> Audit {
 
   var targets = Map<Text, TargetAmps>()
   for name, target in @targets { targets[name.trim()] = target }
-  Audit { ..self, targets }
+  Audit { ..self, targets, criterion: @criterion.map(given => given.with_trimmed_names()) }
+}
+
+fn Criterion.with_trimmed_names(self) -> Criterion {
+  must_report = @must_report.map(coupon => Coupon {
+    rectifier: coupon.rectifier.trim(),
+    name: coupon.name.trim(),
+  })
+
+  Criterion { ..self, must_report }
 }
 
 internal fn Audit.period(self) -> Span {

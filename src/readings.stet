@@ -1,11 +1,9 @@
 // Pairs each coupon reading with the hour of its rectifier's log in which it was taken.
 
-import ./audit { Amps, Audit, State, TargetAmps }
+import ./audit { Amps, Audit, Millivolts, State, TargetAmps }
 import ./calendar
 import ./lines { Flaw, Line, Sheet, Source }
 import ./logs { Extremes, Logs, Output, Volts }
-
-pub type Millivolts = Decimal(3)
 
 pub data Reading { coupon: Text, rectifier: Text, time: Moment, potential: Millivolts }
 
