@@ -33,4 +33,5 @@
 - A symbolic link is read if it leads to a file inside its folder. Any other link, and a pipe or a device, fails the whole call.
 - A file in either folder that holds one summary, of either kind, and nothing else is passed over, so a summary may be saved among the logs. If anything was added to it, each of its lines is reported as unreadable.
 - Each row of a summary is one line, so a line break in a rectifier's or a coupon's name is written as a space.
+- A summary's row may have every cell in quotes, as it does when a reason gives a negative potential.
 - Times in reasons are in UTC, whatever the pipeline's clock.

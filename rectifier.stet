@@ -8,6 +8,7 @@ import io
 import system { FsError }
 import ./src/audit
 import ./src/calendar
+import ./src/coupons
 import ./src/evidence { File }
 import ./src/lines
 import ./src/logs { Logs }
@@ -31,6 +32,7 @@ pub type TolerancePercent = audit.TolerancePercent
 pub type Report = report.Report
 pub type Month = months.Month
 pub type Record = records.Record
+pub type CouponResult = coupons.CouponResult
 pub type Reason = months.Reason
 pub type Outage = outages.Outage
 

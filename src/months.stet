@@ -3,6 +3,7 @@
 import time { YearMonth }
 import ./audit { Audit }
 import ./calendar { Hour, Span }
+import ./coupons { CouponResult }
 import ./logs { Logs }
 import ./outages { Outage }
 
@@ -24,6 +25,7 @@ pub type Reason =
   | outage_too_long(Outage)
   | outage_of_unknown_length(Outage)
   | unlisted_rectifier(Text)
+  | coupon_failed(CouponResult)
 
 Reason is Shown {
   fn text(self) -> Text {
@@ -34,6 +36,7 @@ Reason is Shown {
       :outage_too_long(outage) => "{outage}, which is more than allowed"
       :outage_of_unknown_length(outage) => "{outage}, and the logs don't show its whole length"
       :unlisted_rectifier(name) => "{name} has logs, but isn't among the audit's rectifiers"
+      :coupon_failed(failure) => "{failure}"
     }
   }
 }
@@ -66,10 +69,18 @@ spec fn is_covered(outages: [Outage], hour: Int) -> Bool {
   any outage in outages { outage.span.start <= hour < outage.span.end }
 }
 
-// `all_outages` are those of every rectifier, in any month.
-pub fn judge(audit: Audit, logs: Logs, all_outages: [Outage], month: YearMonth) -> Month {
+// `all_outages` are those of every rectifier, in any month, and `results` are this month's.
+pub fn judge(
+  audit: Audit,
+  logs: Logs,
+  all_outages: [Outage],
+  results: [CouponResult],
+  month: YearMonth,
+) -> Month {
   claim result.month == month and result.reasons.size > 0
-  claim result.is_protected == meets_rule(audit, logs, all_outages, calendar.span_of(month))
+  claim result.is_protected
+    == (meets_rule(audit, logs, all_outages, calendar.span_of(month))
+      and every judged in results { not judged.has_failed })
   claim result.is_within_its_hours()
   claim result.outage_hours == hours_covered(all_outages, calendar.span_of(month))
 
@@ -77,6 +88,7 @@ pub fn judge(audit: Audit, logs: Logs, all_outages: [Outage], month: YearMonth) 
   outages = all_outages.filter(outage => outage.span.overlaps(span))
   objections = outages.filter_map(outage => objection_to(outage, audit.allowed_hours))
     + unlisted_rectifiers(audit, logs, span).map(name => Reason.unlisted_rectifier(name))
+    + failures_in(results)
   is_protected = objections.is_empty()
   Month {
     month,
@@ -91,6 +103,10 @@ pub fn objection_to(outage: Outage, allowed_hours: Size) -> Reason? {
   if outage.hours() > allowed_hours { return :outage_too_long(outage) }
   if not outage.is_length_known() { return :outage_of_unknown_length(outage) }
   none
+}
+
+pub fn failures_in(results: [CouponResult]) -> List<Reason> {
+  results.filter(judged => judged.has_failed).map(failure => Reason.coupon_failed(failure))
 }
 
 pub fn approval_of(outages: [Outage]) -> Reason {

@@ -18,7 +18,7 @@ fn judged(month: YearMonth, histories: [(Text, History)]) -> Month {
   gathered = Logs { histories: Map.of_pairs(histories) }
   var asked = sample_audit()
   if gathered.histories.has("R2") { asked.targets["R2"] = 10.0 }
-  judge(asked, gathered, outages.find_all(asked, gathered), month)
+  judge(asked, gathered, outages.find_all(asked, gathered), [], month)
 }
 
 fn Month.said(self) -> List<Text> { @reasons.map(reason => "{reason}") }

@@ -2,6 +2,7 @@
 
 import ./audit { Audit }
 import ./calendar { Span }
+import ./coupons
 import ./logs { History, LogProblem, Logs }
 import ./months { Month }
 import ./outages { Outage }
@@ -44,12 +45,18 @@ pub fn settle(audit: Audit, logs: Logs, take readings: List<Entry>) -> Report {
   claim every month in result.months { month.is_within_its_hours() }
 
   found = outages.find_all(audit, logs)
-  verdicts = audit.months().map(month => months.judge(audit, logs, found, month))
+  counting = coupons.counting_readings(audit, logs, readings)
+  var verdicts = List<Month>(), by_rectifier = List<Record>()
+  for month in audit.months() {
+    results = coupons.results_of(audit, counting.get(month) else [])
+    verdicts.push(months.judge(audit, logs, found, results, month))
+    by_rectifier.append(records.judge_all(audit, logs, found, results, month))
+  }
 
   Report {
     audit,
     months: verdicts,
-    records: audit.months().flat_map(month => records.judge_all(audit, logs, found, month)),
+    records: by_rectifier,
     outages: found,
     readings,
     log_problems: logs.problems,

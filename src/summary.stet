@@ -103,8 +103,8 @@ fn rows_by_rectifier_of(report: Report) -> List<List<Text>> {
     "{calendar.span_of(record.month).hours()}",
     "{record.outage_hours}",
     "{record.drifting_hours}",
-    "0",
-    "0",
+    "{record.coupons.size}",
+    "{record.coupons.count(judged => judged.has_failed)}",
     "{unreadable_lines}",
     cell_of(record.reasons),
   ])

@@ -72,6 +72,7 @@ fn record_of(site: World, month: Int, unit: Unit, outages: [Outage]) -> Record {
     drifting_hours: hours.count(
       hour => not site.is_out(unit, hour) and site.state(unit, hour) == :drifting
     ),
+    coupons: [],
     is_protected: not site.has_long_outage(unit, month),
     reasons: reasons_of(site, month, outages.filter(outage => outage.rectifier == unit.name)),
   }

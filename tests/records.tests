@@ -17,6 +17,7 @@ test "a record has only its own rectifier's outages and drift" {
   expect not report.months[0].is_protected and report.months[0].outage_hours == 30
   expect verdicts_of(report) == [("2026-02 R1", false), ("2026-02 R2", true)]
   expect hours_of(report) == [(18, 0), (20, 100)]
+  expect report.records.all(record => record.coupons.is_empty())
   expect report.records.map(record => said(record.reasons)) == [
     ["R1 was out for 30 hours from 2026-01-31T12:00:00Z, which is more than allowed"],
     ["the longest outage was 20 hours, which is allowed"],
@@ -62,6 +63,7 @@ test "an unlisted rectifier has a record only in the months that it counts again
     rectifier: "R10",
     outage_hours: 0,
     drifting_hours: 0,
+    coupons: [],
     is_protected: false,
     reasons: [:unlisted_rectifier("R10")],
   }
