@@ -11,25 +11,35 @@ cd "$work"
 mkdir src logs monitors
 cp "$package/package.stet" .
 cat > src/main.stet <<'END'
-import acme/rectifier { Audit, DiskFolders, DiskSummary, Folders, SummaryFile }
+import acme/rectifier { Audit, Coupon, Criterion, DiskFolders, DiskSummary, Folders, SummaryFile }
 import grants
 import time { YearMonth }
 
 fn main() {
   [count] = Env.args() else panic("pass the number of rectifiers")
   var targets = Map<Text, rectifier.TargetAmps>()
-  for number in 1..=(count.to_int() else panic("not a number")) { targets["R{number}"] = 10.0 }
+  var must_report = List<Coupon>()
+  for number in 1..=(count.to_int() else panic("not a number")) {
+    targets["R{number}"] = 10.0
+    must_report.push(Coupon { rectifier: "R{number}", name: "C{number}" })
+  }
+
   audit = Audit {
     first_month: YearMonth { year: 2024, month: 1 },
     last_month: YearMonth { year: 2026, month: 12 },
     allowed_hours: 24,
     targets,
+    criterion: Criterion { millivolts: -850.0, must_report },
   }
 
   folders = DiskFolders { logs: grants.readable("logs"), monitors: grants.readable("monitors") }
   report = with Folders = folders { rectifier.reconcile(audit) }
   with SummaryFile = DiskSummary.new(grants.writable("."), "summary.csv") {
     rectifier.save_summary(report)
+  }
+
+  with SummaryFile = DiskSummary.new(grants.writable("."), "records.csv") {
+    rectifier.save_summary_by_rectifier(report)
   }
 
   Console.print("{report.outages.size} {report.readings.size} {report.log_problems.size}")
@@ -43,6 +53,7 @@ stet build src/main.stet -o program
 
 # Each rectifier is off for the first two hours of every day, and R1 for all of 1 March 2025 too,
 # which makes one outage of 26 hours. Each has a reading at half past one and at half past noon.
+# Only R2's of 2 March 2025 miss the criterion.
 python3 - "$rectifiers" <<'END'
 import sys
 from datetime import datetime, timedelta
@@ -56,13 +67,19 @@ for number in range(1, int(sys.argv[1]) + 1):
             is_off = hour.hour < 2 or (number == 1 and stamp.startswith("2025-03-01"))
             log.write(f"R{number},{stamp}:00Z,{0 if is_off else 10.2},24.5\n")
             if hour.hour in (1, 12):
-                monitor.write(f"C{number},R{number},{stamp}:30Z,-900\n")
+                misses = number == 2 and stamp.startswith("2025-03-02")
+                monitor.write(f"C{number},R{number},{stamp}:30Z,{-700 if misses else -900}\n")
 END
 
 [ "$(./program "$rectifiers")" = "$((1096 * rectifiers - 1)) $((2192 * rectifiers)) 0" ]
 [ "$(grep -c ',protected,' summary.csv)" = 35 ]
 grep -q "^2024-02,protected,696,58,24,$((58 * rectifiers)),$((29 * rectifiers)),0,0,0," summary.csv
-grep -q '^2025-03,not protected,744,84,.*R1 was out for 26 hours from 2025-03-01T00' summary.csv
+tr -d '"' < summary.csv |
+  grep -q '^2025-03,not protected,744,84,.*R1 was out for 26 hours from 2025-03-01T00.*; coupon C2 of R2'
+[ "$(grep -c ',protected,' records.csv)" = $((36 * rectifiers - 2)) ]
+grep -q '^2024-02,R2,protected,696,58,0,1,0,0,' records.csv
+grep -q '^2025-03,R1,not protected,744,84,0,1,0,0,' records.csv
+tr -d '"' < records.csv | grep -q '^2025-03,R2,not protected,744,62,0,1,1,0,.* 1 of 31 .* -700.000 mV$'
 
 fails_with() {
   if ./program 1 2> error.log; then echo "expected a failure: $1"; exit 1; fi
