@@ -71,6 +71,19 @@ pub fn Audit.with_trimmed_names(self) -> Audit {
     any name, given in @targets { name.trim() == trimmed and given == target }
   }
 
+  claim (result.criterion is none) == (@criterion is none)
+  claim if @criterion is some(given) and result.criterion is some(trimmed) {
+    trimmed.millivolts == given.millivolts
+      and trimmed.tolerance_percent == given.tolerance_percent
+      and trimmed.must_report.size == given.must_report.size
+      and every at, coupon in given.must_report {
+        trimmed.must_report[at].rectifier == coupon.rectifier.trim()
+          and trimmed.must_report[at].name == coupon.name.trim()
+      }
+  }
+
+  claim result.lists_required_coupons()
+
   var targets = Map<Text, TargetAmps>()
   for name, target in @targets { targets[name.trim()] = target }
   Audit { ..self, targets, criterion: @criterion.map(given => given.with_trimmed_names()) }
@@ -83,6 +96,11 @@ fn Criterion.with_trimmed_names(self) -> Criterion {
   })
 
   Criterion { ..self, must_report }
+}
+
+internal spec fn Audit.lists_required_coupons(self) -> Bool {
+  criterion = @criterion else return true
+  every coupon in criterion.must_report { @targets.has(coupon.rectifier) }
 }
 
 internal fn Audit.period(self) -> Span {

@@ -36,6 +36,12 @@ pub fn counting_readings(
   logs: Logs,
   entries: [Entry],
 ) -> Map<YearMonth, List<Reading>> {
+  claim every month: YearMonth {
+    if audit.criterion is not none {
+      (result.get(month) else []) == counting_in(audit, logs, entries, month)
+    }
+  }
+
   if audit.criterion is none { return Map() }
   entries
     .filter_map(entry => reading_that_counts(audit, logs, entry))
@@ -45,6 +51,8 @@ pub fn counting_readings(
 // Being paired and not flagged as off isn't enough, since an hour of outage can have rows that are
 // too high to believe.
 fn reading_that_counts(audit: Audit, logs: Logs, entry: Entry) -> Reading? {
+  claim result == counting_reading(audit, logs, entry)
+
   :paired(reading, _) = entry.outcome else return none
   hour = calendar.hour_of(reading.time, audit.utc_offset)
   if reading.potential < most_negative { return none }
@@ -53,11 +61,23 @@ fn reading_that_counts(audit: Audit, logs: Logs, entry: Entry) -> Reading? {
 
 // Returns a month's results, by rectifier and name, given the readings that count in it.
 pub fn results_of(audit: Audit, counting: [Reading]) -> List<CouponResult> {
+  claim every judged in result { is_result(judged, audit, counting) }
+  claim every coupon: Coupon {
+    if is_due(coupon, audit, counting) {
+      any judged in result { judged.coupon == coupon }
+    }
+  }
+
   criterion = audit.criterion else return []
   by_coupon = counting.group_by(reading => coupon_of(reading))
+  prove every coupon: Coupon {
+    (by_coupon.get(coupon) else []) == counting.filter(reading => is_of(reading, coupon))
+  }
+
   var coupons = by_coupon.keys() + criterion.must_report
   coupons.sort()
   coupons.dedup()
+  prove every coupon: Coupon { coupons.has(coupon) == is_due(coupon, audit, counting) }
   coupons.map(coupon => result_of(criterion, coupon, by_coupon.get(coupon) else []))
 }
 
@@ -68,6 +88,8 @@ fn coupon_of(reading: Reading) -> Coupon {
 // Of the readings at one moment only the least negative counts, and that misses if any of them
 // does.
 fn result_of(criterion: Criterion, coupon: Coupon, own: [Reading]) -> CouponResult {
+  claim result.coupon == coupon and has_figures_of(result, criterion, own)
+
   counted = count_moments(own)
   missed = count_moments(own.filter(reading => reading.potential > criterion.millivolts))
   CouponResult {
@@ -79,4 +101,142 @@ fn result_of(criterion: Criterion, coupon: Coupon, own: [Reading]) -> CouponResu
   }
 }
 
-fn count_moments(taken: [Reading]) -> Int { Set.of(taken.map(reading => reading.time)).size }
+fn count_moments(taken: [Reading]) -> Int {
+  claim result == moments_of(taken).size
+
+  moments = Set.of(taken.map(reading => reading.time))
+  proof pigeonhole(moments.keys(), moment => moment, moments_of(taken))
+  proof pigeonhole(moments_of(taken), moment => moment, moments.keys())
+  moments.size
+}
+
+// What a coupon's result should be, in the terms that claims use.
+
+spec fn counting_reading(audit: Audit, logs: Logs, entry: Entry) -> Reading? {
+  :paired(reading, _) = entry.outcome else return none
+  hour = calendar.hour_of(reading.time, audit.utc_offset)
+  is_running = outages.was_running(audit, reading.rectifier, logs.history(reading.rectifier), hour)
+  if is_running and reading.potential.units >= -5_000_000 { reading } else { none }
+}
+
+pub spec fn counting_in(audit: Audit, logs: Logs, entries: [Entry], month: YearMonth) -> [Reading] {
+  entries
+    .filter_map(entry => counting_reading(audit, logs, entry))
+    .filter(reading => time.date(reading.time + audit.utc_offset).year_month() == month)
+}
+
+spec fn is_of(reading: Reading, coupon: Coupon) -> Bool {
+  reading.rectifier == coupon.rectifier and reading.coupon == coupon.name
+}
+
+// Says that the coupon should have a result in a month in which these readings count.
+pub spec fn is_due(coupon: Coupon, audit: Audit, counting: [Reading]) -> Bool {
+  audit.criterion is some(criterion)
+    and (criterion.must_report.has(coupon) or any reading in counting { is_of(reading, coupon) })
+}
+
+pub spec fn is_result(judged: CouponResult, audit: Audit, counting: [Reading]) -> Bool {
+  is_due(judged.coupon, audit, counting)
+    and audit.criterion is some(criterion)
+    and has_figures_of(judged, criterion, counting.filter(reading => is_of(reading, judged.coupon)))
+}
+
+spec fn has_figures_of(judged: CouponResult, criterion: Criterion, own: [Reading]) -> Bool {
+  judged.counted == moments_of(own).size
+    and judged.missed == moments_of(misses_in(own, criterion)).size
+    and (every reading in own {
+      judged.least_negative is some(least) and reading.potential <= least
+    })
+    and (if judged.least_negative is some(least) {
+      any reading in own { reading.potential == least }
+    })
+    and judged.has_failed
+      == (own.size == 0 or 100 * judged.missed > criterion.tolerance_percent * judged.counted)
+}
+
+spec fn misses_in(taken: [Reading], criterion: Criterion) -> [Reading] {
+  taken.filter(reading => reading.potential > criterion.millivolts)
+}
+
+// Returns each of the readings' times once.
+spec fn moments_of(taken: [Reading]) -> [Moment] {
+  claim result.all_distinct(moment => moment)
+  claim every reading in taken { result.has(reading.time) }
+  claim every moment in result {
+    any reading in taken { reading.time == moment }
+  }
+
+  last = taken.last() else return []
+  earlier = moments_of(taken[..taken.size - 1])
+  if earlier.has(last.time) { earlier } else { earlier + [last.time] }
+}
+
+spec fn are_same_readings(first: [Reading], second: [Reading]) -> Bool {
+  (every reading in first { second.has(reading) })
+    and every reading in second { first.has(reading) }
+}
+
+// A coupon's result depends only on which readings there are, and not on their order or repeats.
+pub proof fn order_and_repeats_are_ignored(
+  audit: Audit,
+  logs: Logs,
+  month: YearMonth,
+  first: [Entry],
+  second: [Entry],
+  judged: CouponResult,
+  rejudged: CouponResult,
+) {
+  require every entry in first {
+    any other in second { other.outcome == entry.outcome }
+  }
+
+  require every entry in second {
+    any other in first { other.outcome == entry.outcome }
+  }
+
+  spec before = counting_in(audit, logs, first, month)
+  spec after = counting_in(audit, logs, second, month)
+
+  claim is_due(judged.coupon, audit, before) == is_due(judged.coupon, audit, after)
+  claim if is_result(judged, audit, before)
+      and is_result(rejudged, audit, after)
+      and judged.coupon == rejudged.coupon {
+    judged == rejudged
+  }
+
+  counting_readings_are_kept(audit, logs, month, first, second)
+  counting_readings_are_kept(audit, logs, month, second, first)
+  if audit.criterion is some(criterion) {
+    own_before = before.filter(reading => is_of(reading, judged.coupon))
+    own_after = after.filter(reading => is_of(reading, judged.coupon))
+    same_readings_have_as_many_moments(own_before, own_after)
+    same_readings_have_as_many_moments(
+      misses_in(own_before, criterion),
+      misses_in(own_after, criterion),
+    )
+  }
+}
+
+proof fn counting_readings_are_kept(
+  audit: Audit,
+  logs: Logs,
+  month: YearMonth,
+  first: [Entry],
+  second: [Entry],
+) {
+  require every entry in first {
+    any other in second { other.outcome == entry.outcome }
+  }
+
+  claim every reading in counting_in(audit, logs, first, month) {
+    counting_in(audit, logs, second, month).has(reading)
+  }
+}
+
+proof fn same_readings_have_as_many_moments(first: [Reading], second: [Reading]) {
+  require are_same_readings(first, second)
+  claim moments_of(first).size == moments_of(second).size
+
+  pigeonhole(moments_of(first), moment => moment, moments_of(second))
+  pigeonhole(moments_of(second), moment => moment, moments_of(first))
+}
