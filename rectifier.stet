@@ -112,6 +112,22 @@ pub fn reconcile(audit: Audit) -> Report fails ReadError uses Folders {
     every month in result.months { month.is_within_its_hours() }
   }
 
+  claim if succeeds {
+    every record in result.records { record.is_within_its_hours() }
+  }
+
+  // A month is protected exactly when all its records are, and none is if one of its coupons
+  // failed.
+  claim if succeeds {
+    every month in result.months { report.agrees_with(month, result.records) }
+  }
+
+  claim if succeeds {
+    every record in result.records {
+      every judged in record.coupons { not (judged.has_failed and record.is_protected) }
+    }
+  }
+
   claim never uses files except [Folders.list, Folders.read]
 
   // The files show that a protected month had no long outage.
@@ -148,12 +164,13 @@ pub fn reconcile(audit: Audit) -> Report fails ReadError uses Folders {
     }
   }
 
-  // The verdicts, the outages and each reading's outcome follow from the rows in the files.
+  // The verdicts, records and outages, and each reading's outcome, follow from the files' rows.
   claim every files: List<File> {
     if succeeds and folder_holds(:logs, files) {
       any gathered: Logs {
         evidence.is_gathered(gathered, files, asked)
           and report.is_settled_from(result, asked, gathered)
+          and report.has_records_from(result, asked, gathered)
           and every entry in result.readings {
             readings.follows_from(entry.outcome, asked, gathered)
           }

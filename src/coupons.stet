@@ -61,12 +61,7 @@ fn reading_that_counts(audit: Audit, logs: Logs, entry: Entry) -> Reading? {
 
 // Returns a month's results, by rectifier and name, given the readings that count in it.
 pub fn results_of(audit: Audit, counting: [Reading]) -> List<CouponResult> {
-  claim every judged in result { is_result(judged, audit, counting) }
-  claim every coupon: Coupon {
-    if is_due(coupon, audit, counting) {
-      any judged in result { judged.coupon == coupon }
-    }
-  }
+  claim are_results(result, audit, counting)
 
   criterion = audit.criterion else return []
   by_coupon = counting.group_by(reading => coupon_of(reading))
@@ -139,6 +134,56 @@ pub spec fn is_result(judged: CouponResult, audit: Audit, counting: [Reading]) -
   is_due(judged.coupon, audit, counting)
     and audit.criterion is some(criterion)
     and has_figures_of(judged, criterion, counting.filter(reading => is_of(reading, judged.coupon)))
+}
+
+pub spec fn are_results(results: [CouponResult], audit: Audit, counting: [Reading]) -> Bool {
+  (every judged in results { is_result(judged, audit, counting) }) and every coupon: Coupon {
+    if is_due(coupon, audit, counting) {
+      any judged in results { judged.coupon == coupon }
+    }
+  }
+}
+
+// Says that the coupon fails in a month in which these readings count.
+pub spec fn is_failing(coupon: Coupon, audit: Audit, counting: [Reading]) -> Bool {
+  opaque
+  criterion = audit.criterion else return false
+  own = counting.filter(reading => is_of(reading, coupon))
+  if own.size == 0 { return criterion.must_report.has(coupon) }
+  100 * moments_of(misses_in(own, criterion)).size
+    > criterion.tolerance_percent * moments_of(own).size
+}
+
+pub proof fn results_show_failures(results: [CouponResult], audit: Audit, counting: [Reading]) {
+  require are_results(results, audit, counting)
+  claim every judged in results {
+    judged.has_failed == is_failing(judged.coupon, audit, counting)
+  }
+
+  claim every coupon: Coupon {
+    if is_failing(coupon, audit, counting) {
+      any judged in results { judged.coupon == coupon }
+    }
+  }
+}
+
+pub proof fn failing_coupons_are_listed(
+  audit: Audit,
+  logs: Logs,
+  entries: [Entry],
+  month: YearMonth,
+) {
+  require audit.lists_required_coupons()
+  require every entry in entries { readings.follows_from(entry.outcome, audit, logs) }
+  claim every coupon: Coupon {
+    if is_failing(coupon, audit, counting_in(audit, logs, entries, month)) {
+      audit.targets.has(coupon.rectifier)
+    }
+  }
+
+  prove every reading in counting_in(audit, logs, entries, month) {
+    audit.targets.has(reading.rectifier)
+  }
 }
 
 spec fn has_figures_of(judged: CouponResult, criterion: Criterion, own: [Reading]) -> Bool {

@@ -48,10 +48,18 @@ pub spec fn Month.is_within_its_hours(self) -> Bool {
 // The rule, in terms of the outages that were found.
 pub spec fn meets_rule(audit: Audit, logs: Logs, outages: [Outage], month: Span) -> Bool {
   (every outage in outages {
-    if outage.span.overlaps(month) {
-      outage.is_start_known and outage.is_end_known and outage.hours() <= audit.allowed_hours
-    }
+    if outage.span.overlaps(month) { is_allowed(outage, audit) }
   }) and not has_unlisted_rectifier(audit, logs, month)
+}
+
+pub spec fn is_allowed(outage: Outage, audit: Audit) -> Bool {
+  outage.is_start_known and outage.is_end_known and outage.hours() <= audit.allowed_hours
+}
+
+pub spec fn is_unlisted_in(audit: Audit, logs: Logs, rectifier: Str, month: Span) -> Bool {
+  not audit.targets.has(rectifier)
+    and logs.histories.get(rectifier) is some(history)
+    and any hour: Hour { history.has(hour) and month.has(hour) }
 }
 
 spec fn has_unlisted_rectifier(audit: Audit, logs: Logs, month: Span) -> Bool {
@@ -65,7 +73,7 @@ pub spec fn hours_covered(outages: [Outage], month: Span) -> Int {
   range_list(0, month.hours()).count(index => is_covered(outages, month.start + index))
 }
 
-spec fn is_covered(outages: [Outage], hour: Int) -> Bool {
+pub spec fn is_covered(outages: [Outage], hour: Int) -> Bool {
   any outage in outages { outage.span.start <= hour < outage.span.end }
 }
 
@@ -106,6 +114,8 @@ pub fn objection_to(outage: Outage, allowed_hours: Size) -> Reason? {
 }
 
 pub fn failures_in(results: [CouponResult]) -> List<Reason> {
+  claim result.is_empty() == every judged in results { not judged.has_failed }
+
   results.filter(judged => judged.has_failed).map(failure => Reason.coupon_failed(failure))
 }
 
@@ -117,6 +127,7 @@ pub fn approval_of(outages: [Outage]) -> Reason {
 // If these were passed over, leaving a dead rectifier out of the audit would protect the month.
 pub fn unlisted_rectifiers(audit: Audit, logs: Logs, span: Span) -> List<Text> {
   claim result.is_empty() == not has_unlisted_rectifier(audit, logs, span)
+  claim every name: Text { result.has(name) == is_unlisted_in(audit, logs, name, span) }
 
   var names = List<Text>()
   for name, history in logs.histories {

@@ -79,6 +79,17 @@ pub spec fn accounts_for(
   }
 }
 
+// Says that these are the outages of the audit's rectifiers, with none missed or made up.
+pub spec fn are_found(outages: [Outage], audit: Audit, logs: Logs) -> Bool {
+  (every outage in outages {
+    audit.targets.has(outage.rectifier)
+      and was_out(audit, outage.rectifier, logs.history(outage.rectifier), outage.span)
+  })
+    and every rectifier, _ in audit.targets {
+      accounts_for(outages, audit, rectifier, logs.history(rectifier))
+    }
+}
+
 // Says that `start` is right, and that an end is only called unknown if no running hour was logged
 // beyond it.
 pub spec fn is_described_truly(outage: Outage, audit: Audit, history: History) -> Bool {

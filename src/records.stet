@@ -1,12 +1,13 @@
 // Gives each rectifier its own record of a month.
 
 import time { YearMonth }
-import ./audit { Audit, TargetAmps }
+import ./audit { Audit, Coupon, TargetAmps }
 import ./calendar { Hour, Span }
 import ./coupons { CouponResult }
 import ./logs { History, Logs }
 import ./months { Reason }
 import ./outages { Outage }
+import ./readings { Entry, Reading }
 
 pub data Record {
   month: YearMonth,
@@ -30,11 +31,35 @@ pub fn judge_all(
   results: [CouponResult],
   month: YearMonth,
 ) -> List<Record> {
+  claim every record in result {
+    record.month == month
+      and follows_from(
+        record,
+        audit,
+        logs,
+        outages_of(all_outages, record.rectifier, calendar.span_of(month)),
+        results.filter(judged => judged.coupon.rectifier == record.rectifier),
+      )
+  }
+
+  claim every name: Text {
+    is_due(audit, logs, name, month) == any record in result { record.rectifier == name }
+  }
+
   span = calendar.span_of(month)
   outages_by_name =
     all_outages.filter(outage => outage.span.overlaps(span)).group_by(outage => outage.rectifier)
   results_by_name = results.group_by(judged => judged.coupon.rectifier)
   names = audit.targets.keys() + months.unlisted_rectifiers(audit, logs, span)
+  prove every name: Text { names.has(name) == is_due(audit, logs, name, month) }
+  prove every name: Text {
+    (outages_by_name.get(name) else []) == outages_of(all_outages, name, span)
+  }
+
+  prove every name: Text {
+    (results_by_name.get(name) else []) == results.filter(judged => judged.coupon.rectifier == name)
+  }
+
   names.sorted().map(name => {
     own_outages = outages_by_name.get(name) else []
     judge(audit, logs, name, own_outages, results_by_name.get(name) else [], month)
@@ -50,6 +75,9 @@ fn judge(
   own_results: [CouponResult],
   month: YearMonth,
 ) -> Record {
+  claim result.month == month and result.rectifier == rectifier
+  claim follows_from(result, audit, logs, own_outages, own_results)
+
   target = audit.targets.get(rectifier) else return record_of_unlisted(rectifier, month)
   span = calendar.span_of(month)
   objections = own_outages.filter_map(outage => months.objection_to(outage, audit.allowed_hours))
@@ -85,9 +113,16 @@ fn count_drifting_hours(
   target: TargetAmps,
   span: Span,
 ) -> Int {
+  proved require audit.targets.get(rectifier) == target
+  claim result == hours_drifting(audit, logs, rectifier, span)
+
   history = logs.histories.get(rectifier) else return 0
   var count = 0
-  for hour in span.start..span.end {
+  for index in 0..span.hours() {
+    invariant count
+      == range_list(0, index).count(done => was_drifting(audit, logs, rectifier, span.start + done))
+
+    hour = span.start + index
     extremes = history.whole_rows.get(hour) else continue
     is_steady = audit.state_of(target, extremes.lowest.amps) == :steady
       and audit.state_of(target, extremes.highest.amps) == :steady
@@ -95,4 +130,200 @@ fn count_drifting_hours(
   }
 
   count
+}
+
+// What a record should say, in the terms that claims use.
+
+pub spec fn is_due(audit: Audit, logs: Logs, rectifier: Str, month: YearMonth) -> Bool {
+  audit.targets.has(rectifier)
+    or months.is_unlisted_in(audit, logs, rectifier, calendar.span_of(month))
+}
+
+pub spec fn Record.is_within_its_hours(self) -> Bool {
+  0 <= @outage_hours
+    and 0 <= @drifting_hours
+    and @outage_hours + @drifting_hours <= 24 * time.days_in_month(@month.year, @month.month)
+}
+
+spec fn outages_of(all_outages: [Outage], rectifier: Str, month: Span) -> [Outage] {
+  all_outages
+    .filter(outage => outage.span.overlaps(month))
+    .filter(outage => outage.rectifier == rectifier)
+}
+
+spec fn was_running(audit: Audit, logs: Logs, rectifier: Str, hour: Int) -> Bool {
+  Hour.of(hour) is some(logged)
+    and outages.was_running(audit, rectifier, logs.history(rectifier), logged)
+}
+
+spec fn was_drifting(audit: Audit, logs: Logs, rectifier: Str, hour: Int) -> Bool {
+  was_running(audit, logs, rectifier, hour)
+    and Hour.of(hour) is some(logged)
+    and audit.targets.get(rectifier) is some(target)
+    and logs.extremes(rectifier, logged) is some(extremes)
+    and (audit.state_of(target, extremes.lowest.amps) == :drifting
+      or audit.state_of(target, extremes.highest.amps) == :drifting)
+}
+
+spec fn hours_out(audit: Audit, logs: Logs, rectifier: Str, month: Span) -> Int {
+  range_list(0, month.hours())
+    .count(index => not was_running(audit, logs, rectifier, month.start + index))
+}
+
+spec fn hours_drifting(audit: Audit, logs: Logs, rectifier: Str, month: Span) -> Int {
+  range_list(0, month.hours())
+    .count(index => was_drifting(audit, logs, rectifier, month.start + index))
+}
+
+spec fn is_unlisted_record(record: Record) -> Bool {
+  not record.is_protected
+    and record.outage_hours == 0
+    and record.drifting_hours == 0
+    and record.coupons.size == 0
+}
+
+// Says that a record is right, if its rectifier's outages and results are.
+spec fn follows_from(
+  record: Record,
+  audit: Audit,
+  logs: Logs,
+  own_outages: [Outage],
+  own_results: [CouponResult],
+) -> Bool {
+  span = calendar.span_of(record.month)
+  record.reasons.size > 0
+    and if audit.targets.has(record.rectifier) {
+      record.outage_hours == months.hours_covered(own_outages, span)
+        and record.drifting_hours == hours_drifting(audit, logs, record.rectifier, span)
+        and record.coupons == own_results
+        and record.is_protected
+          == ((every outage in own_outages { months.is_allowed(outage, audit) })
+            and every judged in own_results { not judged.has_failed })
+    } else {
+      is_unlisted_record(record)
+    }
+}
+
+// Says that a record is the one that the logs give, along with the readings that count in its
+// month.
+pub spec fn is_settled_from(record: Record, audit: Audit, logs: Logs, counting: [Reading]) -> Bool {
+  opaque
+  span = calendar.span_of(record.month)
+  record.reasons.size > 0
+    and if audit.targets.has(record.rectifier) {
+      record.outage_hours == hours_out(audit, logs, record.rectifier, span)
+        and record.drifting_hours == hours_drifting(audit, logs, record.rectifier, span)
+        and (every judged in record.coupons {
+          judged.coupon.rectifier == record.rectifier and coupons.is_result(judged, audit, counting)
+        })
+        and (every coupon: Coupon {
+          if coupon.rectifier == record.rectifier and coupons.is_due(coupon, audit, counting) {
+            any judged in record.coupons { judged.coupon == coupon }
+          }
+        })
+    } else {
+      is_unlisted_record(record)
+    }
+}
+
+pub spec fn meets_rule(
+  audit: Audit,
+  all_outages: [Outage],
+  counting: [Reading],
+  rectifier: Str,
+  month: Span,
+) -> Bool {
+  audit.targets.has(rectifier)
+    and (every outage in all_outages {
+      if outage.rectifier == rectifier and outage.span.overlaps(month) {
+        months.is_allowed(outage, audit)
+      }
+    })
+    and every coupon: Coupon {
+      if coupon.rectifier == rectifier { not coupons.is_failing(coupon, audit, counting) }
+    }
+}
+
+pub spec fn Record.is_sound(self) -> Bool {
+  @is_within_its_hours() and every judged in @coupons { not (judged.has_failed and @is_protected) }
+}
+
+pub proof fn judged_record_is_settled(
+  record: Record,
+  audit: Audit,
+  logs: Logs,
+  all_outages: [Outage],
+  results: [CouponResult],
+  counting: [Reading],
+) {
+  spec span = calendar.span_of(record.month)
+  spec own_outages = outages_of(all_outages, record.rectifier, span)
+
+  require audit.period().covers(span)
+  require outages.are_found(all_outages, audit, logs)
+  require coupons.are_results(results, audit, counting)
+  require follows_from(
+    record,
+    audit,
+    logs,
+    own_outages,
+    results.filter(judged => judged.coupon.rectifier == record.rectifier),
+  )
+
+  claim is_settled_from(record, audit, logs, counting)
+  claim record.is_protected == meets_rule(audit, all_outages, counting, record.rectifier, span)
+  claim record.is_sound()
+
+  coupons.results_show_failures(results, audit, counting)
+  if audit.targets.has(record.rectifier) {
+    outages_cover_idle_hours(audit, logs, all_outages, record.rectifier, span)
+    counts_overlap(
+      range_list(0, span.hours()),
+      index => not was_running(audit, logs, record.rectifier, span.start + index),
+      index => was_drifting(audit, logs, record.rectifier, span.start + index),
+    )
+  }
+}
+
+proof fn outages_cover_idle_hours(
+  audit: Audit,
+  logs: Logs,
+  all_outages: [Outage],
+  rectifier: Text,
+  month: Span,
+) {
+  spec own = outages_of(all_outages, rectifier, month)
+
+  require audit.period().covers(month), audit.targets.has(rectifier)
+  require outages.are_found(all_outages, audit, logs)
+
+  claim months.hours_covered(own, month) == hours_out(audit, logs, rectifier, month)
+
+  prove every index in 0..month.hours() {
+    months.is_covered(own, month.start + index)
+      == not was_running(audit, logs, rectifier, month.start + index)
+  } by {
+    hour = Hour(month.start + index)
+    prove was_running(audit, logs, rectifier, hour)
+      or outages.was_out(audit, rectifier, logs.history(rectifier), Span {
+        start: hour,
+        end: hour + 1,
+      })
+  }
+
+  count_same(
+    range_list(0, month.hours()),
+    index => months.is_covered(own, month.start + index),
+    index => not was_running(audit, logs, rectifier, month.start + index),
+  )
+}
+
+// A drifting hour is a running one in which a reading is flagged as drifting.
+pub proof fn drift_agrees_with_flags(audit: Audit, logs: Logs, entry: Entry) {
+  require readings.follows_from(entry.outcome, audit, logs)
+  claim if entry.outcome is :paired(reading, interval) {
+    hour = calendar.hour_of(reading.time, audit.utc_offset)
+    was_drifting(audit, logs, reading.rectifier, hour)
+      == (was_running(audit, logs, reading.rectifier, hour) and interval.state == :drifting)
+  }
 }

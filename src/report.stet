@@ -1,6 +1,7 @@
 // The settled record of an audit.
 
-import ./audit { Audit }
+import time { YearMonth }
+import ./audit { Audit, Coupon }
 import ./calendar { Span }
 import ./coupons
 import ./logs { History, LogProblem, Logs }
@@ -24,8 +25,10 @@ pub data Report {
 }
 
 pub fn settle(audit: Audit, logs: Logs, take readings: List<Entry>) -> Report {
+  proved require audit.lists_required_coupons(), are_paired_with(readings, audit, logs)
   claim result.readings == old readings and result.log_problems == logs.problems
   claim is_settled_from(result, audit, logs)
+  claim has_records_from(result, audit, logs)
 
   // The harm, in terms of the logs alone: no rectifier went without current for more than the
   // allowed hours in a stretch that touches a protected month, wherever that began or ended.
@@ -43,14 +46,44 @@ pub fn settle(audit: Audit, logs: Logs, take readings: List<Entry>) -> Report {
   }
 
   claim every month in result.months { month.is_within_its_hours() }
+  claim every record in result.records { record.is_sound() }
+  claim every month in result.months { agrees_with(month, result.records) }
 
   found = outages.find_all(audit, logs)
   counting = coupons.counting_readings(audit, logs, readings)
   var verdicts = List<Month>(), by_rectifier = List<Record>()
-  for month in audit.months() {
+  all_months = audit.months()
+  for at, month in all_months {
+    invariant verdicts.size == at and every done, verdict in verdicts {
+      verdict.month == all_months[done] and is_month_settled(verdict, audit, logs, found, readings)
+    }
+
+    invariant every record in by_rectifier {
+      is_record_settled(record, audit, logs, found, readings)
+    }
+
+    invariant every done in 0..at { has_records_for(by_rectifier, audit, logs, all_months[done]) }
+
     results = coupons.results_of(audit, counting.get(month) else [])
-    verdicts.push(months.judge(audit, logs, found, results, month))
-    by_rectifier.append(records.judge_all(audit, logs, found, results, month))
+    verdict = months.judge(audit, logs, found, results, month)
+    own_records = records.judge_all(audit, logs, found, results, month)
+
+    spec counted = coupons.counting_in(audit, logs, readings, month)
+    prove coupons.are_results(results, audit, counted)
+    proof coupons.results_show_failures(results, audit, counted)
+    prove is_month_settled(verdict, audit, logs, found, readings)
+    prove every record in own_records {
+      is_record_settled(record, audit, logs, found, readings)
+    } by {
+      records.judged_record_is_settled(record, audit, logs, found, results, counted)
+    }
+
+    verdicts.push(verdict)
+    by_rectifier.append(own_records)
+  }
+
+  prove every verdict in verdicts { agrees_with(verdict, by_rectifier) } by {
+    month_agrees_with_records(verdict, by_rectifier, audit, logs, found, readings)
   }
 
   Report {
@@ -76,11 +109,84 @@ pub spec fn is_settled_from(report: Report, audit: Audit, logs: Logs) -> Bool {
       outages.accounts_for(report.outages, audit, rectifier, logs.history(rectifier))
     })
     and every month in report.months {
-      month.outage_hours == months.hours_covered(report.outages, calendar.span_of(month.month))
-        and month.reasons.size > 0
-        and month.is_protected
-          == months.meets_rule(audit, logs, report.outages, calendar.span_of(month.month))
+      is_month_settled(month, audit, logs, report.outages, report.readings)
     }
+}
+
+spec fn is_month_settled(
+  month: Month,
+  audit: Audit,
+  logs: Logs,
+  found: [Outage],
+  entries: [Entry],
+) -> Bool {
+  span = calendar.span_of(month.month)
+  counting = coupons.counting_in(audit, logs, entries, month.month)
+  month.is_within_its_hours()
+    and month.outage_hours == months.hours_covered(found, span)
+    and month.reasons.size > 0
+    and month.is_protected
+      == (months.meets_rule(audit, logs, found, span)
+        and every coupon: Coupon { not coupons.is_failing(coupon, audit, counting) })
+}
+
+// Says that the report's records are the ones that the logs and its readings give.
+pub spec fn has_records_from(report: Report, audit: Audit, logs: Logs) -> Bool {
+  (every record in report.records {
+    is_record_settled(record, audit, logs, report.outages, report.readings)
+  }) and every month in report.months { has_records_for(report.records, audit, logs, month.month) }
+}
+
+spec fn is_record_settled(
+  record: Record,
+  audit: Audit,
+  logs: Logs,
+  found: [Outage],
+  entries: [Entry],
+) -> Bool {
+  span = calendar.span_of(record.month)
+  counting = coupons.counting_in(audit, logs, entries, record.month)
+  audit.period().covers(span)
+    and record.is_sound()
+    and records.is_due(audit, logs, record.rectifier, record.month)
+    and records.is_settled_from(record, audit, logs, counting)
+    and record.is_protected == records.meets_rule(audit, found, counting, record.rectifier, span)
+}
+
+spec fn has_records_for(all_records: [Record], audit: Audit, logs: Logs, month: YearMonth) -> Bool {
+  every name: Text {
+    if records.is_due(audit, logs, name, month) {
+      any record in all_records { record.month == month and record.rectifier == name }
+    }
+  }
+}
+
+pub spec fn agrees_with(month: Month, all_records: [Record]) -> Bool {
+  month.is_protected == every record in all_records {
+    if record.month == month.month { record.is_protected }
+  }
+}
+
+spec fn are_paired_with(entries: [Entry], audit: Audit, logs: Logs) -> Bool {
+  every entry in entries { readings.follows_from(entry.outcome, audit, logs) }
+}
+
+proof fn month_agrees_with_records(
+  month: Month,
+  all_records: [Record],
+  audit: Audit,
+  logs: Logs,
+  found: [Outage],
+  entries: [Entry],
+) {
+  require audit.lists_required_coupons(), are_paired_with(entries, audit, logs)
+  require every outage in found { audit.targets.has(outage.rectifier) }
+  require is_month_settled(month, audit, logs, found, entries)
+  require every record in all_records { is_record_settled(record, audit, logs, found, entries) }
+  require has_records_for(all_records, audit, logs, month.month)
+  claim agrees_with(month, all_records)
+
+  coupons.failing_coupons_are_listed(audit, logs, entries, month.month)
 }
 
 pub spec fn is_never_out_too_long(
