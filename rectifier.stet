@@ -340,10 +340,15 @@ pub fn save_summary(report: Report) fails SaveError uses SummaryFile {
 }
 
 // Returns the summary by rectifier, as CSV with a row for each record.
-pub fn summary_by_rectifier_of(report: Report) -> Text { summary.text_by_rectifier_of(report) }
+pub fn summary_by_rectifier_of(report: Report) -> Text {
+  claim summary.is_summary_by_rectifier_of(result, report)
+
+  summary.text_by_rectifier_of(report)
+}
 
 // This replaces the monthly summary if that was saved to the same SummaryFile.
 pub fn save_summary_by_rectifier(report: Report) fails SaveError uses SummaryFile {
+  claim before SummaryFile.save(contents) { summary.is_summary_by_rectifier_of(contents, report) }
   claim succeeds == (SummaryFile.save returned :saved)
   claim never uses files except [SummaryFile.save]
 

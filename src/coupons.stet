@@ -167,6 +167,16 @@ pub proof fn results_show_failures(results: [CouponResult], audit: Audit, counti
   }
 }
 
+// With no tolerance, a single miss is enough.
+pub proof fn one_miss_fails(audit: Audit, counting: [Reading], reading: Reading) {
+  require counting.has(reading)
+  claim if audit.criterion is some(criterion)
+      and criterion.tolerance_percent == 0
+      and reading.potential > criterion.millivolts {
+    is_failing(Coupon { rectifier: reading.rectifier, name: reading.coupon }, audit, counting)
+  }
+}
+
 pub proof fn failing_coupons_are_listed(
   audit: Audit,
   logs: Logs,

@@ -201,3 +201,78 @@ pub spec fn is_never_out_too_long(
     }
   }
 }
+
+// The harm, for one rectifier: its record is protected although it went without current for too
+// long, or although a coupon read badly while it ran and nothing was to be tolerated.
+pub proof fn protected_record_hides_nothing(
+  report: Report,
+  audit: Audit,
+  logs: Logs,
+  record: Record,
+) {
+  spec history = logs.history(record.rectifier)
+  spec span = calendar.span_of(record.month)
+
+  require is_settled_from(report, audit, logs), has_records_from(report, audit, logs)
+  require report.records.has(record), record.is_protected
+
+  claim is_never_out_too_long(audit, record.rectifier, history, span)
+  claim every entry in report.readings {
+    if audit.criterion is some(criterion)
+        and criterion.tolerance_percent == 0
+        and entry.outcome is :paired(reading, _)
+        and reading.rectifier == record.rectifier
+        and span.has(calendar.hour_of(reading.time, audit.utc_offset))
+        and outages.was_running(
+          audit,
+          record.rectifier,
+          history,
+          calendar.hour_of(reading.time, audit.utc_offset),
+        ) {
+      reading.potential <= criterion.millivolts or reading.potential.units < -5_000_000
+    }
+  }
+
+  counting = coupons.counting_in(audit, logs, report.readings, record.month)
+  prove records.meets_rule(audit, report.outages, counting, record.rectifier, span)
+  allowed_outages_are_short(audit, record.rectifier, history, report.outages, span)
+  prove every reading in counting {
+    if audit.criterion is some(criterion)
+        and criterion.tolerance_percent == 0
+        and reading.rectifier == record.rectifier {
+      reading.potential <= criterion.millivolts
+    }
+  } by {
+    coupons.one_miss_fails(audit, counting, reading)
+  }
+}
+
+proof fn allowed_outages_are_short(
+  audit: Audit,
+  rectifier: Text,
+  history: History,
+  found: [Outage],
+  month: Span,
+) {
+  require audit.period().covers(month), outages.accounts_for(found, audit, rectifier, history)
+  require every outage in found {
+    if outage.rectifier == rectifier and outage.span.overlaps(month) {
+      months.is_allowed(outage, audit)
+    }
+  }
+
+  claim is_never_out_too_long(audit, rectifier, history, month)
+
+  prove every stretch: Span {
+    if stretch.overlaps(month) and outages.was_out(audit, rectifier, history, stretch) {
+      stretch.hours() <= audit.allowed_hours
+    }
+  } by {
+    hour = max(stretch.start, month.start)
+    prove any outage in found {
+      outage.rectifier == rectifier
+        and outage.span.has(hour)
+        and (outage.hours() >= stretch.hours() or not outage.is_length_known())
+    }
+  }
+}

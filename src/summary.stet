@@ -21,6 +21,8 @@ pub fn text_of(report: Report) -> Text {
 }
 
 pub fn text_by_rectifier_of(report: Report) -> Text {
+  claim is_summary_by_rectifier_of(result, report)
+
   header_by_rectifier + csv_of(rows_by_rectifier_of(report))
 }
 
@@ -50,6 +52,14 @@ pub spec fn is_summary_of(text: [u8], report: Report) -> Bool {
     and csv.appends_ignoring_quotes(text[header.size..], "", joined(rows))
 }
 
+// Says the same of the summary by rectifier, with a row for each record.
+pub spec fn is_summary_by_rectifier_of(text: [u8], report: Report) -> Bool {
+  rows = rows_by_rectifier_of(report)
+  has_records(rows, report)
+    and text.starts_with(header_by_rectifier)
+    and csv.appends_ignoring_quotes(text[header_by_rectifier.size..], "", joined(rows))
+}
+
 proof fn quotes_are_ignored_piecewise(first: [u8], second: [u8]) {
   claim csv.appends_ignoring_quotes(first + second, first, second)
 }
@@ -65,6 +75,17 @@ spec fn has_verdicts(rows: [List<Text>], report: Report) -> Bool {
       and rows[at][1] == (if month.is_protected { "protected" } else { "not protected" })
       and rows[at][2] == "{month.hours}"
       and rows[at][3] == "{month.outage_hours}"
+  }
+}
+
+spec fn has_records(rows: [List<Text>], report: Report) -> Bool {
+  rows.size == report.records.size and every at, record in report.records {
+    rows[at].size == 10
+      and rows[at][0] == "{record.month}"
+      and rows[at][1] == on_one_line(record.rectifier)
+      and rows[at][2] == (if record.is_protected { "protected" } else { "not protected" })
+      and rows[at][4] == "{record.outage_hours}"
+      and rows[at][5] == "{record.drifting_hours}"
   }
 }
 
@@ -95,6 +116,8 @@ fn rows_of(report: Report) -> List<List<Text>> {
 }
 
 fn rows_by_rectifier_of(report: Report) -> List<List<Text>> {
+  claim has_records(result, report)
+
   unreadable_lines = count_unreadable_lines(report)
   report.records.map(record => [
     "{record.month}",
