@@ -190,10 +190,6 @@ pub proof fn failing_coupons_are_listed(
       audit.targets.has(coupon.rectifier)
     }
   }
-
-  prove every reading in counting_in(audit, logs, entries, month) {
-    audit.targets.has(reading.rectifier)
-  }
 }
 
 spec fn has_figures_of(judged: CouponResult, criterion: Criterion, own: [Reading]) -> Bool {

@@ -310,12 +310,6 @@ proof fn outages_cover_idle_hours(
         end: hour + 1,
       })
   }
-
-  count_same(
-    range_list(0, month.hours()),
-    index => months.is_covered(own, month.start + index),
-    index => not was_running(audit, logs, rectifier, month.start + index),
-  )
 }
 
 // A drifting hour is a running one in which a reading is flagged as drifting.

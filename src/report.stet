@@ -262,17 +262,4 @@ proof fn allowed_outages_are_short(
   }
 
   claim is_never_out_too_long(audit, rectifier, history, month)
-
-  prove every stretch: Span {
-    if stretch.overlaps(month) and outages.was_out(audit, rectifier, history, stretch) {
-      stretch.hours() <= audit.allowed_hours
-    }
-  } by {
-    hour = max(stretch.start, month.start)
-    prove any outage in found {
-      outage.rectifier == rectifier
-        and outage.span.has(hour)
-        and (outage.hours() >= stretch.hours() or not outage.is_length_known())
-    }
-  }
 }
