@@ -167,3 +167,11 @@ test "a coupon's name can't become a formula, or break a summary's row" {
   Folders.monitors["summary.csv"] = text
   expect rectifier.reconcile(audit) == report
 }
+
+test "a reading at either end of the calendar counts in no month of the audit" {
+  time = each("0000-01-01T00:00Z", "9999-12-31T23:59:59Z")
+  Folders.logs["a.csv"] = "rectifier,time,amps,volts\nR1,{time},10,24"
+  Folders.upload("C1", "R1", time, 9223372036854775.807)
+  report = rectifier.reconcile(Audit { ..audit_with(), utc_offset: each(-23h, 23h) })
+  expect report.readings[0].outcome is :paired(_, _) and figures_of(report).is_empty()
+}
