@@ -1,6 +1,6 @@
 # rectifier
 
-A Stet package that settles a pipeline's monthly cathodic protection record from rectifier logs and remote monitor files. It pairs each coupon reading with its rectifier's current, flags those taken while it was off or drifting, lists outages, and gives each month a verdict with reasons.
+A Stet package that settles a pipeline's monthly cathodic protection record from rectifier logs and remote monitor files. It pairs each coupon reading with its rectifier's current, flags those taken while it was off or drifting, lists outages, and gives each month, and each rectifier's record of it, a verdict with reasons.
 
 ## Using it
 Add it with `stet add DIR acme/rectifier`, and write `may use files` below its entry in package.stet. That lets it use only the folders that you hand it.
@@ -34,13 +34,50 @@ fn main() {
 }
 ```
 
-A report has `months`, `outages`, `readings` and `log_problems`. Each of its `readings` has a file and line, and is either `:paired(reading, interval)` or `:unmatched(why)`. The summary is CSV with a row for each month, and `summary_of(report)` returns it without saving it.
+A report has `months`, `records`, `outages`, `readings` and `log_problems`. Each of its `readings` has a file and line, and is either `:paired(reading, interval)` or `:unmatched(why)`. The summary is CSV with a row for each month, and `summary_of(report)` returns it without saving it.
 
-**A save replaces whatever file has the name that you gave, even a raw log.**
+The summary by rectifier has a row for each record. `summary_by_rectifier_of(report)` returns it, and `save_summary_by_rectifier(report)` saves it.
+
+**A save replaces whatever file has the name that you gave, even a raw log.** So to keep both summaries, give each a `DiskSummary` with a name of its own.
 
 A rectifier is off at `off_amps` or less (0.1 by default), and drifting when it's further from its target than `drift_percent` (10). An audit may set both. Its `utc_offset` (0h) says when months begin, and doesn't follow summer time.
 
 demo/ has a longer program and sample files. Build it with `stet build demo/main.stet -o tmp/demo`, and run `tmp/demo` from this folder.
+
+## Records and coupons
+There's a record for each month and listed rectifier, in order of month and then name. It has the rectifier's `outage_hours` and `drifting_hours` in that month, its `coupons`' results, a verdict and reasons. A drifting hour is a running one in which a reading would be flagged as drifting, and drift alone decides nothing. An unlisted rectifier has a record only in the months that it counts against. A month is protected exactly when all its records are.
+
+Coupons are only judged if the audit gives a criterion.
+
+```stet
+import acme/rectifier { Audit, Coupon, Criterion }
+
+fn print_records() {
+  criterion = Criterion {
+    millivolts: -850.0,
+    tolerance_percent: 5,  // This is 0 by default.
+    must_report: [Coupon { rectifier: "R1", name: "MP-12" }],  // By default, none must.
+  }
+
+  report = rectifier.reconcile(Audit { ..february_audit(), criterion })
+  for record in report.records {
+    Console.print("{record.month} {record.rectifier} {record.is_protected}")
+    for judged in record.coupons {
+      Console.print("  {judged.coupon.name}: {judged.missed} of {judged.counted} missed")
+    }
+  }
+}
+```
+
+- A coupon is known by its name and its rectifier together.
+- A reading counts in its month, by the audit's clock, if it's paired and its hour is a running one, steady or drifting. One that's more negative than -5000 mV is a monitor's error code, and doesn't count. Of a coupon's readings at the same moment, only the least negative counts.
+- A reading misses if it's less negative than the criterion.
+- A coupon has a result in each month in which a reading of it counts, and in every month if it must report. That has `counted`, `missed`, `least_negative` and `has_failed`.
+- A coupon fails if the share that missed is more than the tolerance, or if it must report and no reading counts. That spoils its record and its month, and its reason comes after any others.
+
+**A coupon that goes silent isn't noticed unless it's in `must_report`.**
+
+The criterion has to be negative, the tolerance at most 100, and the rectifier of each coupon that must report has to be in `targets`. As with an audit's other rules, breaking one is a compile error or a panic, so check values that come from outside first.
 
 ## The files
 Both folders hold CSV in UTF-8, in any number of files and subfolders. Names that begin with a dot are passed over. Columns may come in any order, and other columns are ignored. A time needs `Z` or an offset.
@@ -54,7 +91,7 @@ A log row stands for the clock hour that its time is in. A damaged line is repor
 
 A damaged line of a log counts for nothing, unless its only flaw is blank or unreadable volts and its current is off. Then it's still reported, but its hour is a logged hour of being off, whatever other rows say. A reading in that hour is paired with the lowest current and flagged as off. Its interval's `volts` is none, unless a whole row has that same current.
 
-A row of more than ten times its rectifier's target is too high to believe, as from a stuck meter. It's listed in `log_problems` as `:too_high`, besides any conflict, and the summary counts it with the unreadable lines. An hour with only such rows is an unlogged hour of outage, but readings in it are still paired and flagged. **A meter that's stuck at ten times the target or less is believed.**
+A row of more than ten times its rectifier's target is too high to believe, as from a stuck meter. It's listed in `log_problems` as `:too_high`, besides any conflict, and both summaries count it with the unreadable lines. An hour with only such rows is an unlogged hour of outage, but readings in it are still paired and flagged. **A meter that's stuck at ten times the target or less is believed.**
 
 A file has one header, so if a different one follows, as when files are joined, every line from there on is reported as damaged. A later line is a header when two or more of its cells are each just the name of one of the four columns, ignoring case, spaces and quotes. A full row with a time is never one. Nor is a row of units, which names only amps and volts, in the places that they already have. A repeat of the file's own header costs only itself.
 
@@ -64,8 +101,9 @@ An outage is a run of hours in which a rectifier was off or has no believable lo
 - an outage that touches it is longer than `allowed_hours`, counting its hours in other months
 - the logs don't show where such an outage began or ended, so include the neighboring months' logs
 - a whole log row in it, or a line that's off and only lacks its volts, is for a rectifier that isn't in `targets`
+- a coupon fails in it
 
-A month's `outage_hours` are those in which at least one rectifier was out. Coupon potentials and drift are reported, but don't decide the verdict. NOTES.md has the finer rules.
+A month's `outage_hours` are those in which at least one rectifier was out. A record is judged by the same conditions, for its own rectifier. NOTES.md has the finer rules.
 
 ## Testing without files
 A test that says `with rectifier` gets empty folders, and a summary file, in memory.
@@ -87,7 +125,7 @@ test "an outage that began in January spoils February" with rectifier {
 ## What's proved
 These are proved of `reconcile` whenever it returns a report, starting from the bytes of the files that `Folders` lists. They leave out a file that's passed over as a saved summary.
 - If a month is protected, each listed rectifier ran at some time in every stretch that touches it and is longer than the allowed hours, wherever that began or ended. It only ran in an hour if a whole log row shows current above `off_amps` and at most ten times its target, and no row shows it off or reversed, with or without its volts.
-- Every month of the audit is settled, in order. It's protected exactly when the report's outages and the logs meet none of the three conditions above, and it always has a reason.
+- Every month of the audit is settled, in order. It's protected exactly when the report's outages and readings, and the logs, meet none of the four conditions above, and it always has a reason.
 - Each hour of those months in which a listed rectifier didn't run is in an outage, and no outage includes an hour in which it ran. An outage's `start` is its first hour, and its length is only called unknown if no running hour was logged before it, or none after it.
 - A month's outage hours are exactly its hours that are in some outage, and never more than the hours in that month.
 - Every line of a monitor's file, apart from blank ones and a good header, is in `readings` once, in order of file and line. It has the values in that line's cells, and is only called unreadable if it is.
@@ -95,20 +133,28 @@ These are proved of `reconcile` whenever it returns a report, starting from the 
 - An interval's current and voltage come from one line of the logs. It has no voltage exactly when no whole row of its hour has that current.
 - Every damaged line of a log is in `log_problems`. It counts for no hour, unless it's off and only lacks its volts.
 - Every whole row that's too high to believe is in `log_problems`, with that reason.
+- Each month has a record for each listed rectifier, and for each unlisted one that counts against it, and for no other. A record is protected exactly when its rectifier meets none of the four conditions, and it always has a reason. A month is protected exactly when all its records are.
+- A listed rectifier's record has exactly the month's hours in which it didn't run as its outage hours, and exactly the running hours in which a reading would be flagged as drifting as its drifting hours. Together they never exceed the hours in the month.
+- A record has results for just those of its coupons that should have one, and each has the figures and the verdict that the rules above give. With no criterion, there are none.
+- Repeating or reordering the report's readings changes neither which coupons have results nor what those say.
+- No record is protected if one of its coupons failed, or if its rectifier went without running for longer than the allowed hours in a stretch that touches the month. With no tolerance, nor is it if any reading that counts missed.
 
-These are proved of the summary.
+These are proved of the summaries.
 - What's returned or saved is the header and then a row for each of the report's months, with its verdict, hours and outage hours. That ignores the text's quoting marks.
-- `save_summary` succeeds exactly when the file was reported as saved, and `DiskSummary` saves that text under the name that it was given.
+- The summary by rectifier likewise has a row for each record, with its month, verdict, outage hours and drifting hours.
+- Each save succeeds exactly when the file was reported as saved, and `DiskSummary` saves that text under the name that it was given.
 
-The compiler checks that `reconcile` reaches files only through `Folders`, and `save_summary` only through `SummaryFile`. The handles confine those to the two folders and the summary's name at run time. A save goes through a hidden temporary file beside the summary.
+The compiler checks that `reconcile` reaches files only through `Folders`, and the two saves only through `SummaryFile`. The handles confine those to the two folders and the summary's name at run time. A save goes through a hidden temporary file beside the summary.
 
 The proofs rely on Stet's libraries to read times and numbers, and don't rule out a panic. These are only tested:
 - which files `DiskFolders` lists, and that it reads them from the right folder
-- that a saved summary is recognized, and that a row under its header is only taken for a month's if it is one
+- that a saved summary is recognized, and that a row under its header is only taken for a month's or a record's if it is one
 - that a second, different header is recognized, and that no other line is taken for one
 - splitting a line that has quotes, and rounding a number of more than three places
 - which flaw a damaged line is given, which rows are reported as conflicts, and that no good row is listed as a problem
 - the order of outages, that each is listed once and touches the audit's months, and their unlogged hours
-- which reasons are given, all wording, and the summary's quoting and its other columns
+- the order of records and of their results, and that each is listed once
+- that an invalid criterion is refused, and that a valid one changes nothing else in a report
+- which reasons are given, all wording, and the summaries' quoting and their other columns
 
 Whole reports and summaries are compared with a slow model, over several months, clocks, limits and files. The disk code is run under simulated faults, and on real files, links and pipes.

@@ -244,6 +244,7 @@ pub spec fn meets_rule(
     }
 }
 
+// Says what has to hold of any record, whatever the files say.
 pub spec fn Record.is_sound(self) -> Bool {
   @is_within_its_hours() and every judged in @coupons { not (judged.has_failed and @is_protected) }
 }
