@@ -1,5 +1,8 @@
 # Notes
 
+## Open questions
+- Should a month be protected if no rectifier was in service for some or all of it? Today those hours are nobody's outage, so a gap between retiring one rectifier and installing the next spoils nothing. A month with none in service has no records, and by rule 9 it's protected, with the reason "no outage".
+
 ## Rules that must always hold
 1. A month is never called protected if a single outage in it exceeds the allowed hours, even one that began the month before.
 2. A month's outage hours never add up to more than the hours in that month.
@@ -11,11 +14,15 @@
 8. An hour never counts as running if a row shows the rectifier off, with or without its volts, or if all its currents are too high to believe.
 9. A month is protected exactly when all its records are, and no record is protected if one of its coupons fails.
 10. Repeating a reading, or reordering readings, never changes a coupon's result.
-11. A record's outage hours and drifting hours together never exceed the hours in its month.
+11. A record's outage hours and drifting hours together never exceed its hours in service, or the hours in its month.
+12. No outage includes an hour in which its rectifier was out of service.
+13. One rectifier's dates never change another's record.
+14. An audit with no dates has every rectifier in service in every hour, so it gets the answers that it got before there were dates.
 
 ## Other rules
 - Each outage says how many of its hours were unlogged.
-- A month isn't protected if it isn't over, or if a listed rectifier was installed or retired in it, since the logs don't show that outage's whole length.
+- A month isn't protected if a rectifier's logs begin or end in it, as when it isn't over, since they don't show that outage's whole length. That's unless the audit's dates show where the outage began or ended.
+- Dates only ever shorten an outage. So one that reaches back to the start of both the logs and the audit still has an unknown start if its rectifier's first day is earlier than that, even by a day. The same goes for its end.
 - An unlisted rectifier doesn't count against a month in which it logged nothing, even if it has rows before and after.
 - A log row's hour is by the pipeline's clock, and not from the row's own time. If a logger writes on UTC's hours and the clock is at +05:30, a reading at 09:45Z is paired with the row of 10:00Z. A row that's two seconds early leaves its hour unlogged.
 - Of two log rows for one rectifier and hour, the lower current stands. But if that's steady and the higher one is drifting, readings are paired with the higher. If they differ, the later line is reported as a conflict. Conflicts are only between whole rows.
@@ -23,8 +30,10 @@
 - A line only lacks its volts if it's good CSV and UTF-8, with a cell for each column. One that's cut short before that cell counts for nothing, even at 0 A.
 - A damaged line that counts for nothing doesn't stop a month from being protected, even if it's an unlisted rectifier's. Both summaries count damaged lines, but not conflicts.
 - Amps, volts and millivolts are rounded to three places as they're read.
-- Rectifiers' and coupons' names are compared exactly, apart from spaces around them, in the files and in the audit. If two of an audit's rectifiers then have the same name, the later target stands.
+- Rectifiers' and coupons' names are compared exactly, apart from spaces around them, in the files and in the audit. If two of an audit's rectifiers then have the same name, the later target stands. If dates are given twice for one name, the later entry stands whole, even where it leaves a day out.
 - A coupon that's named twice among those that must report has one result. One with a blank name always fails, as no reading can have that name.
+- A coupon that must report has no result in a month in which its rectifier has no day in service. One day is enough for it to have to report.
+- An unlisted rectifier's record has all the month's hours as its hours in service.
 - A tolerance below 0 makes an audit invalid, as one above 100 does. Even at 100, a coupon that must report fails if no reading counts.
 - A cell can't hold a line break.
 - A repeat of a file's own header costs only its line even if it runs on from a row that had no line feed, so long as that row has its year and doesn't end with a comma.
