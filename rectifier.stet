@@ -17,12 +17,14 @@ import ./src/outages
 import ./src/readings
 import ./src/records
 import ./src/report
+import ./src/service
 import ./src/summary
 
 pub type Audit = audit.Audit
 pub type Amps = audit.Amps
 pub type TargetAmps = audit.TargetAmps
 pub type UtcOffset = calendar.UtcOffset
+pub type Service = service.Service
 pub type Criterion = audit.Criterion
 pub type Coupon = audit.Coupon
 pub type Millivolts = audit.Millivolts

@@ -2,6 +2,7 @@
 
 import time { YearMonth }
 import ./calendar { Span, UtcOffset }
+import ./service { Service }
 
 pub type Amps = Decimal(3)
 pub type TargetAmps = Amps where it > 0
@@ -39,16 +40,29 @@ pub data Audit {
   utc_offset: UtcOffset = 0h,
   // Without one, coupons decide nothing.
   criterion: Criterion? = none,
+  // When rectifiers were installed or retired, by name. The rest are always in service.
+  service: Map<Text, Service> = Map(),
 }
   where first_month <= last_month,
     targets.size > 0,
     off_amps >= 0,
-    are_rectifiers_listed(criterion, targets)
+    are_rectifiers_listed(criterion, targets),
+    are_dated_rectifiers_listed(service, targets)
 
 fn are_rectifiers_listed(criterion: Criterion?, targets: Map<Text, TargetAmps>) -> Bool {
   some(given) = criterion else return true
-  listed = Set.of(targets.map((name, _) => copy name.trim()))
+  listed = trimmed_names_of(targets)
   given.must_report.all(coupon => listed.has(coupon.rectifier.trim()))
+}
+
+fn are_dated_rectifiers_listed(dated: Map<Text, Service>, targets: Map<Text, TargetAmps>) -> Bool {
+  if dated.is_empty() { return true }
+  listed = trimmed_names_of(targets)
+  dated.all((name, _) => listed.has(name.trim()))
+}
+
+fn trimmed_names_of(targets: Map<Text, TargetAmps>) -> Set<Text> {
+  Set.of(targets.map((name, _) => copy name.trim()))
 }
 
 pub type State = steady | drifting | off
@@ -65,10 +79,21 @@ spec fn ordinal_of(month: YearMonth) -> Int { 12 * month.year + month.month }
 
 // The files' names are trimmed as they're read, so the audit's have to be too.
 pub fn Audit.with_trimmed_names(self) -> Audit {
-  claim identical(result, Audit { ..self, targets: result.targets, criterion: result.criterion })
+  claim identical(result, Audit {
+    ..self,
+    targets: result.targets,
+    criterion: result.criterion,
+    service: result.service,
+  })
+
   claim every name, _ in @targets { result.targets.has(name.trim()) }
   claim every trimmed, target in result.targets {
     any name, given in @targets { name.trim() == trimmed and given == target }
+  }
+
+  claim every name, _ in @service { result.service.has(name.trim()) }
+  claim every trimmed, dates in result.service {
+    any name, given in @service { name.trim() == trimmed and given == dates }
   }
 
   claim (result.criterion is none) == (@criterion is none)
@@ -86,7 +111,10 @@ pub fn Audit.with_trimmed_names(self) -> Audit {
 
   var targets = Map<Text, TargetAmps>()
   for name, target in @targets { targets[name.trim()] = target }
-  Audit { ..self, targets, criterion: @criterion.map(given => given.with_trimmed_names()) }
+  var dated = Map<Text, Service>()
+  for name, dates in @service { dated[name.trim()] = dates }
+  criterion = @criterion.map(given => given.with_trimmed_names())
+  Audit { ..self, targets, criterion, service: dated }
 }
 
 fn Criterion.with_trimmed_names(self) -> Criterion {

@@ -1,6 +1,6 @@
 // What the tests of several modules share.
 
-import time { YearMonth }
+import time { Date, YearMonth }
 import ./audit { Amps, Audit }
 import ./calendar
 import ./logs { Extremes, History, Output }
@@ -10,6 +10,8 @@ pub const february = YearMonth { year: 2026, month: 2 }
 pub const march = YearMonth { year: 2026, month: 3 }
 
 pub fn at(text: Str) -> Moment { time.parse(text) else panic("not a time") }
+
+pub fn day(text: Str) -> Date { Date.parse(text) else panic("not a date") }
 
 pub fn sample_audit() -> Audit {
   Audit {
