@@ -135,6 +135,10 @@ internal fn Audit.period(self) -> Span {
   Span { start: calendar.span_of(@first_month).start, end: calendar.span_of(@last_month).end }
 }
 
+internal fn Audit.service_of(self, rectifier: Str) -> Service {
+  @service.get(rectifier) else Service {}
+}
+
 internal fn Audit.is_off(self, amps: Amps) -> Bool { amps <= @off_amps }
 
 // A meter that's stuck at such a current doesn't show that its rectifier ran. A rectifier that

@@ -1,6 +1,6 @@
 // Counts time in the whole hours of the pipeline's clock, which is how rectifiers log it.
 
-import time { YearMonth }
+import time { Date, YearMonth }
 
 // How far the pipeline's clock is ahead of UTC. It's fixed, so every day has 24 hours.
 pub type UtcOffset = Duration where -24h < it < 24h
@@ -35,4 +35,9 @@ pub fn span_of(month: YearMonth) -> Span {
 
   start = 24 * month.first_day().day_number()
   Span { start, end: start + 24 * time.days_in_month(month.year, month.month) }
+}
+
+pub fn span_of_day(day: Date) -> Span {
+  start = 24 * day.day_number()
+  Span { start, end: start + 24 }
 }

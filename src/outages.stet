@@ -1,4 +1,5 @@
-// Finds a rectifier's outages: the stretches in which its logs don't show it running.
+// Finds a rectifier's outages: the stretches of its service in which its logs don't show it
+// running.
 
 import time
 import ./audit { Audit }
@@ -11,8 +12,9 @@ pub type Outage {
   // How many of its hours have no log row, or only rows that are too high to believe. The rest were
   // logged as off.
   pub readonly unlogged_hours: Int,
-  // These are false if no running hour was logged before it, or after it. It may then have begun
-  // earlier than `start`, or lasted longer than `hours()`.
+  // These are false if no running hour was logged before it, or after it, unless its rectifier's
+  // service began or ended with it. It may then have begun earlier than `start`, or lasted longer
+  // than `hours()`.
   pub readonly is_start_known: Bool,
   pub readonly is_end_known: Bool,
   internal span: Span,
@@ -125,8 +127,8 @@ pub fn find_all(audit: Audit, logs: Logs) -> List<Outage> {
   found
 }
 
-// Returns the outages that touch the audit's months, earliest first. Each has its whole length,
-// even where that reaches outside them.
+// Returns the outages that touch the audit's months, earliest first. Each has its whole length in
+// service, even where that reaches outside them.
 fn find(audit: Audit, rectifier: Str, history: History) -> List<Outage> {
   // No outage is missed.
   claim every hour: Hour {
@@ -160,12 +162,14 @@ fn find(audit: Audit, rectifier: Str, history: History) -> List<Outage> {
   off = off_hours(audit, rectifier, history)
   running = running_hours(audit, rectifier, history)
   extent = extend_to(period, history.hours())
-  gaps(running, extent).filter(gap => gap.overlaps(period)).map(gap => Outage {
+  service = audit.service_of(rectifier)
+  in_service = gaps(running, extent).filter_map(gap => service.cut(gap))
+  in_service.filter(gap => gap.overlaps(period)).map(gap => Outage {
     rectifier,
     start: calendar.start_of(gap.start, audit.utc_offset),
     unlogged_hours: gap.hours() - count_within(off, gap),
-    is_start_known: gap.start > extent.start,
-    is_end_known: gap.end < extent.end,
+    is_start_known: gap.start > extent.start or service.start() == gap.start,
+    is_end_known: gap.end < extent.end or service.end() == gap.end,
     span: gap,
   })
 }

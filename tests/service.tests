@@ -1,0 +1,123 @@
+// Rectifiers that are installed or retired. R1 has no dates, and rows go on to the end of 2 May.
+
+import rectifier { Audit, Folders, Report, Service }
+import time { YearMonth }
+import ../src/samples { at, day }
+import ./february { outages_of, verdict_of }
+import ./pipeline { change_rows, on_the_10th, plain_audit, start, verdicts_of }
+
+with rectifier
+
+const april = YearMonth { year: 2026, month: 4 }
+
+fn run(name: Str, first: Str, end: Str = "2026-05-03T00:00:00Z") {
+  Folders.log(name, first, hours: (at(end) - at(first)) / 1h, amps: 10.0)
+}
+
+fn run_r1_and_r2(first: Str, end: Str = "2026-05-03T00:00:00Z") {
+  run("R1", start)
+  run("R2", first, end)
+}
+
+fn dated(dates: Service, name: Str = "R2") -> Audit {
+  Audit { ..plain_audit(), service: Map.of_pairs([(name, dates)]) }
+}
+
+fn installed(first_day: Str) -> Audit { dated(Service { first_day: day(first_day) }) }
+
+fn retired(last_day: Str) -> Audit { dated(Service { last_day: day(last_day) }) }
+
+fn known_ends_of(report: Report) -> List<(Bool, Bool)> {
+  report.outages.map(outage => (outage.is_start_known, outage.is_end_known))
+}
+
+test "the days before a rectifier was installed are no outage" {
+  run_r1_and_r2(on_the_10th("09:00"))
+  report = rectifier.reconcile(dated(Service { first_day: day("2026-02-10") }, each("R2", " R2 ")))
+  expect outages_of(report) == ["R2 was out for 9 hours (9 unlogged) from 2026-02-10T00:00:00Z"]
+  expect known_ends_of(report) == [(true, true)]
+  expect verdict_of(report) == (true, 9) and report.months[0].hours == 672
+
+  expect verdict_of(rectifier.reconcile(plain_audit())) == (false, 225)
+}
+
+test "an outage from the first hour of service may last the allowed hours, and no longer" {
+  (first_row, hours, is_protected) = each(("00:00", 24, true), ("01:00", 25, false))
+  run_r1_and_r2("2026-02-11T{first_row}:00Z")
+  report = rectifier.reconcile(installed("2026-02-10"))
+  expect report.outages.map(outage => outage.hours()) == [hours]
+  expect verdict_of(report) == (is_protected, hours)
+  expect verdicts_of(report) == [("2026-02 R1", true), ("2026-02 R2", is_protected)]
+}
+
+test "the days after a rectifier was retired are no outage, even if its logger goes on" {
+  run_r1_and_r2(start, "2026-03-10T15:00:00Z")
+  goes_on = each(false, true)
+  if goes_on {
+    Folders.log("R2", "2026-03-10T15:00:00Z", hours: 9 + 24 * 51, amps: 0.0)
+  }
+
+  report = rectifier.reconcile(Audit { ..retired("2026-03-10"), last_month: april })
+  unlogged = if goes_on { "" } else { " (9 unlogged)" }
+  expect outages_of(report) == ["R2 was out for 9 hours{unlogged} from 2026-03-10T15:00:00Z"]
+  expect known_ends_of(report) == [(true, true)]
+  expect report.months.map(month => (month.is_protected, month.outage_hours))
+    == [(true, 0), (true, 9), (true, 0)]
+}
+
+test "days in service are by the audit's clock" {
+  run_r1_and_r2(on_the_10th("06:00"), "2026-02-11T06:00:00Z")
+  one_day = dated(Service { first_day: day("2026-02-10"), last_day: day("2026-02-10") })
+  report = rectifier.reconcile(Audit { ..one_day, utc_offset: -6h })
+  expect report.outages.is_empty() and report.records[1].is_protected
+
+  in_utc = rectifier.reconcile(one_day)
+  expect outages_of(in_utc) == ["R2 was out for 6 hours (6 unlogged) from 2026-02-10T00:00:00Z"]
+  expect in_utc.records[1].reasons == [:outages_within_allowance(6)]
+}
+
+test "a first day before the logs and the audit doesn't show where an outage began" {
+  run_r1_and_r2("2026-02-01T05:00:00Z")
+  report = rectifier.reconcile(installed(each("0000-01-01", "2020-06-01", "2026-01-31")))
+  expect outages_of(report)
+    == ["R2 was out for at least 5 hours (5 unlogged) from 2026-02-01T00:00:00Z"]
+  expect known_ends_of(report) == [(false, true)] and verdict_of(report) == (false, 5)
+
+  from_the_1st = rectifier.reconcile(installed("2026-02-01"))
+  expect known_ends_of(from_the_1st) == [(true, true)] and verdict_of(from_the_1st) == (true, 5)
+}
+
+test "a last day after the logs and the audit doesn't show where an outage ended" {
+  run_r1_and_r2(start, "2026-02-28T19:00:00Z")
+  report = rectifier.reconcile(retired(each("2026-03-01", "9999-12-31")))
+  expect known_ends_of(report) == [(true, false)] and verdict_of(report) == (false, 5)
+
+  to_the_28th = rectifier.reconcile(retired("2026-02-28"))
+  expect known_ends_of(to_the_28th) == [(true, true)] and verdict_of(to_the_28th) == (true, 5)
+}
+
+test "an outage's unlogged hours are those of the part that's left" {
+  run_r1_and_r2(start)
+  change_rows("R2", "2026-02-09T10:00:00Z", 10, none)
+  change_rows("R2", "2026-02-09T20:00:00Z", 7, 0.0)
+  change_rows("R2", on_the_10th("03:00"), 2, none)
+  expect outages_of(rectifier.reconcile(installed("2026-02-10")))
+    == ["R2 was out for 5 hours (2 unlogged) from 2026-02-10T00:00:00Z"]
+  expect outages_of(rectifier.reconcile(retired("2026-02-09")))
+    == ["R2 was out for 14 hours (10 unlogged) from 2026-02-09T10:00:00Z"]
+}
+
+test "an outage isn't listed if the part that's left is outside the audit's months" {
+  run_r1_and_r2(start, "2026-01-31T15:00:00Z")
+  run("R2", "2026-03-01T09:00:00Z")
+  report = rectifier.reconcile(each(retired("2026-01-31"), installed("2026-03-01")))
+  expect report.outages.is_empty() and verdict_of(report) == (true, 0)
+}
+
+test "an outage that began in service the month before still counts in full" {
+  run_r1_and_r2("2026-01-20T00:00:00Z", "2026-01-20T01:00:00Z")
+  run("R2", "2026-02-01T01:00:00Z")
+  report = rectifier.reconcile(installed("2026-01-31"))
+  expect outages_of(report) == ["R2 was out for 25 hours (25 unlogged) from 2026-01-31T00:00:00Z"]
+  expect verdict_of(report) == (false, 1)
+}
