@@ -39,7 +39,16 @@ pub fn Outage.hours(self) -> Int {
 
 pub fn Outage.is_length_known(self) -> Bool { @is_start_known and @is_end_known }
 
+// An hour outside a rectifier's service is neither a running one nor an idle one.
 pub spec fn was_running(audit: Audit, rectifier: Str, history: History, hour: Hour) -> Bool {
+  audit.service_of(rectifier).has(hour) and is_logged_running(audit, rectifier, history, hour)
+}
+
+pub spec fn was_idle(audit: Audit, rectifier: Str, history: History, hour: Hour) -> Bool {
+  audit.service_of(rectifier).has(hour) and not is_logged_running(audit, rectifier, history, hour)
+}
+
+pub spec fn is_logged_running(audit: Audit, rectifier: Str, history: History, hour: Hour) -> Bool {
   not history.off_without_volts.has(hour)
     and history.whole_rows.get(hour) is some(extremes)
     and extremes.lowest.amps > audit.off_amps
@@ -49,6 +58,7 @@ pub spec fn was_running(audit: Audit, rectifier: Str, history: History, hour: Ho
 pub fn is_running(audit: Audit, logs: Logs, rectifier: Str, hour: Hour) -> Bool {
   claim result == was_running(audit, rectifier, logs.history(rectifier), hour)
 
+  if not audit.service_of(rectifier).has(hour) { return false }
   extremes = logs.extremes(rectifier, hour) else return false
   is_off = audit.is_off(extremes.lowest.amps) or logs.off_without_volts(rectifier, hour) is not none
   not is_off and not audit.is_too_high(rectifier, extremes.lowest.amps)
@@ -56,12 +66,12 @@ pub fn is_running(audit: Audit, logs: Logs, rectifier: Str, hour: Hour) -> Bool 
 
 pub spec fn was_out(audit: Audit, rectifier: Str, history: History, stretch: Span) -> Bool {
   every hour: Hour {
-    if stretch.has(hour) { not was_running(audit, rectifier, history, hour) }
+    if stretch.has(hour) { was_idle(audit, rectifier, history, hour) }
   }
 }
 
-// Says that in each hour of the audit, a stretch without current shows up as an outage of that
-// rectifier that's at least as long, or whose length is unknown.
+// Says that in each hour of the audit, a stretch of service without current shows up as an outage
+// of that rectifier that's at least as long, or whose length is unknown.
 pub spec fn accounts_for(
   outages: [Outage],
   audit: Audit,

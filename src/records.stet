@@ -12,7 +12,9 @@ import ./readings { Entry, Reading }
 pub data Record {
   month: YearMonth,
   rectifier: Text,
-  // These count only this month's hours, and no hour is in both.
+  // How many of this month's hours it was in service for. Without dates, that's all of them.
+  hours_in_service: Int,
+  // These count only those hours, and no hour is in both.
   outage_hours: Int,
   drifting_hours: Int,
   // In order of name. There are none if the audit has no criterion.
@@ -86,6 +88,7 @@ fn judge(
   Record {
     month,
     rectifier,
+    hours_in_service: audit.service_of(rectifier).hours_in(span),
     outage_hours: months.count_outage_hours(own_outages, span),
     drifting_hours: count_drifting_hours(audit, logs, rectifier, target, span),
     coupons: own_results,
@@ -98,6 +101,7 @@ fn record_of_unlisted(rectifier: Str, month: YearMonth) -> Record {
   Record {
     month,
     rectifier,
+    hours_in_service: calendar.span_of(month).hours(),
     outage_hours: 0,
     drifting_hours: 0,
     coupons: [],

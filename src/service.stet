@@ -18,9 +18,15 @@ internal fn Service.start(self) -> Hour? { @first_day.map(day => calendar.span_o
 // Returns the hour after its last.
 internal fn Service.end(self) -> Hour? { @last_day.map(day => calendar.span_of_day(day).end) }
 
+internal fn Service.has(self, hour: Int) -> Bool {
+  not (@start() is some(start) and hour < start) and not (@end() is some(end) and end <= hour)
+}
+
 // Returns the part of the span that's in service, if there is one.
 internal fn Service.cut(self, span: Span) -> Span? {
   start = max(span.start, @start() else span.start)
   end = min(span.end, @end() else span.end)
   if start < end { Span { start, end } } else { none }
 }
+
+internal fn Service.hours_in(self, span: Span) -> Int { @cut(span)?.hours() else 0 }

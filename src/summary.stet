@@ -2,7 +2,6 @@
 
 import csv
 import time { YearMonth }
-import ./calendar
 import ./months { Reason }
 import ./report { Report }
 
@@ -84,6 +83,7 @@ spec fn has_records(rows: [List<Text>], report: Report) -> Bool {
       and rows[at][0] == "{record.month}"
       and rows[at][1] == on_one_line(record.rectifier)
       and rows[at][2] == (if record.is_protected { "protected" } else { "not protected" })
+      and rows[at][3] == "{record.hours_in_service}"
       and rows[at][4] == "{record.outage_hours}"
       and rows[at][5] == "{record.drifting_hours}"
   }
@@ -123,7 +123,7 @@ fn rows_by_rectifier_of(report: Report) -> List<List<Text>> {
     "{record.month}",
     on_one_line(record.rectifier),
     verdict_of(record.is_protected),
-    "{calendar.span_of(record.month).hours()}",
+    "{record.hours_in_service}",
     "{record.outage_hours}",
     "{record.drifting_hours}",
     "{record.coupons.size}",

@@ -68,6 +68,7 @@ fn record_of(site: World, month: Int, unit: Unit, outages: [Outage]) -> Record {
   Record {
     month: YearMonth.parse(site.month_name(month)) else panic("not a month"),
     rectifier: unit.name,
+    hours_in_service: hours.size,
     outage_hours: hours.count(hour => site.is_out(unit, hour)),
     drifting_hours: hours.count(
       hour => not site.is_out(unit, hour) and site.state(unit, hour) == :drifting

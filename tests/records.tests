@@ -61,6 +61,7 @@ test "an unlisted rectifier has a record only in the months that it counts again
   expect report.records[1] == Record {
     month: february,
     rectifier: "R10",
+    hours_in_service: 672,
     outage_hours: 0,
     drifting_hours: 0,
     coupons: [],

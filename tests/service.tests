@@ -1,14 +1,17 @@
 // Rectifiers that are installed or retired. R1 has no dates, and rows go on to the end of 2 May.
 
-import rectifier { Audit, Folders, Report, Service }
+import csv
+import rectifier { Audit, Coupon, CouponResult, Criterion, Folders, Report, Service }
 import time { YearMonth }
 import ../src/samples { at, day }
 import ./february { outages_of, verdict_of }
-import ./pipeline { change_rows, on_the_10th, plain_audit, start, verdicts_of }
+import ./pipeline { change_rows, hours_of, on_the_10th, plain_audit, start, verdicts_of }
 
 with rectifier
 
 const april = YearMonth { year: 2026, month: 4 }
+
+const c1 = Coupon { rectifier: "R2", name: "C1" }
 
 fn run(name: Str, first: Str, end: Str = "2026-05-03T00:00:00Z") {
   Folders.log(name, first, hours: (at(end) - at(first)) / 1h, amps: 10.0)
@@ -37,6 +40,10 @@ test "the days before a rectifier was installed are no outage" {
   expect outages_of(report) == ["R2 was out for 9 hours (9 unlogged) from 2026-02-10T00:00:00Z"]
   expect known_ends_of(report) == [(true, true)]
   expect verdict_of(report) == (true, 9) and report.months[0].hours == 672
+  expect rectifier.summary_by_rectifier_of(report).lines()[1..] == [
+    "2026-02,R1,protected,672,0,0,0,0,0,no outage",
+    `2026-02,R2,protected,456,9,0,0,0,0,"the longest outage was 9 hours, which is allowed"`,
+  ]
 
   expect verdict_of(rectifier.reconcile(plain_audit())) == (false, 225)
 }
@@ -70,6 +77,7 @@ test "days in service are by the audit's clock" {
   one_day = dated(Service { first_day: day("2026-02-10"), last_day: day("2026-02-10") })
   report = rectifier.reconcile(Audit { ..one_day, utc_offset: -6h })
   expect report.outages.is_empty() and report.records[1].is_protected
+  expect report.records[1].hours_in_service == 24
 
   in_utc = rectifier.reconcile(one_day)
   expect outages_of(in_utc) == ["R2 was out for 6 hours (6 unlogged) from 2026-02-10T00:00:00Z"]
@@ -120,4 +128,37 @@ test "an outage that began in service the month before still counts in full" {
   report = rectifier.reconcile(installed("2026-01-31"))
   expect outages_of(report) == ["R2 was out for 25 hours (25 unlogged) from 2026-01-31T00:00:00Z"]
   expect verdict_of(report) == (false, 1)
+}
+
+test "hours outside its service don't drift, and their readings are flagged but don't count" {
+  run_r1_and_r2("2026-02-08T00:00:00Z")
+  change_rows("R2", "2026-02-08T00:00:00Z", 48, 5.0)
+  Folders.upload("C1", "R2", "2026-02-09T12:00:00Z", -600.0)
+  Folders.upload("C1", "R2", on_the_10th("12:00"), -900.0)
+
+  criterion = Criterion { millivolts: -850.0 }
+  report = rectifier.reconcile(Audit { ..installed("2026-02-10"), criterion })
+  expect report.readings.map(entry => "{entry}") == [
+    "fake.csv:2: C1 was read with R2 drifting at 5.000 A",
+    "fake.csv:3: C1 was read with R2 steady at 10.000 A",
+  ]
+  expect report.readings.map(entry => entry.is_flagged()) == [true, false]
+  expect report.records[1].is_protected and hours_of(report) == [(0, 0), (0, 0)]
+  expect report.records[1].coupons == [
+    CouponResult { coupon: c1, counted: 1, missed: 0, least_negative: -900.0, has_failed: false },
+  ]
+  expect csv.rows(rectifier.summary_of(report), ',')[1][5..9] == ["2", "0", "1", "0"]
+}
+
+test "a log's problems are listed even outside its rectifier's service" {
+  run_r1_and_r2(start)
+  Folders.logs["more.csv"] = """
+    rectifier,time,amps,volts
+    R2,2026-02-05T00:00Z,65535,24
+    R2,2026-02-05T01:00Z,0,
+    """
+
+  report = rectifier.reconcile(installed("2026-02-10"))
+  expect report.log_problems.size == 3 and verdict_of(report) == (true, 0)
+  expect report.log_problems == rectifier.reconcile(plain_audit()).log_problems
 }
