@@ -21,7 +21,8 @@ pub data Criterion {
   millivolts: CriterionMillivolts,
   // A coupon fails if more than this share of its readings in a month miss.
   tolerance_percent: TolerancePercent = 0,
-  // Each of these fails in a month in which none of its readings counts.
+  // Each of these fails in a month in which none of its readings counts, unless its rectifier has
+  // no day in service in it.
   must_report: List<Coupon> = [],
 }
 
@@ -137,6 +138,11 @@ internal fn Audit.period(self) -> Span {
 
 internal fn Audit.service_of(self, rectifier: Str) -> Service {
   @service.get(rectifier) else Service {}
+}
+
+// Returns true if any of the month's days is in the rectifier's service.
+internal fn Audit.is_in_service(self, rectifier: Str, month: YearMonth) -> Bool {
+  @service_of(rectifier).cut(calendar.span_of(month)) is not none
 }
 
 internal fn Audit.is_off(self, amps: Amps) -> Bool { amps <= @off_amps }

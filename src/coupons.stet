@@ -60,8 +60,8 @@ fn reading_that_counts(audit: Audit, logs: Logs, entry: Entry) -> Reading? {
 }
 
 // Returns a month's results, by rectifier and name, given the readings that count in it.
-pub fn results_of(audit: Audit, counting: [Reading]) -> List<CouponResult> {
-  claim are_results(result, audit, counting)
+pub fn results_of(audit: Audit, month: YearMonth, counting: [Reading]) -> List<CouponResult> {
+  claim are_results(result, audit, month, counting)
 
   criterion = audit.criterion else return []
   by_coupon = counting.group_by(reading => coupon_of(reading))
@@ -69,10 +69,14 @@ pub fn results_of(audit: Audit, counting: [Reading]) -> List<CouponResult> {
     (by_coupon.get(coupon) else []) == counting.filter(reading => is_of(reading, coupon))
   }
 
-  var coupons = by_coupon.keys() + criterion.must_report
+  required = criterion.must_report.filter(coupon => audit.is_in_service(coupon.rectifier, month))
+  var coupons = by_coupon.keys() + required
   coupons.sort()
   coupons.dedup()
-  prove every coupon: Coupon { coupons.has(coupon) == is_due(coupon, audit, counting) }
+  prove every coupon: Coupon {
+    coupons.has(coupon) == is_due(coupon, audit, month, counting)
+  }
+
   coupons.map(coupon => result_of(criterion, coupon, by_coupon.get(coupon) else []))
 }
 
@@ -124,56 +128,87 @@ spec fn is_of(reading: Reading, coupon: Coupon) -> Bool {
   reading.rectifier == coupon.rectifier and reading.coupon == coupon.name
 }
 
-// Says that the coupon should have a result in a month in which these readings count.
-pub spec fn is_due(coupon: Coupon, audit: Audit, counting: [Reading]) -> Bool {
+spec fn is_required(coupon: Coupon, audit: Audit, month: YearMonth) -> Bool {
   audit.criterion is some(criterion)
-    and (criterion.must_report.has(coupon) or any reading in counting { is_of(reading, coupon) })
+    and criterion.must_report.has(coupon)
+    and audit.is_in_service(coupon.rectifier, month)
 }
 
-pub spec fn is_result(judged: CouponResult, audit: Audit, counting: [Reading]) -> Bool {
-  is_due(judged.coupon, audit, counting)
+// Says that the coupon should have a result in a month in which these readings count.
+pub spec fn is_due(coupon: Coupon, audit: Audit, month: YearMonth, counting: [Reading]) -> Bool {
+  audit.criterion is not none
+    and (is_required(coupon, audit, month) or any reading in counting { is_of(reading, coupon) })
+}
+
+pub spec fn is_result(
+  judged: CouponResult,
+  audit: Audit,
+  month: YearMonth,
+  counting: [Reading],
+) -> Bool {
+  is_due(judged.coupon, audit, month, counting)
     and audit.criterion is some(criterion)
     and has_figures_of(judged, criterion, counting.filter(reading => is_of(reading, judged.coupon)))
 }
 
-pub spec fn are_results(results: [CouponResult], audit: Audit, counting: [Reading]) -> Bool {
-  (every judged in results { is_result(judged, audit, counting) }) and every coupon: Coupon {
-    if is_due(coupon, audit, counting) {
+pub spec fn are_results(
+  results: [CouponResult],
+  audit: Audit,
+  month: YearMonth,
+  counting: [Reading],
+) -> Bool {
+  (every judged in results { is_result(judged, audit, month, counting) }) and every coupon: Coupon {
+    if is_due(coupon, audit, month, counting) {
       any judged in results { judged.coupon == coupon }
     }
   }
 }
 
 // Says that the coupon fails in a month in which these readings count.
-pub spec fn is_failing(coupon: Coupon, audit: Audit, counting: [Reading]) -> Bool {
+pub spec fn is_failing(
+  coupon: Coupon,
+  audit: Audit,
+  month: YearMonth,
+  counting: [Reading],
+) -> Bool {
   opaque
   criterion = audit.criterion else return false
   own = counting.filter(reading => is_of(reading, coupon))
-  if own.size == 0 { return criterion.must_report.has(coupon) }
+  if own.size == 0 { return is_required(coupon, audit, month) }
   100 * moments_of(misses_in(own, criterion)).size
     > criterion.tolerance_percent * moments_of(own).size
 }
 
-pub proof fn results_show_failures(results: [CouponResult], audit: Audit, counting: [Reading]) {
-  require are_results(results, audit, counting)
+pub proof fn results_show_failures(
+  results: [CouponResult],
+  audit: Audit,
+  month: YearMonth,
+  counting: [Reading],
+) {
+  require are_results(results, audit, month, counting)
   claim every judged in results {
-    judged.has_failed == is_failing(judged.coupon, audit, counting)
+    judged.has_failed == is_failing(judged.coupon, audit, month, counting)
   }
 
   claim every coupon: Coupon {
-    if is_failing(coupon, audit, counting) {
+    if is_failing(coupon, audit, month, counting) {
       any judged in results { judged.coupon == coupon }
     }
   }
 }
 
 // With no tolerance, a single miss is enough.
-pub proof fn one_miss_fails(audit: Audit, counting: [Reading], reading: Reading) {
+pub proof fn one_miss_fails(audit: Audit, month: YearMonth, counting: [Reading], reading: Reading) {
   require counting.has(reading)
   claim if audit.criterion is some(criterion)
       and criterion.tolerance_percent == 0
       and reading.potential > criterion.millivolts {
-    is_failing(Coupon { rectifier: reading.rectifier, name: reading.coupon }, audit, counting)
+    is_failing(
+      Coupon { rectifier: reading.rectifier, name: reading.coupon },
+      audit,
+      month,
+      counting,
+    )
   }
 }
 
@@ -186,7 +221,7 @@ pub proof fn failing_coupons_are_listed(
   require audit.lists_required_coupons()
   require every entry in entries { readings.follows_from(entry.outcome, audit, logs) }
   claim every coupon: Coupon {
-    if is_failing(coupon, audit, counting_in(audit, logs, entries, month)) {
+    if is_failing(coupon, audit, month, counting_in(audit, logs, entries, month)) {
       audit.targets.has(coupon.rectifier)
     }
   }
@@ -248,9 +283,9 @@ pub proof fn order_and_repeats_are_ignored(
   spec before = counting_in(audit, logs, first, month)
   spec after = counting_in(audit, logs, second, month)
 
-  claim is_due(judged.coupon, audit, before) == is_due(judged.coupon, audit, after)
-  claim if is_result(judged, audit, before)
-      and is_result(rejudged, audit, after)
+  claim is_due(judged.coupon, audit, month, before) == is_due(judged.coupon, audit, month, after)
+  claim if is_result(judged, audit, month, before)
+      and is_result(rejudged, audit, month, after)
       and judged.coupon == rejudged.coupon {
     judged == rejudged
   }

@@ -52,7 +52,8 @@ pub fn judge_all(
   outages_by_name =
     all_outages.filter(outage => outage.span.overlaps(span)).group_by(outage => outage.rectifier)
   results_by_name = results.group_by(judged => judged.coupon.rectifier)
-  names = audit.targets.keys() + months.unlisted_rectifiers(audit, logs, span)
+  in_service = audit.targets.keys().filter(name => audit.is_in_service(name, month))
+  names = in_service + months.unlisted_rectifiers(audit, logs, span)
   prove every name: Text { names.has(name) == is_due(audit, logs, name, month) }
   prove every name: Text {
     (outages_by_name.get(name) else []) == outages_of(all_outages, name, span)
@@ -139,7 +140,7 @@ fn count_drifting_hours(
 // What a record should say, in the terms that claims use.
 
 pub spec fn is_due(audit: Audit, logs: Logs, rectifier: Str, month: YearMonth) -> Bool {
-  audit.targets.has(rectifier)
+  (audit.targets.has(rectifier) and audit.is_in_service(rectifier, month))
     or months.is_unlisted_in(audit, logs, rectifier, calendar.span_of(month))
 }
 
@@ -218,10 +219,12 @@ pub spec fn is_settled_from(record: Record, audit: Audit, logs: Logs, counting: 
       record.outage_hours == hours_out(audit, logs, record.rectifier, span)
         and record.drifting_hours == hours_drifting(audit, logs, record.rectifier, span)
         and (every judged in record.coupons {
-          judged.coupon.rectifier == record.rectifier and coupons.is_result(judged, audit, counting)
+          judged.coupon.rectifier == record.rectifier
+            and coupons.is_result(judged, audit, record.month, counting)
         })
         and (every coupon: Coupon {
-          if coupon.rectifier == record.rectifier and coupons.is_due(coupon, audit, counting) {
+          if coupon.rectifier == record.rectifier
+              and coupons.is_due(coupon, audit, record.month, counting) {
             any judged in record.coupons { judged.coupon == coupon }
           }
         })
@@ -235,16 +238,16 @@ pub spec fn meets_rule(
   all_outages: [Outage],
   counting: [Reading],
   rectifier: Str,
-  month: Span,
+  month: YearMonth,
 ) -> Bool {
   audit.targets.has(rectifier)
     and (every outage in all_outages {
-      if outage.rectifier == rectifier and outage.span.overlaps(month) {
+      if outage.rectifier == rectifier and outage.span.overlaps(calendar.span_of(month)) {
         months.is_allowed(outage, audit)
       }
     })
     and every coupon: Coupon {
-      if coupon.rectifier == rectifier { not coupons.is_failing(coupon, audit, counting) }
+      if coupon.rectifier == rectifier { not coupons.is_failing(coupon, audit, month, counting) }
     }
 }
 
@@ -266,7 +269,7 @@ pub proof fn judged_record_is_settled(
 
   require audit.period().covers(span)
   require outages.are_found(all_outages, audit, logs)
-  require coupons.are_results(results, audit, counting)
+  require coupons.are_results(results, audit, record.month, counting)
   require follows_from(
     record,
     audit,
@@ -276,10 +279,11 @@ pub proof fn judged_record_is_settled(
   )
 
   claim is_settled_from(record, audit, logs, counting)
-  claim record.is_protected == meets_rule(audit, all_outages, counting, record.rectifier, span)
+  claim record.is_protected
+    == meets_rule(audit, all_outages, counting, record.rectifier, record.month)
   claim record.is_sound()
 
-  coupons.results_show_failures(results, audit, counting)
+  coupons.results_show_failures(results, audit, record.month, counting)
   if audit.targets.has(record.rectifier) {
     outages_cover_idle_hours(audit, logs, all_outages, record.rectifier, span)
     counts_overlap(

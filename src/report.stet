@@ -14,8 +14,9 @@ pub data Report {
   audit: Audit,
   // One for each month of the audit, in order.
   months: List<Month>,
-  // One for each of those months and each listed rectifier, and one for each unlisted rectifier
-  // that counts against a month. They're in order of month, and then of name.
+  // One for each of those months and each listed rectifier with a day in service in it, and one for
+  // each unlisted rectifier that counts against a month. They're in order of month, and then of
+  // name.
   records: List<Record>,
   // Every outage that touches those months, in order of their starts.
   outages: List<Outage>,
@@ -64,13 +65,13 @@ pub fn settle(audit: Audit, logs: Logs, take readings: List<Entry>) -> Report {
 
     invariant every done in 0..at { has_records_for(by_rectifier, audit, logs, all_months[done]) }
 
-    results = coupons.results_of(audit, counting.get(month) else [])
+    results = coupons.results_of(audit, month, counting.get(month) else [])
     verdict = months.judge(audit, logs, found, results, month)
     own_records = records.judge_all(audit, logs, found, results, month)
 
     spec counted = coupons.counting_in(audit, logs, readings, month)
-    prove coupons.are_results(results, audit, counted)
-    proof coupons.results_show_failures(results, audit, counted)
+    prove coupons.are_results(results, audit, month, counted)
+    proof coupons.results_show_failures(results, audit, month, counted)
     prove is_month_settled(verdict, audit, logs, found, readings)
     prove every record in own_records {
       is_record_settled(record, audit, logs, found, readings)
@@ -127,7 +128,7 @@ spec fn is_month_settled(
     and month.reasons.size > 0
     and month.is_protected
       == (months.meets_rule(audit, logs, found, span)
-        and every coupon: Coupon { not coupons.is_failing(coupon, audit, counting) })
+        and every coupon: Coupon { not coupons.is_failing(coupon, audit, month.month, counting) })
 }
 
 // Says that the report's records are the ones that the logs and its readings give.
@@ -150,7 +151,8 @@ spec fn is_record_settled(
     and record.is_sound()
     and records.is_due(audit, logs, record.rectifier, record.month)
     and records.is_settled_from(record, audit, logs, counting)
-    and record.is_protected == records.meets_rule(audit, found, counting, record.rectifier, span)
+    and record.is_protected
+      == records.meets_rule(audit, found, counting, record.rectifier, record.month)
 }
 
 spec fn has_records_for(all_records: [Record], audit: Audit, logs: Logs, month: YearMonth) -> Bool {
@@ -234,7 +236,7 @@ pub proof fn protected_record_hides_nothing(
   }
 
   counting = coupons.counting_in(audit, logs, report.readings, record.month)
-  prove records.meets_rule(audit, report.outages, counting, record.rectifier, span)
+  prove records.meets_rule(audit, report.outages, counting, record.rectifier, record.month)
   allowed_outages_are_short(audit, record.rectifier, history, report.outages, span)
   prove every reading in counting {
     if audit.criterion is some(criterion)
@@ -243,7 +245,7 @@ pub proof fn protected_record_hides_nothing(
       reading.potential <= criterion.millivolts
     }
   } by {
-    coupons.one_miss_fails(audit, counting, reading)
+    coupons.one_miss_fails(audit, record.month, counting, reading)
   }
 }
 

@@ -5,7 +5,7 @@ import rectifier { Audit, Coupon, CouponResult, Criterion, Folders, Report, Serv
 import time { YearMonth }
 import ../src/samples { at, day }
 import ./february { outages_of, verdict_of }
-import ./pipeline { change_rows, hours_of, on_the_10th, plain_audit, start, verdicts_of }
+import ./pipeline { change_rows, hours_of, on_the_10th, plain_audit, said, start, verdicts_of }
 
 with rectifier
 
@@ -29,6 +29,10 @@ fn dated(dates: Service, name: Str = "R2") -> Audit {
 fn installed(first_day: Str) -> Audit { dated(Service { first_day: day(first_day) }) }
 
 fn retired(last_day: Str) -> Audit { dated(Service { last_day: day(last_day) }) }
+
+fn hours_in_service_of(report: Report) -> List<(Text, Int)> {
+  report.records.map(record => ("{record.month} {record.rectifier}", record.hours_in_service))
+}
 
 fn known_ends_of(report: Report) -> List<(Bool, Bool)> {
   report.outages.map(outage => (outage.is_start_known, outage.is_end_known))
@@ -70,6 +74,13 @@ test "the days after a rectifier was retired are no outage, even if its logger g
   expect known_ends_of(report) == [(true, true)]
   expect report.months.map(month => (month.is_protected, month.outage_hours))
     == [(true, 0), (true, 9), (true, 0)]
+  expect hours_in_service_of(report) == [
+    ("2026-02 R1", 672),
+    ("2026-02 R2", 672),
+    ("2026-03 R1", 744),
+    ("2026-03 R2", 240),
+    ("2026-04 R1", 720),
+  ]
 }
 
 test "days in service are by the audit's clock" {
@@ -161,4 +172,30 @@ test "a log's problems are listed even outside its rectifier's service" {
   report = rectifier.reconcile(installed("2026-02-10"))
   expect report.log_problems.size == 3 and verdict_of(report) == (true, 0)
   expect report.log_problems == rectifier.reconcile(plain_audit()).log_problems
+}
+
+test "a coupon only has to report in months in which its rectifier has a day in service" {
+  run_r1_and_r2(start)
+  Folders.upload("C1", "R2", "2026-03-02T00:00:00Z", -900.0)
+  Folders.upload("C1", "R2", "2026-04-02T00:00:00Z", -500.0)
+  one_day = dated(Service { first_day: day("2026-03-01"), last_day: day("2026-03-01") })
+  criterion = Criterion { millivolts: -850.0, must_report: [c1] }
+
+  report = rectifier.reconcile(Audit { ..one_day, last_month: april, criterion })
+  expect report.months.map(month => said(month.reasons))
+    == [["no outage"], ["coupon C1 of R2 failed, as no reading counted"], ["no outage"]]
+  expect verdicts_of(report)
+    == [("2026-02 R1", true), ("2026-03 R1", true), ("2026-03 R2", false), ("2026-04 R1", true)]
+}
+
+test "a month with no rectifier in service has no records, and nothing counts against it" {
+  audit = Audit { ..retired("2026-01-31"), targets: Map.of_pairs([("R2", 10.0)]) }
+  report = rectifier.reconcile(audit)
+  expect report.records.is_empty() and report.outages.is_empty()
+  expect verdict_of(report) == (true, 0) and report.months[0].reasons == [:no_outage]
+
+  summary = rectifier.summary_by_rectifier_of(report)
+  expect summary.lines().size == 1
+  Folders.logs["summary.csv"] = summary
+  expect rectifier.reconcile(audit) == report
 }
