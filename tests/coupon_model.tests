@@ -76,7 +76,7 @@ fn Survey.result(self, site: World, month: Int, unit: Unit, name: Name) -> Coupo
   for taken in @taken(site) {
     if taken.unit != unit or taken.name != name { continue }
     if not (site.month_start(month) <= taken.hour < site.month_start(month + 1)) { continue }
-    if site.is_out(unit, taken.hour) or taken.microvolts < -5_000_000 { continue }
+    if not site.is_running(unit, taken.hour) or taken.microvolts < -5_000_000 { continue }
     edit kept = by_moment.get_or_insert((taken.hour, taken.is_last_second), taken.microvolts)
     kept = max(kept, taken.microvolts)
   }
@@ -109,13 +109,16 @@ fn reasons_after(was_protected: Bool, reasons: [Reason], results: [CouponResult]
 // Returns what a report with no criterion should become, given the survey's.
 fn Survey.applied_to(self, site: World, take report: Report) -> Report {
   report.audit = @audit(site)
+  var records_done = 0
   for index in 0..site.month_count {
     var all_results = List<CouponResult>()
     for unit in Unit.all {
+      if site.hours_in_service(unit, index) == 0 { continue }
       results = Name.all.filter_map(name => @result(site, index, unit, name))
       all_results += results
 
-      edit record = report.records[2 * index + Int(unit)]
+      edit record = report.records[records_done]
+      records_done += 1
       expect record.coupons.is_empty()
       record.reasons = reasons_after(record.is_protected, record.reasons, results)
       if results.any(judged => judged.has_failed) { record.is_protected = false }
@@ -144,12 +147,11 @@ test "a criterion adds the model's results, and changes only verdicts and reason
   rows = csv.rows(rectifier.summary_by_rectifier_of(report), ',')
   expect rows.size == 1 + report.records.size
   for index, record in report.records {
-    month = report.months[index / 2]
     expect rows[index + 1] == [
-      "{month.month}",
+      "{record.month}",
       record.rectifier,
       if record.is_protected { "protected" } else { "not protected" },
-      "{month.hours}",
+      "{record.hours_in_service}",
       "{record.outage_hours}",
       "{record.drifting_hours}",
       "{record.coupons.size}",
@@ -176,4 +178,22 @@ test "repeating and reordering readings changes no record" (
   generator.shuffle(edit readings)
   upload(site, readings)
   expect rectifier.reconcile(survey.audit(site)).records == report.records
+}
+
+test "one rectifier's dates don't change another's records, or any reading or log problem" (
+  site: World,
+  survey: Survey,
+  unit: Unit,
+) {
+  set_time_limit(120s)
+  Folders.logs = site.logs().files
+  upload(site, survey.taken(site))
+  var audit = survey.audit(site)
+  dated = rectifier.reconcile(audit)
+  audit.service.retain((name, _) => name != unit.name)
+  undated = rectifier.reconcile(audit)
+
+  expect dated.records.filter(record => record.rectifier != unit.name)
+    == undated.records.filter(record => record.rectifier != unit.name)
+  expect dated.readings == undated.readings and dated.log_problems == undated.log_problems
 }

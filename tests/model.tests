@@ -63,15 +63,17 @@ fn reasons_of(site: World, month: Int, outages: [Outage]) -> List<Reason> {
   [if longest == 0 { :no_outage } else { :outages_within_allowance(longest) }]
 }
 
-fn record_of(site: World, month: Int, unit: Unit, outages: [Outage]) -> Record {
+fn record_of(site: World, month: Int, unit: Unit, outages: [Outage]) -> Record? {
+  hours_in_service = site.hours_in_service(unit, month)
+  if hours_in_service == 0 { return none }
   hours = hours_from(site.month_start(month), site.month_start(month + 1))
   Record {
     month: YearMonth.parse(site.month_name(month)) else panic("not a month"),
     rectifier: unit.name,
-    hours_in_service: hours.size,
+    hours_in_service,
     outage_hours: hours.count(hour => site.is_out(unit, hour)),
     drifting_hours: hours.count(
-      hour => not site.is_out(unit, hour) and site.state(unit, hour) == :drifting
+      hour => site.is_running(unit, hour) and site.state(unit, hour) == :drifting
     ),
     coupons: [],
     is_protected: not site.has_long_outage(unit, month),
@@ -93,7 +95,7 @@ test "verdicts, outages and log problems agree with the model" (site: World) {
   for index, month in report.months { expect_month(site, index, month, report.outages) }
 
   expect report.records == hours_from(0, site.month_count)
-    .flat_map(month => Unit.all.map(unit => record_of(site, month, unit, report.outages)))
+    .flat_map(month => Unit.all.filter_map(unit => record_of(site, month, unit, report.outages)))
 }
 
 test "each reading has one outcome, which agrees with the model" (

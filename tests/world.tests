@@ -2,9 +2,9 @@
 // package's code. Hours are counted from the start of the audit, and everything happens near the
 // ends of its months.
 
-import rectifier { Amps, Audit, State, TargetAmps }
-import time { YearMonth }
-import ../src/samples { at }
+import rectifier { Amps, Audit, Service, State, TargetAmps }
+import time { Date, YearMonth }
+import ../src/samples { at, day }
 
 // The audit starts at one of the first four of these.
 const months: List<(Text, Int)> = [
@@ -70,6 +70,11 @@ type Upset =
 
 data Event { unit: Unit, spot: Spot, hours: Few, upset: Upset }
 
+// A midnight that's within a day of the start of one of the audit's months, or the end of the last.
+data Midnight { boundary: Position, days: Step }
+
+data Dates { unit: Unit, installed: Midnight?, retired: Midnight? }
+
 // The logs run from hour `first` to `last_offset` hours after the last month.
 pub data World {
   first_month: Position,
@@ -81,7 +86,8 @@ pub data World {
   first: Nearby,
   last_offset: Nearby,
   events: List<Event>,
-} where events.size <= 8
+  dates: List<Dates>,
+} where events.size <= 8, dates.size <= 2
 
 pub fn World.month_name(self, month: Int) -> Text { months[@first_month + month].0 }
 
@@ -97,6 +103,43 @@ pub fn World.hour_at(self, spot: Spot) -> Int {
 
 pub fn World.start(self) -> Moment { at("{@month_name(0)}-01T00:00:00{@clock.suffix}") }
 
+fn World.hour_of(self, midnight: Midnight) -> Int {
+  @hour_at(Spot { boundary: midnight.boundary, offset: 0 }) + 24 * midnight.days
+}
+
+// Returns the unit's first hour in service and its last, where it has them. It serves for at least
+// a day.
+fn World.limits_of(self, unit: Unit) -> (Int?, Int?) {
+  dates = @dates.last_where(given => given.unit == unit) else return (none, none)
+  first = dates.installed.map(midnight => @hour_of(midnight))
+  last = dates.retired.map(midnight => @hour_of(midnight) - 1)
+  if first is some(early) and last is some(late) and late < early { return (first, early + 23) }
+  (first, last)
+}
+
+pub fn World.is_in_service(self, unit: Unit, hour: Int) -> Bool {
+  (first, last) = @limits_of(unit)
+  (first else hour) <= hour <= (last else hour)
+}
+
+pub fn World.hours_in_service(self, unit: Unit, month: Int) -> Int {
+  var count = 0
+  for hour in @month_start(month)..@month_start(month + 1) {
+    if @is_in_service(unit, hour) { count += 1 }
+  }
+
+  count
+}
+
+fn World.day_of(self, hour: Int) -> Date {
+  day("{@month_name(0)}-01").plus_days(hour.floor_div(24)) else panic("not a date")
+}
+
+fn World.service_of(self, unit: Unit) -> Service {
+  (first, last) = @limits_of(unit)
+  Service { first_day: first.map(hour => @day_of(hour)), last_day: last.map(hour => @day_of(hour)) }
+}
+
 pub fn amps_of(milliamps: Int) -> Amps { Amps.units(milliamps) }
 
 pub fn World.audit(self) -> Audit {
@@ -108,6 +151,7 @@ pub fn World.audit(self) -> Audit {
     off_amps: amps_of(@off_limit.milliamps),
     drift_percent: @drift_limit.percent,
     utc_offset: @clock.offset,
+    service: Map.of(@dates, dates => (copy dates.unit.name, @service_of(dates.unit))),
   }
 }
 
@@ -170,7 +214,11 @@ pub fn World.is_unlogged(self, unit: Unit, hour: Int) -> Bool {
 }
 
 pub fn World.is_out(self, unit: Unit, hour: Int) -> Bool {
-  @is_unlogged(unit, hour) or @state(unit, hour) == :off
+  (@is_unlogged(unit, hour) or @state(unit, hour) == :off) and @is_in_service(unit, hour)
+}
+
+pub fn World.is_running(self, unit: Unit, hour: Int) -> Bool {
+  not @is_out(unit, hour) and @is_in_service(unit, hour)
 }
 
 // Says whether some hour of the month is among more than the allowed hours of outage in a row.
