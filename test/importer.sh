@@ -11,17 +11,25 @@ cd "$work"
 mkdir src logs monitors
 cp "$package/package.stet" .
 cat > src/main.stet <<'END'
-import acme/rectifier { Audit, Coupon, Criterion, DiskFolders, DiskSummary, Folders, SummaryFile }
+import acme/rectifier {
+  Audit, Coupon, Criterion, DiskFolders, DiskSummary, Folders, Service, SummaryFile,
+}
 import grants
-import time { YearMonth }
+import time { Date, YearMonth }
 
 fn main() {
-  [count] = Env.args() else panic("pass the number of rectifiers")
+  [count, dates] = Env.args() else panic("pass the number of rectifiers, and dated or undated")
   var targets = Map<Text, rectifier.TargetAmps>()
   var must_report = List<Coupon>()
   for number in 1..=(count.to_int() else panic("not a number")) {
     targets["R{number}"] = 10.0
     must_report.push(Coupon { rectifier: "R{number}", name: "C{number}" })
+  }
+
+  var service = Map<Text, Service>()
+  if dates == "dated" {
+    service["R1"] = Service { first_day: Date { year: 2025, month: 3, day: 2 } }
+    service["R2"] = Service { last_day: Date { year: 2025, month: 3, day: 1 } }
   }
 
   audit = Audit {
@@ -30,6 +38,7 @@ fn main() {
     allowed_hours: 24,
     targets,
     criterion: Criterion { millivolts: -850.0, must_report },
+    service,
   }
 
   folders = DiskFolders { logs: grants.readable("logs"), monitors: grants.readable("monitors") }
@@ -71,7 +80,7 @@ for number in range(1, int(sys.argv[1]) + 1):
                 monitor.write(f"C{number},R{number},{stamp}:30Z,{-700 if misses else -900}\n")
 END
 
-[ "$(./program "$rectifiers")" = "$((1096 * rectifiers - 1)) $((2192 * rectifiers)) 0" ]
+[ "$(./program "$rectifiers" undated)" = "$((1096 * rectifiers - 1)) $((2192 * rectifiers)) 0" ]
 [ "$(grep -c ',protected,' summary.csv)" = 35 ]
 grep -q "^2024-02,protected,696,58,24,$((58 * rectifiers)),$((29 * rectifiers)),0,0,0," summary.csv
 tr -d '"' < summary.csv |
@@ -81,15 +90,23 @@ grep -q '^2024-02,R2,protected,696,58,0,1,0,0,' records.csv
 grep -q '^2025-03,R1,not protected,744,84,0,1,0,0,' records.csv
 tr -d '"' < records.csv | grep -q '^2025-03,R2,not protected,744,62,0,1,1,0,.* 1 of 31 .* -700.000 mV$'
 
+# If R1 was installed on 2 March 2025, and R2 retired the day before, neither spoils that month.
+# They have 670 and 426 days in service, in 22 and 15 months.
+[ "$(./program "$rectifiers" dated)" = "$((1096 * (rectifiers - 1))) $((2192 * rectifiers)) 0" ]
+[ "$(grep -c ',protected,' summary.csv)" = 36 ]
+[ "$(grep -c ',protected,' records.csv)" = $((36 * (rectifiers - 2) + 22 + 15)) ]
+grep -q '^2025-03,R1,protected,720,60,0,1,0,0,' records.csv
+grep -q '^2025-03,R2,protected,24,2,0,1,0,0,' records.csv
+
 fails_with() {
-  if ./program 1 2> error.log; then echo "expected a failure: $1"; exit 1; fi
+  if ./program 1 undated 2> error.log; then echo "expected a failure: $1"; exit 1; fi
   grep -q "$1" error.log || { cat error.log; exit 1; }
 }
 
 rm logs/* monitors/*
 printf 'rectifier,time,amps,volts\nR1,2025-01-01T00:00Z,10,24\n' > logs/R1.csv
 ln -s R1.csv logs/latest.csv
-[ "$(./program 1)" = '2 0 0' ]
+[ "$(./program 1 undated)" = '2 0 0' ]
 
 cp logs/R1.csv outside.csv
 ln -s ../outside.csv logs/escape.csv

@@ -199,3 +199,35 @@ test "a month with no rectifier in service has no records, and nothing counts ag
   Folders.logs["summary.csv"] = summary
   expect rectifier.reconcile(audit) == report
 }
+
+test "the first and last hours of service count, and the hours beside them don't" {
+  run_r1_and_r2(start)
+  change_rows("R2", "2026-02-09T23:00:00Z", 26, 5.0)
+  Folders.upload("C1", "R2", "2026-02-09T23:59:59Z", -500.0)
+  Folders.upload("C1", "R2", on_the_10th("00:00"), -900.0)
+  Folders.upload("C1", "R2", "2026-02-10T23:59:59Z", -900.0)
+  Folders.upload("C1", "R2", "2026-02-11T00:00:00Z", -500.0)
+
+  one_day = dated(Service { first_day: day("2026-02-10"), last_day: day("2026-02-10") })
+  report = rectifier.reconcile(Audit { ..one_day, criterion: Criterion { millivolts: -850.0 } })
+  expect hours_of(report) == [(0, 0), (0, 24)]
+  expect report.records[1].coupons.map(judged => (judged.counted, judged.missed)) == [(2, 0)]
+}
+
+test "a service may span the whole calendar, and a reading beyond its ends doesn't count" {
+  (time, utc_offset) = each(("0000-01-01T00:00Z", -23h), ("9999-12-31T23:59:59Z", 23h))
+  Folders.logs["a.csv"] = "rectifier,time,amps,volts\nR2,{time},10,24"
+  Folders.upload("C1", "R2", time, -500.0)
+  month = day(time[..10]).year_month()
+  whole_calendar = Service { first_day: day("0000-01-01"), last_day: day("9999-12-31") }
+  report = rectifier.reconcile(Audit {
+    ..dated(whole_calendar),
+    first_month: month,
+    last_month: month,
+    utc_offset,
+    criterion: Criterion { millivolts: -850.0 },
+  })
+
+  expect report.records.map(record => record.hours_in_service) == [744, 744]
+  expect report.records.all(record => record.coupons.is_empty())
+}
