@@ -143,12 +143,16 @@ pub fn reconcile(audit: Audit) -> Report fails ReadError uses Folders {
     }
   }
 
-  // No hour passes for running if a row shows it off, or if none of its currents can be believed.
+  // No hour in service passes for running if a row shows it off, or if none of its currents can be
+  // believed.
   claim every files: List<File> {
     if succeeds and folder_holds(:logs, files) {
       evidence.are_idle_hours_in(result.outages, files, asked)
     }
   }
+
+  // No outage includes an hour in which its rectifier was out of service.
+  claim if succeeds { evidence.are_in_service(result.outages, asked) }
 
   // No reading passes for a good one if any row says that its rectifier was off or drifting.
   claim every files: List<File> {

@@ -142,7 +142,16 @@ internal fn Audit.service_of(self, rectifier: Str) -> Service {
 
 // Returns true if any of the month's days is in the rectifier's service.
 internal fn Audit.is_in_service(self, rectifier: Str, month: YearMonth) -> Bool {
-  @service_of(rectifier).cut(calendar.span_of(month)) is not none
+  claim result == any hour: Int {
+    calendar.span_of(month).has(hour) and @service_of(rectifier).has(hour)
+  }
+
+  part = @service_of(rectifier).cut(calendar.span_of(month))
+  prove if part is some(hours) {
+    hours.has(hours.start) and @service_of(rectifier).has(hours.start)
+  }
+
+  part is not none
 }
 
 internal fn Audit.is_off(self, amps: Amps) -> Bool { amps <= @off_amps }

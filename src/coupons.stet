@@ -222,7 +222,7 @@ pub proof fn failing_coupons_are_listed(
   require every entry in entries { readings.follows_from(entry.outcome, audit, logs) }
   claim every coupon: Coupon {
     if is_failing(coupon, audit, month, counting_in(audit, logs, entries, month)) {
-      audit.targets.has(coupon.rectifier)
+      audit.targets.has(coupon.rectifier) and audit.is_in_service(coupon.rectifier, month)
     }
   }
 }

@@ -64,15 +64,22 @@ spec fn is_shown_running(files: [File], audit: Audit, rectifier: Text, hour: Hou
   }
 }
 
-// Says that each hour of the audit is in one of a rectifier's outages, unless it's shown running.
+// Says that each hour of the audit in a rectifier's service is in one of its outages, unless it's
+// shown running.
 pub spec fn are_idle_hours_in(found: [Outage], files: [File], audit: Audit) -> Bool {
   every rectifier, _ in audit.targets {
     every hour: Hour {
-      if audit.period().has(hour) and not is_shown_running(files, audit, rectifier, hour) {
+      if audit.period().has(hour)
+          and audit.service_of(rectifier).has(hour)
+          and not is_shown_running(files, audit, rectifier, hour) {
         any outage in found { outage.rectifier == rectifier and outage.span.has(hour) }
       }
     }
   }
+}
+
+pub spec fn are_in_service(found: [Outage], audit: Audit) -> Bool {
+  every outage in found { audit.service_of(outage.rectifier).covers(outage.span) }
 }
 
 spec fn runs_during(files: [File], audit: Audit, rectifier: Text, stretch: Span) -> Bool {
@@ -82,12 +89,14 @@ spec fn runs_during(files: [File], audit: Audit, rectifier: Text, stretch: Span)
   }
 }
 
-// Says that each rectifier ran at some time in any stretch that touches the month and is longer
-// than the allowed hours, wherever that begins or ends.
+// Says that each rectifier ran at some time in any stretch of its service that touches the month
+// and is longer than the allowed hours, wherever that begins or ends.
 pub spec fn has_no_long_outage(files: [File], audit: Audit, month: Span) -> Bool {
   every rectifier, _ in audit.targets {
     every stretch: Span {
-      if stretch.overlaps(month) and stretch.hours() > audit.allowed_hours {
+      if stretch.overlaps(month)
+          and audit.service_of(rectifier).covers(stretch)
+          and stretch.hours() > audit.allowed_hours {
         runs_during(files, audit, rectifier, stretch)
       }
     }
@@ -129,6 +138,7 @@ pub proof fn files_show_no_long_outage(gathered: Logs, files: [File], audit: Aud
 
   prove every rectifier: Text, stretch: Span {
     if audit.targets.has(rectifier)
+        and audit.service_of(rectifier).covers(stretch)
         and not outages.was_out(audit, rectifier, gathered.history(rectifier), stretch) {
       runs_during(files, audit, rectifier, stretch)
     }
@@ -161,6 +171,7 @@ pub proof fn idle_hours_are_in_outages(
   prove every rectifier: Text, hour: Hour {
     if audit.targets.has(rectifier)
         and audit.period().has(hour)
+        and audit.service_of(rectifier).has(hour)
         and not is_shown_running(files, audit, rectifier, hour) {
       any outage in found { outage.rectifier == rectifier and outage.span.has(hour) }
     }

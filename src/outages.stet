@@ -5,6 +5,7 @@ import time
 import ./audit { Audit }
 import ./calendar { Hour, Span }
 import ./logs { History, Logs }
+import ./service { Service }
 
 pub type Outage {
   pub readonly rectifier: Text,
@@ -102,14 +103,50 @@ pub spec fn are_found(outages: [Outage], audit: Audit, logs: Logs) -> Bool {
     }
 }
 
-// Says that `start` is right, and that an end is only called unknown if no running hour was logged
-// beyond it.
+// Says that `start` is right, and that each end is known just when a running hour was logged next
+// to it or the service ends there too. An unknown end is where both the logs and the audit stop,
+// and no end is beyond that.
 pub spec fn is_described_truly(outage: Outage, audit: Audit, history: History) -> Bool {
-  outage.start == calendar.start_of(outage.span.start, audit.utc_offset) and every hour: Hour {
-    if was_running(audit, outage.rectifier, history, hour) {
-      (outage.is_start_known or hour >= outage.span.start)
-        and (outage.is_end_known or hour < outage.span.end)
+  service = audit.service_of(outage.rectifier)
+  span = outage.span
+  outage.start == calendar.start_of(span.start, audit.utc_offset)
+    and outage.is_start_known
+      == (service.start() == span.start or any hour: Hour {
+        hour + 1 == span.start and is_logged_running(audit, outage.rectifier, history, hour)
+      })
+    and outage.is_end_known
+      == (service.end() == span.end
+        or is_logged_running(audit, outage.rectifier, history, span.end))
+    and (audit.period().start <= span.start
+      or any hour: Hour { history.has(hour) and hour <= span.start })
+    and (span.end <= audit.period().end
+      or any hour: Hour { history.has(hour) and span.end <= hour + 1 })
+    and (outage.is_start_known or span.start <= audit.period().start)
+    and (outage.is_end_known or audit.period().end <= span.end)
+    and every hour: Hour {
+      if history.has(hour) {
+        (outage.is_start_known or hour >= span.start) and (outage.is_end_known or hour < span.end)
+      }
     }
+}
+
+proof fn outage_takes_in_the_stretch(
+  outage: Outage,
+  audit: Audit,
+  history: History,
+  stretch: Span,
+) {
+  require is_described_truly(outage, audit, history), outage.span.overlaps(stretch)
+  require was_out(audit, outage.rectifier, history, stretch)
+  claim if outage.is_start_known { outage.span.start <= stretch.start }
+  claim if outage.is_end_known { stretch.end <= outage.span.end }
+
+  if stretch.start < outage.span.start {
+    prove was_idle(audit, outage.rectifier, history, Hour(outage.span.start - 1))
+  }
+
+  if outage.span.end < stretch.end {
+    prove was_idle(audit, outage.rectifier, history, outage.span.end)
   }
 }
 
@@ -142,7 +179,7 @@ pub fn find_all(audit: Audit, logs: Logs) -> List<Outage> {
 fn find(audit: Audit, rectifier: Str, history: History) -> List<Outage> {
   // No outage is missed.
   claim every hour: Hour {
-    if audit.period().has(hour) and not was_running(audit, rectifier, history, hour) {
+    if audit.period().has(hour) and was_idle(audit, rectifier, history, hour) {
       any outage in result { outage.span.has(hour) }
     }
   }
@@ -154,7 +191,7 @@ fn find(audit: Audit, rectifier: Str, history: History) -> List<Outage> {
 
   // None is cut short or split in two.
   claim every outage in result {
-    if outage.is_start_known {
+    if outage.is_start_known and audit.service_of(rectifier).start() != outage.span.start {
       any hour: Hour {
         hour == outage.span.start - 1 and was_running(audit, rectifier, history, hour)
       }
@@ -162,19 +199,34 @@ fn find(audit: Audit, rectifier: Str, history: History) -> List<Outage> {
   }
 
   claim every outage in result {
-    if outage.is_end_known { was_running(audit, rectifier, history, outage.span.end) }
+    if outage.is_end_known and audit.service_of(rectifier).end() != outage.span.end {
+      was_running(audit, rectifier, history, outage.span.end)
+    }
   }
 
-  claim accounts_for(result, audit, rectifier, history)
   claim every outage in result { is_described_truly(outage, audit, history) }
+  claim accounts_for(result, audit, rectifier, history) by {
+    prove every outage in result {
+      every stretch: Span {
+        if outage.span.overlaps(stretch)
+            and outage.is_length_known()
+            and was_out(audit, rectifier, history, stretch) {
+          outage.span.covers(stretch)
+        }
+      }
+    } by {
+      outage_takes_in_the_stretch(outage, audit, history, stretch)
+    }
+  }
 
   period = audit.period()
   off = off_hours(audit, rectifier, history)
   running = running_hours(audit, rectifier, history)
   extent = extend_to(period, history.hours())
+  prove extent.start == period.start or history.has(extent.start)
+  prove extent.end == period.end or history.has(Hour(extent.end - 1))
   service = audit.service_of(rectifier)
-  in_service = gaps(running, extent).filter_map(gap => service.cut(gap))
-  in_service.filter(gap => gap.overlaps(period)).map(gap => Outage {
+  gaps_in_service(running, extent, service).filter(gap => gap.overlaps(period)).map(gap => Outage {
     rectifier,
     start: calendar.start_of(gap.start, audit.utc_offset),
     unlogged_hours: gap.hours() - count_within(off, gap),
@@ -186,9 +238,9 @@ fn find(audit: Audit, rectifier: Str, history: History) -> List<Outage> {
 
 fn running_hours(audit: Audit, rectifier: Str, history: History) -> List<Hour> {
   claim result.is_sorted()
-  claim every hour in result { was_running(audit, rectifier, history, hour) }
+  claim every hour in result { is_logged_running(audit, rectifier, history, hour) }
   claim every hour: Hour {
-    if was_running(audit, rectifier, history, hour) { result.has(hour) }
+    if is_logged_running(audit, rectifier, history, hour) { result.has(hour) }
   }
 
   var hours = List<Hour>()
@@ -219,6 +271,8 @@ fn off_hours(audit: Audit, rectifier: Str, history: History) -> List<Hour> {
 fn extend_to(period: Span, logged: [Hour]) -> Span {
   claim result.start <= period.start and period.end <= result.end
   claim every hour in logged { result.has(hour) }
+  claim result.start == period.start or logged.has(result.start)
+  claim result.end == period.end or any hour in logged { hour + 1 == result.end }
 
   var start = period.start, end = period.end
   for hour in logged {
@@ -227,6 +281,33 @@ fn extend_to(period: Span, logged: [Hour]) -> Span {
   }
 
   Span { start, end }
+}
+
+fn gaps_in_service(hours: [Hour], extent: Span, service: Service) -> List<Span> {
+  proved require hours.is_sorted(), every hour in hours { extent.has(hour) }
+  claim every hour: Hour {
+    if extent.has(hour) and service.has(hour) {
+      hours.has(hour) or any gap in result { gap.has(hour) }
+    }
+  }
+
+  claim every gap in result {
+    extent.covers(gap) and service.covers(gap) and every hour in hours { not gap.has(hour) }
+  }
+
+  claim every gap in result {
+    service.start() == gap.start
+      or gap.start == extent.start
+      or any hour in hours { hour + 1 == gap.start and service.has(hour) }
+  }
+
+  claim every gap in result {
+    service.end() == gap.end
+      or gap.end == extent.end
+      or (hours.has(gap.end) and service.has(gap.end))
+  }
+
+  gaps(hours, extent).filter_map(gap => service.cut(gap))
 }
 
 // Returns the stretches of `extent` that lie between the given hours.
@@ -239,7 +320,7 @@ fn gaps(hours: [Hour], extent: Span) -> List<Span> {
   }
 
   claim every gap in result {
-    every hour in hours { not gap.has(hour) }
+    extent.covers(gap) and every hour in hours { not gap.has(hour) }
   }
 
   claim every gap in result {

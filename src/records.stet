@@ -147,7 +147,9 @@ pub spec fn is_due(audit: Audit, logs: Logs, rectifier: Str, month: YearMonth) -
 pub spec fn Record.is_within_its_hours(self) -> Bool {
   0 <= @outage_hours
     and 0 <= @drifting_hours
-    and @outage_hours + @drifting_hours <= 24 * time.days_in_month(@month.year, @month.month)
+    and @outage_hours + @drifting_hours
+      <= @hours_in_service
+      <= 24 * time.days_in_month(@month.year, @month.month)
 }
 
 spec fn outages_of(all_outages: [Outage], rectifier: Str, month: Span) -> [Outage] {
@@ -161,6 +163,11 @@ spec fn was_running(audit: Audit, logs: Logs, rectifier: Str, hour: Int) -> Bool
     and outages.was_running(audit, rectifier, logs.history(rectifier), logged)
 }
 
+spec fn was_idle(audit: Audit, logs: Logs, rectifier: Str, hour: Int) -> Bool {
+  Hour.of(hour) is some(logged)
+    and outages.was_idle(audit, rectifier, logs.history(rectifier), logged)
+}
+
 spec fn was_drifting(audit: Audit, logs: Logs, rectifier: Str, hour: Int) -> Bool {
   was_running(audit, logs, rectifier, hour)
     and Hour.of(hour) is some(logged)
@@ -171,8 +178,7 @@ spec fn was_drifting(audit: Audit, logs: Logs, rectifier: Str, hour: Int) -> Boo
 }
 
 spec fn hours_out(audit: Audit, logs: Logs, rectifier: Str, month: Span) -> Int {
-  range_list(0, month.hours())
-    .count(index => not was_running(audit, logs, rectifier, month.start + index))
+  range_list(0, month.hours()).count(index => was_idle(audit, logs, rectifier, month.start + index))
 }
 
 spec fn hours_drifting(audit: Audit, logs: Logs, rectifier: Str, month: Span) -> Int {
@@ -182,6 +188,7 @@ spec fn hours_drifting(audit: Audit, logs: Logs, rectifier: Str, month: Span) ->
 
 spec fn is_unlisted_record(record: Record) -> Bool {
   not record.is_protected
+    and record.hours_in_service == calendar.span_of(record.month).hours()
     and record.outage_hours == 0
     and record.drifting_hours == 0
     and record.coupons.size == 0
@@ -198,7 +205,8 @@ spec fn follows_from(
   span = calendar.span_of(record.month)
   record.reasons.size > 0
     and if audit.targets.has(record.rectifier) {
-      record.outage_hours == months.hours_covered(own_outages, span)
+      record.hours_in_service == audit.service_of(record.rectifier).count_hours(span)
+        and record.outage_hours == months.hours_covered(own_outages, span)
         and record.drifting_hours == hours_drifting(audit, logs, record.rectifier, span)
         and record.coupons == own_results
         and record.is_protected
@@ -216,7 +224,8 @@ pub spec fn is_settled_from(record: Record, audit: Audit, logs: Logs, counting: 
   span = calendar.span_of(record.month)
   record.reasons.size > 0
     and if audit.targets.has(record.rectifier) {
-      record.outage_hours == hours_out(audit, logs, record.rectifier, span)
+      record.hours_in_service == audit.service_of(record.rectifier).count_hours(span)
+        and record.outage_hours == hours_out(audit, logs, record.rectifier, span)
         and record.drifting_hours == hours_drifting(audit, logs, record.rectifier, span)
         and (every judged in record.coupons {
           judged.coupon.rectifier == record.rectifier
@@ -286,11 +295,29 @@ pub proof fn judged_record_is_settled(
   coupons.results_show_failures(results, audit, record.month, counting)
   if audit.targets.has(record.rectifier) {
     outages_cover_idle_hours(audit, logs, all_outages, record.rectifier, span)
-    counts_overlap(
+    counts_fit_within(
       range_list(0, span.hours()),
-      index => not was_running(audit, logs, record.rectifier, span.start + index),
+      index => was_idle(audit, logs, record.rectifier, span.start + index),
       index => was_drifting(audit, logs, record.rectifier, span.start + index),
+      index => audit.service_of(record.rectifier).includes(span.start + index),
     )
+  }
+}
+
+proof fn counts_fit_within(
+  items: [Int],
+  first: fn(Int) -> Bool,
+  second: fn(Int) -> Bool,
+  whole: fn(Int) -> Bool,
+) {
+  require every item in items {
+    not (first(item) and second(item)) and if first(item) or second(item) { whole(item) }
+  }
+
+  claim items.count(first) + items.count(second) <= items.count(whole)
+
+  if items.size > 0 {
+    counts_fit_within(items[..items.size - 1], first, second, whole)
   }
 }
 
@@ -310,10 +337,10 @@ proof fn outages_cover_idle_hours(
 
   prove every index in 0..month.hours() {
     months.is_covered(own, month.start + index)
-      == not was_running(audit, logs, rectifier, month.start + index)
+      == was_idle(audit, logs, rectifier, month.start + index)
   } by {
     hour = Hour(month.start + index)
-    prove was_running(audit, logs, rectifier, hour)
+    prove not was_idle(audit, logs, rectifier, hour)
       or outages.was_out(audit, rectifier, logs.history(rectifier), Span {
         start: hour,
         end: hour + 1,

@@ -32,7 +32,8 @@ pub fn settle(audit: Audit, logs: Logs, take readings: List<Entry>) -> Report {
   claim has_records_from(result, audit, logs)
 
   // The harm, in terms of the logs alone: no rectifier went without current for more than the
-  // allowed hours in a stretch that touches a protected month, wherever that began or ended.
+  // allowed hours in a stretch of its service that touches a protected month, wherever that began
+  // or ended.
   claim every month in result.months {
     every rectifier, _ in audit.targets {
       if month.is_protected {
@@ -182,7 +183,7 @@ proof fn month_agrees_with_records(
   entries: [Entry],
 ) {
   require audit.lists_required_coupons(), are_paired_with(entries, audit, logs)
-  require every outage in found { audit.targets.has(outage.rectifier) }
+  require outages.are_found(found, audit, logs)
   require is_month_settled(month, audit, logs, found, entries)
   require every record in all_records { is_record_settled(record, audit, logs, found, entries) }
   require has_records_for(all_records, audit, logs, month.month)
