@@ -154,6 +154,21 @@ internal fn Audit.is_in_service(self, rectifier: Str, month: YearMonth) -> Bool 
   part is not none
 }
 
+// Says that the two audits can only differ in the dates of other rectifiers.
+internal spec fn Audit.treats_alike(self, other: Audit, rectifier: Text) -> Bool {
+  identical(other, Audit { ..self, service: other.service })
+    and @service_of(rectifier) == other.service_of(rectifier)
+}
+
+// An audit with no dates has every hour in service, so its other claims hold of all hours.
+pub proof fn no_dates_leave_out_nothing(audit: Audit, rectifier: Text, span: Span) {
+  require audit.service.is_empty()
+
+  spec service = audit.service_of(rectifier)
+  claim service.start() is none and service.end() is none
+  claim service.covers(span) and service.hours_in(span) == span.hours()
+}
+
 internal fn Audit.is_off(self, amps: Amps) -> Bool { amps <= @off_amps }
 
 // A meter that's stuck at such a current doesn't show that its rectifier ran. A rectifier that

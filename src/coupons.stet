@@ -303,6 +303,58 @@ pub proof fn order_and_repeats_are_ignored(
   }
 }
 
+// Nor does it depend on the dates of any rectifier but its own.
+pub proof fn result_ignores_other_dates(
+  audit: Audit,
+  other_audit: Audit,
+  logs: Logs,
+  month: YearMonth,
+  entries: [Entry],
+  coupon: Coupon,
+) {
+  require audit.treats_alike(other_audit, coupon.rectifier)
+
+  spec before = counting_in(audit, logs, entries, month)
+  spec after = counting_in(other_audit, logs, entries, month)
+
+  claim is_due(coupon, audit, month, before) == is_due(coupon, other_audit, month, after)
+  claim is_failing(coupon, audit, month, before) == is_failing(coupon, other_audit, month, after)
+  claim every judged: CouponResult, rejudged: CouponResult {
+    if judged.coupon == coupon
+        and rejudged.coupon == coupon
+        and is_result(judged, audit, month, before)
+        and is_result(rejudged, other_audit, month, after) {
+      judged == rejudged
+    }
+  }
+
+  own_readings_ignore_other_dates(audit, other_audit, logs, month, entries, coupon)
+}
+
+proof fn own_readings_ignore_other_dates(
+  audit: Audit,
+  other_audit: Audit,
+  logs: Logs,
+  month: YearMonth,
+  entries: [Entry],
+  coupon: Coupon,
+) {
+  require audit.treats_alike(other_audit, coupon.rectifier)
+  claim counting_in(audit, logs, entries, month).filter(reading => is_of(reading, coupon))
+    == counting_in(other_audit, logs, entries, month).filter(reading => is_of(reading, coupon))
+
+  if entries.size > 0 {
+    own_readings_ignore_other_dates(
+      audit,
+      other_audit,
+      logs,
+      month,
+      entries[..entries.size - 1],
+      coupon,
+    )
+  }
+}
+
 proof fn counting_readings_are_kept(
   audit: Audit,
   logs: Logs,

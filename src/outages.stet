@@ -150,6 +150,45 @@ proof fn outage_takes_in_the_stretch(
   }
 }
 
+// A rectifier has the same outages under two audits that only differ in the dates of others.
+pub proof fn outage_ignores_other_dates(
+  outage: Outage,
+  audit: Audit,
+  other_audit: Audit,
+  history: History,
+  others: [Outage],
+) {
+  require audit.treats_alike(other_audit, outage.rectifier), outage.span.overlaps(audit.period())
+  require was_out(audit, outage.rectifier, history, outage.span),
+    is_described_truly(outage, audit, history)
+  require accounts_for(others, other_audit, outage.rectifier, history)
+  require every other in others {
+    if other.rectifier == outage.rectifier {
+      was_out(other_audit, other.rectifier, history, other.span)
+        and is_described_truly(other, other_audit, history)
+    }
+  }
+
+  claim any other in others {
+    other.rectifier == outage.rectifier
+      and other.span == outage.span
+      and other.is_start_known == outage.is_start_known
+      and other.is_end_known == outage.is_end_known
+  }
+
+  hour = max(outage.span.start, audit.period().start)
+  prove audit.period().has(hour) and outage.span.has(hour)
+  prove was_out(other_audit, outage.rectifier, history, outage.span)
+  prove is_described_truly(outage, other_audit, history)
+  prove any other in others { other.rectifier == outage.rectifier and other.span.has(hour) }
+  prove every other in others {
+    if other.rectifier == outage.rectifier and other.span.has(hour) { other.span == outage.span }
+  } by {
+    outage_takes_in_the_stretch(outage, other_audit, history, other.span)
+    outage_takes_in_the_stretch(other, other_audit, history, outage.span)
+  }
+}
+
 // Returns the outages of all the audit's rectifiers, in order of their starts.
 pub fn find_all(audit: Audit, logs: Logs) -> List<Outage> {
   claim every rectifier, _ in audit.targets {

@@ -348,6 +348,58 @@ proof fn outages_cover_idle_hours(
   }
 }
 
+pub spec fn have_same_figures(record: Record, other: Record) -> Bool {
+  record.hours_in_service == other.hours_in_service
+    and record.outage_hours == other.outage_hours
+    and record.drifting_hours == other.drifting_hours
+    and (every judged in record.coupons { other.coupons.has(judged) })
+    and every judged in other.coupons { record.coupons.has(judged) }
+}
+
+pub proof fn figures_ignore_other_dates(
+  record: Record,
+  other: Record,
+  audit: Audit,
+  other_audit: Audit,
+  logs: Logs,
+  entries: [Entry],
+) {
+  spec span = calendar.span_of(record.month)
+
+  require audit.treats_alike(other_audit, record.rectifier)
+  require other.month == record.month, other.rectifier == record.rectifier
+  require is_settled_from(
+    record,
+    audit,
+    logs,
+    coupons.counting_in(audit, logs, entries, record.month),
+  )
+  require is_settled_from(
+    other,
+    other_audit,
+    logs,
+    coupons.counting_in(other_audit, logs, entries, record.month),
+  )
+
+  claim have_same_figures(record, other)
+
+  prove hours_out(audit, logs, record.rectifier, span)
+    == hours_out(other_audit, logs, record.rectifier, span)
+  prove hours_drifting(audit, logs, record.rectifier, span)
+    == hours_drifting(other_audit, logs, record.rectifier, span)
+  prove every judged in record.coupons { other.coupons.has(judged) } by {
+    coupons.result_ignores_other_dates(
+      audit, other_audit, logs, record.month, entries, judged.coupon,
+    )
+  }
+
+  prove every judged in other.coupons { record.coupons.has(judged) } by {
+    coupons.result_ignores_other_dates(
+      audit, other_audit, logs, record.month, entries, judged.coupon,
+    )
+  }
+}
+
 // A drifting hour is a running one in which a reading is flagged as drifting.
 pub proof fn drift_agrees_with_flags(audit: Audit, logs: Logs, entry: Entry) {
   require readings.follows_from(entry.outcome, audit, logs)

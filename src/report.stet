@@ -61,7 +61,7 @@ pub fn settle(audit: Audit, logs: Logs, take readings: List<Entry>) -> Report {
     }
 
     invariant every record in by_rectifier {
-      is_record_settled(record, audit, logs, found, readings)
+      all_months.has(record.month) and is_record_settled(record, audit, logs, found, readings)
     }
 
     invariant every done in 0..at { has_records_for(by_rectifier, audit, logs, all_months[done]) }
@@ -135,7 +135,8 @@ spec fn is_month_settled(
 // Says that the report's records are the ones that the logs and its readings give.
 pub spec fn has_records_from(report: Report, audit: Audit, logs: Logs) -> Bool {
   (every record in report.records {
-    is_record_settled(record, audit, logs, report.outages, report.readings)
+    audit.months().has(record.month)
+      and is_record_settled(record, audit, logs, report.outages, report.readings)
   }) and every month in report.months { has_records_for(report.records, audit, logs, month.month) }
 }
 
@@ -265,4 +266,80 @@ proof fn allowed_outages_are_short(
   }
 
   claim is_never_out_too_long(audit, rectifier, history, month)
+}
+
+// One rectifier's dates never change another's record.
+pub proof fn record_ignores_other_dates(report: Report, other: Report, logs: Logs, record: Record) {
+  require is_settled_from(report, report.audit, logs), has_records_from(report, report.audit, logs)
+  require is_settled_from(other, other.audit, logs), has_records_from(other, other.audit, logs)
+  require report.audit.treats_alike(other.audit, record.rectifier),
+    report.readings == other.readings
+  require report.records.has(record)
+
+  claim any twin in other.records {
+    twin.month == record.month and twin.rectifier == record.rectifier
+  } by {
+    prove other.audit.months() == report.audit.months()
+    prove other.months.map(month => month.month).has(record.month)
+    prove any month in other.months { month.month == record.month }
+    prove has_records_for(other.records, other.audit, logs, record.month)
+    prove records.is_due(other.audit, logs, record.rectifier, record.month)
+  }
+
+  claim every twin in other.records {
+    if twin.month == record.month and twin.rectifier == record.rectifier {
+      twin.is_protected == record.is_protected and records.have_same_figures(record, twin)
+    }
+  } by {
+    records.figures_ignore_other_dates(
+      record, twin, report.audit, other.audit, logs, report.readings,
+    )
+    verdict_ignores_other_dates(report, other, logs, record.rectifier, record.month)
+    verdict_ignores_other_dates(other, report, logs, record.rectifier, record.month)
+  }
+}
+
+proof fn verdict_ignores_other_dates(
+  report: Report,
+  other: Report,
+  logs: Logs,
+  rectifier: Text,
+  month: YearMonth,
+) {
+  spec counting = coupons.counting_in(report.audit, logs, report.readings, month)
+  spec other_counting = coupons.counting_in(other.audit, logs, other.readings, month)
+
+  require is_settled_from(report, report.audit, logs), is_settled_from(other, other.audit, logs)
+  require report.audit.treats_alike(other.audit, rectifier), report.readings == other.readings
+  require report.audit.period().covers(calendar.span_of(month))
+
+  claim if records.meets_rule(other.audit, other.outages, other_counting, rectifier, month) {
+    records.meets_rule(report.audit, report.outages, counting, rectifier, month)
+  }
+
+  if records.meets_rule(other.audit, other.outages, other_counting, rectifier, month) {
+    prove every outage in report.outages {
+      if outage.rectifier == rectifier and outage.span.overlaps(calendar.span_of(month)) {
+        months.is_allowed(outage, report.audit)
+      }
+    } by {
+      outages.outage_ignores_other_dates(
+        outage,
+        report.audit,
+        other.audit,
+        logs.history(rectifier),
+        other.outages,
+      )
+    }
+
+    prove every coupon: Coupon {
+      if coupon.rectifier == rectifier {
+        not coupons.is_failing(coupon, report.audit, month, counting)
+      }
+    } by {
+      coupons.result_ignores_other_dates(
+        report.audit, other.audit, logs, month, report.readings, coupon,
+      )
+    }
+  }
 }
