@@ -140,14 +140,6 @@ proof fn outage_takes_in_the_stretch(
   require was_out(audit, outage.rectifier, history, stretch)
   claim if outage.is_start_known { outage.span.start <= stretch.start }
   claim if outage.is_end_known { stretch.end <= outage.span.end }
-
-  if stretch.start < outage.span.start {
-    prove was_idle(audit, outage.rectifier, history, Hour(outage.span.start - 1))
-  }
-
-  if outage.span.end < stretch.end {
-    prove was_idle(audit, outage.rectifier, history, outage.span.end)
-  }
 }
 
 // A rectifier has the same outages under two audits that only differ in the dates of others.
@@ -177,7 +169,6 @@ pub proof fn outage_ignores_other_dates(
   }
 
   hour = max(outage.span.start, audit.period().start)
-  prove audit.period().has(hour) and outage.span.has(hour)
   prove was_out(other_audit, outage.rectifier, history, outage.span)
   prove is_described_truly(outage, other_audit, history)
   prove any other in others { other.rectifier == outage.rectifier and other.span.has(hour) }
