@@ -45,7 +45,7 @@ A rectifier is off at `off_amps` or less (0.1 by default), and drifting when it'
 demo/ has a longer program and sample files. Build it with `stet build demo/main.stet -o tmp/demo`, and run `tmp/demo` from this folder.
 
 ## Records and coupons
-There's a record for each month and listed rectifier, in order of month and then name. It has the rectifier's `outage_hours` and `drifting_hours` in that month, its `coupons`' results, a verdict and reasons. A drifting hour is a running one in which a reading would be flagged as drifting, and drift alone decides nothing. An unlisted rectifier has a record only in the months that it counts against. A month is protected exactly when all its records are.
+There's a record for each month and each listed rectifier with a day in service in it, in order of month and then name. It has the rectifier's `hours_in_service`, `outage_hours` and `drifting_hours` in that month, its `coupons`' results, a verdict and reasons. A drifting hour is a running one in which a reading would be flagged as drifting, and drift alone decides nothing. An unlisted rectifier has a record only in the months that it counts against. A month is protected exactly when all its records are.
 
 Coupons are only judged if the audit gives a criterion.
 
@@ -72,12 +72,44 @@ fn print_records() {
 - A coupon is known by its name and its rectifier together.
 - A reading counts in its month, by the audit's clock, if it's paired and its hour is a running one, steady or drifting. One that's more negative than -5000 mV is a monitor's error code, and doesn't count. Of a coupon's readings at the same moment, only the least negative counts.
 - A reading misses if it's less negative than the criterion.
-- A coupon has a result in each month in which a reading of it counts, and in every month if it must report. That has `counted`, `missed`, `least_negative` and `has_failed`.
+- A coupon has a result in each month in which a reading of it counts, and in every month of its rectifier's service if it must report. That has `counted`, `missed`, `least_negative` and `has_failed`.
 - A coupon fails if the share that missed is more than the tolerance, or if it must report and no reading counts. That spoils its record and its month, and its reason comes after any others.
 
 **A coupon that goes silent isn't noticed unless it's in `must_report`.**
 
 The criterion has to be negative, the tolerance at most 100, and the rectifier of each coupon that must report has to be in `targets`. As with an audit's other rules, breaking one is a compile error or a panic, so check values that come from outside first.
+
+## Installed and retired rectifiers
+An audit may give a listed rectifier a first day in service, a last day, or both. They're whole days by the audit's clock, and both are included.
+
+```stet
+import acme/rectifier { Audit, Service }
+import time { Date }
+
+fn print_hours_in_service() {
+  audit = Audit {
+    ..february_audit(),
+    targets: Map.of_pairs([("R1", 12.0), ("R2", 10.0), ("R3", 10.0)]),
+    service: Map.of_pairs([
+      ("R2", Service { last_day: Date { year: 2026, month: 2, day: 10 } }),
+      ("R3", Service { first_day: Date { year: 2026, month: 2, day: 10 } }),
+    ]),
+  }
+
+  for record in rectifier.reconcile(audit).records {
+    Console.print("{record.rectifier} {record.hours_in_service}")  // R1 672, R2 240 and R3 456.
+  }
+}
+```
+
+- An hour outside a rectifier's service is neither running, drifting nor an hour of outage, whatever its log says. A reading in it is still paired, flagged and counted in the monthly summary, but doesn't count toward its coupon's result. Log problems are still listed.
+- Outages are found from the logs, and then cut to the service. One that begins with the first hour of service has a known start, and one that ends with the last has a known end. Its start, length and unlogged hours are those of the part that's left, and it's only listed if that touches the audit's months.
+- A rectifier has no record in a month in which it has no day in service, and its rows there count against nothing. So keep a retired one in `targets`.
+- `hours` in the summary by rectifier is the record's `hours_in_service`. Without dates, that's all the month's hours.
+
+**Nothing checks that some rectifier was in service.** A month in which none was has no records, and is called protected.
+
+Each name in `service` has to be in `targets`, and a last day can't be before the first. Breaking either rule is a compile error or a panic.
 
 ## The files
 Both folders hold CSV in UTF-8, in any number of files and subfolders. Names that begin with a dot are passed over. Columns may come in any order, and other columns are ignored. A time needs `Z` or an offset.
@@ -97,9 +129,9 @@ A file has one header, so if a different one follows, as when files are joined, 
 
 **No rule can recognize every header.** One with fewer than two of the names, such as `unit,time,V,A`, is taken for a damaged line. The rows below it are then read under the first header, so their volts can pass for amps. Keep each logger's output in a file of its own.
 
-An outage is a run of hours in which a rectifier was off or has no believable log row. A month is protected unless:
+An outage is a run of hours in service in which a rectifier was off or has no believable log row. A month is protected unless:
 - an outage that touches it is longer than `allowed_hours`, counting its hours in other months
-- the logs don't show where such an outage began or ended, so include the neighboring months' logs
+- neither the logs nor the dates show where such an outage began or ended, so include the neighboring months' logs
 - a whole log row in it, or a line that's off and only lacks its volts, is for a rectifier that isn't in `targets`
 - a coupon fails in it
 
@@ -124,24 +156,27 @@ test "an outage that began in January spoils February" with rectifier {
 
 ## What's proved
 These are proved of `reconcile` whenever it returns a report, starting from the bytes of the files that `Folders` lists. They leave out a file that's passed over as a saved summary.
-- If a month is protected, each listed rectifier ran at some time in every stretch that touches it and is longer than the allowed hours, wherever that began or ended. It only ran in an hour if a whole log row shows current above `off_amps` and at most ten times its target, and no row shows it off or reversed, with or without its volts.
+- If a month is protected, each listed rectifier ran at some time in every stretch of its service that touches it and is longer than the allowed hours, wherever that began or ended. It only ran in an hour if a whole log row shows current above `off_amps` and at most ten times its target, and no row shows it off or reversed, with or without its volts.
 - Every month of the audit is settled, in order. It's protected exactly when the report's outages and readings, and the logs, meet none of the four conditions above, and it always has a reason.
-- Each hour of those months in which a listed rectifier didn't run is in an outage, and no outage includes an hour in which it ran. An outage's `start` is its first hour, and its length is only called unknown if no running hour was logged before it, or none after it.
+- Each hour of those months in which a listed rectifier was in service and didn't run is in an outage. No outage includes an hour in which it ran, or was out of service. Its service runs from the midnight that begins its first day to the one that ends its last, by the audit's clock.
+- An outage's `start` is its first hour. That's known exactly when the hour before was logged as running, or the service began then. If it isn't known, it's where both the logs and the audit begin. The same goes for its end.
 - A month's outage hours are exactly its hours that are in some outage, and never more than the hours in that month.
 - Every line of a monitor's file, apart from blank ones and a good header, is in `readings` once, in order of file and line. It has the values in that line's cells, and is only called unreadable if it is.
 - A reading that could be read is paired exactly when its rectifier is listed and has a row for that hour, which is whole, or is off and only lacks its volts. Its interval then includes the reading's time and has the current of the lowest such row, or of the highest if the lowest is steady and the highest isn't. It's flagged exactly when one of those rows is off or drifting.
 - An interval's current and voltage come from one line of the logs. It has no voltage exactly when no whole row of its hour has that current.
 - Every damaged line of a log is in `log_problems`. It counts for no hour, unless it's off and only lacks its volts.
 - Every whole row that's too high to believe is in `log_problems`, with that reason.
-- Each month has a record for each listed rectifier, and for each unlisted one that counts against it, and for no other. A record is protected exactly when its rectifier meets none of the four conditions, and it always has a reason. A month is protected exactly when all its records are.
-- A listed rectifier's record has exactly the month's hours in which it didn't run as its outage hours, and exactly the running hours in which a reading would be flagged as drifting as its drifting hours. Together they never exceed the hours in the month.
+- Each month has a record for each listed rectifier with a day in service in it, and for each unlisted one that counts against it, and for no other. A record is protected exactly when its rectifier meets none of the four conditions, and it always has a reason. A month is protected exactly when all its records are.
+- A listed rectifier's record has exactly the month's hours in its service as its hours in service, exactly those in which it didn't run as its outage hours, and exactly the running hours in which a reading would be flagged as drifting as its drifting hours. The last two together never exceed the first, nor that the hours in the month.
 - A record has results for just those of its coupons that should have one, and each has the figures and the verdict that the rules above give. With no criterion, there are none.
 - Repeating or reordering the report's readings changes neither which coupons have results nor what those say.
-- No record is protected if one of its coupons failed, or if its rectifier went without running for longer than the allowed hours in a stretch that touches the month. With no tolerance, nor is it if any reading that counts missed.
+- No record is protected if one of its coupons failed, or if its rectifier went without running for longer than the allowed hours in a stretch of its service that touches the month. With no tolerance, nor is it if any reading that counts missed.
+- Given the same log rows and paired readings, one rectifier's dates don't change whether another has a record, or that record's hours, results or verdict.
+- An audit with no dates has every rectifier in service in every hour.
 
 These are proved of the summaries.
 - What's returned or saved is the header and then a row for each of the report's months, with its verdict, hours and outage hours. That ignores the text's quoting marks.
-- The summary by rectifier likewise has a row for each record, with its month, verdict, outage hours and drifting hours.
+- The summary by rectifier likewise has a row for each record, with its month, verdict, hours in service, outage hours and drifting hours.
 - Each save succeeds exactly when the file was reported as saved, and `DiskSummary` saves that text under the name that it was given.
 
 The compiler checks that `reconcile` reaches files only through `Folders`, and the two saves only through `SummaryFile`. The handles confine those to the two folders and the summary's name at run time. A save goes through a hidden temporary file beside the summary.
@@ -155,6 +190,7 @@ The proofs rely on Stet's libraries to read times and numbers, and don't rule ou
 - the order of outages, that each is listed once and touches the audit's months, and their unlogged hours
 - the order of records and of their results, and that each is listed once
 - that an invalid criterion is refused, and that a valid one changes nothing else in a report
+- that invalid dates are refused, which stand if a name has two sets, and that dates change no reading, log problem or other rectifier's reasons
 - which reasons are given, all wording, and the summaries' quoting and their other columns
 
-Whole reports and summaries are compared with a slow model, over several months, clocks, limits and files. The disk code is run under simulated faults, and on real files, links and pipes.
+Whole reports and summaries are compared with a slow model, over several months, clocks, limits, dates and files. The disk code is run under simulated faults, and on real files, links and pipes.
