@@ -50,3 +50,13 @@ test "the names that dates are given for are trimmed, and the later dates stand"
       .map(entry => (entry.key, entry.value))
     == [("R2", retired)]
 }
+
+test "a valid audit's dates can't be made invalid afterward" {
+  (name, last_day) = each(("R9", "2026-02-11"), ("R2", "2026-02-09"))
+  sim.allow_panics(1)
+  expect tasks.isolated(() => {
+    var audit = audit_with("R2", "2026-02-10", none)
+    audit.service.get_or_insert(name, Service {}).last_day = day(last_day)
+    audit
+  }) fails tasks.StopReport { .. }
+}
