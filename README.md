@@ -155,36 +155,52 @@ test "an outage that began in January spoils February" with rectifier {
 `Folders.logs` and `Folders.monitors` map names to raw text, and `SummaryFile.contents` is what was saved.
 
 ## What's proved
-These are proved of `reconcile` whenever it returns a report, starting from the bytes of the files that `Folders` lists. They leave out a file that's passed over as a saved summary.
-- If a month is protected, each listed rectifier ran at some time in every stretch of its service that touches it and is longer than the allowed hours, wherever that began or ended. It only ran in an hour if a whole log row shows current above `off_amps` and at most ten times its target, and no row shows it off or reversed, with or without its volts.
-- Every month of the audit is settled, in order. It's protected exactly when the report's outages and readings, and the logs, meet none of the four conditions above, and it always has a reason.
-- Each hour of those months in which a listed rectifier was in service and didn't run is in an outage. No outage includes an hour in which it ran, or was out of service. Its service runs from the midnight that begins its first day to the one that ends its last, by the audit's clock.
-- An outage's `start` is its first hour. That's known exactly when the hour before was logged as running, or the service began then. If it isn't known, it's where both the logs and the audit begin. The same goes for its end.
+These are proved of every report that `reconcile` returns, starting from the bytes of the files that `Folders` lists, other than saved summaries.
+
+A row here is a line of a log that's whole, or that's off and only lacks its volts. A rectifier *ran* in an hour if a whole row shows a current above `off_amps` and at most ten times its target, and no row shows it off or reversed.
+
+Months and records:
+- A month isn't protected if a listed rectifier in service went more than the allowed hours at a stretch without running, even if part of that stretch is in another month. Nor is that rectifier's record.
+- Every month of the audit is settled, in order.
+- Each month has a record for each listed rectifier with a day in service in it, for each unlisted one that counts against it, and for no other.
+- A month or a record is protected exactly when none of the four conditions under "The files" applies to it, and it always has a reason. A month is protected exactly when all its records are, even if it has none.
 - A month's outage hours are exactly its hours that are in some outage, and never more than the hours in that month.
+- A listed rectifier's record has the right hours in service, outage hours and drifting hours. Its outage hours and drifting hours together never exceed its hours in service, which never exceed the month's.
+
+Outages and dates:
+- Each hour of the audit in which a listed rectifier was in service and didn't run is in an outage. No outage includes an hour in which it ran, or was out of service.
+- An outage's `start` is its first hour. That's known exactly when the hour before was logged as running, or the service began then. If it isn't known, it's the start of the logs or of the audit, whichever is earlier. Its end follows the same rule.
+- A service runs from the midnight that begins its first day to the one that ends its last, by the audit's clock. In an audit with no dates, every rectifier is always in service.
+- Given the same log rows and paired readings, one rectifier's dates don't change whether another has a record, or that record's hours, results or verdict.
+
+Readings and damaged lines:
 - Every line of a monitor's file, apart from blank ones and a good header, is in `readings` once, in order of file and line. It has the values in that line's cells, and is only called unreadable if it is.
-- A reading that could be read is paired exactly when its rectifier is listed and has a row for that hour, which is whole, or is off and only lacks its volts. Its interval then includes the reading's time and has the current of the lowest such row, or of the highest if the lowest is steady and the highest isn't. It's flagged exactly when one of those rows is off or drifting.
-- An interval's current and voltage come from one line of the logs. It has no voltage exactly when no whole row of its hour has that current.
+- A readable reading is paired exactly when its rectifier is listed and has a row for that hour. It's flagged exactly when one of that hour's rows is off or drifting.
+- Its interval includes its time, and has the hour's lowest current, or the highest if the lowest is steady and the highest isn't.
+- An interval's current and voltage come from one row. It has no voltage exactly when no whole row of its hour has that current.
 - Every damaged line of a log is in `log_problems`. It counts for no hour, unless it's off and only lacks its volts.
 - Every whole row that's too high to believe is in `log_problems`, with that reason.
-- Each month has a record for each listed rectifier with a day in service in it, and for each unlisted one that counts against it, and for no other. A record is protected exactly when its rectifier meets none of the four conditions, and it always has a reason. A month is protected exactly when all its records are.
-- A listed rectifier's record has exactly the month's hours in its service as its hours in service, exactly those in which it didn't run as its outage hours, and exactly the running hours in which a reading would be flagged as drifting as its drifting hours. The last two together never exceed the first, nor that the hours in the month.
-- A record has results for just those of its coupons that should have one, and each has the figures and the verdict that the rules above give. With no criterion, there are none.
+
+Coupons:
+- A record has just the results that "Records and coupons" calls for, with the figures and verdicts given there. With no criterion, it has none.
+- No record is protected if one of its coupons failed. With no tolerance, one miss among the readings that count is enough.
 - Repeating or reordering the report's readings changes neither which coupons have results nor what those say.
-- No record is protected if one of its coupons failed, or if its rectifier went without running for longer than the allowed hours in a stretch of its service that touches the month. With no tolerance, nor is it if any reading that counts missed.
-- Given the same log rows and paired readings, one rectifier's dates don't change whether another has a record, or that record's hours, results or verdict.
-- An audit with no dates has every rectifier in service in every hour.
 
 These are proved of the summaries.
 - What's returned or saved is the header and then a row for each of the report's months, with its verdict, hours and outage hours. That ignores the text's quoting marks.
 - The summary by rectifier likewise has a row for each record, with its month, verdict, hours in service, outage hours and drifting hours.
-- Each save succeeds exactly when the file was reported as saved, and `DiskSummary` saves that text under the name that it was given.
+- Each save succeeds exactly when the file was reported as saved, and `DiskSummary` saves that text unchanged.
 
 The compiler checks that `reconcile` reaches files only through `Folders`, and the two saves only through `SummaryFile`. The handles confine those to the two folders and the summary's name at run time. A save goes through a hidden temporary file beside the summary.
 
-The proofs rely on Stet's libraries to read times and numbers, and don't rule out a panic. These are only tested:
+The proofs rely on Stet's libraries to read times and numbers, and don't rule out a panic. Two steps that the verdicts depend on are only tested:
+- Recognizing a second, different header, and taking no other line for one. If one is missed, the proofs take the rows below it as they're misread, so a protected month can hide an outage.
+- Finding each rectifier's own dates in `service`. The rules about service are proved of the dates that were found.
+
+These are also only tested:
 - which files `DiskFolders` lists, and that it reads them from the right folder
+- that `DiskSummary` saves under the name that you gave it
 - that a saved summary is recognized, and that a row under its header is only taken for a month's or a record's if it is one
-- that a second, different header is recognized, and that no other line is taken for one
 - splitting a line that has quotes, and rounding a number of more than three places
 - which flaw a damaged line is given, which rows are reported as conflicts, and that no good row is listed as a problem
 - the order of outages, that each is listed once and touches the audit's months, and their unlogged hours
