@@ -130,6 +130,13 @@ pub fn reconcile(audit: Audit) -> Report fails ReadError uses Folders {
     }
   }
 
+  // Some rectifier has to answer for each hour of a protected month.
+  claim if succeeds {
+    every month in result.months {
+      if month.is_protected { months.is_served(asked, calendar.span_of(month.month)) }
+    }
+  }
+
   claim never uses files except [Folders.list, Folders.read]
 
   // The files show that a protected month had no long outage.

@@ -154,6 +154,11 @@ internal fn Audit.is_in_service(self, rectifier: Str, month: YearMonth) -> Bool 
   part is not none
 }
 
+// Says that some listed rectifier is in service in that hour.
+internal spec fn Audit.has_service_in(self, hour: Int) -> Bool {
+  any rectifier, _ in @targets { @service_of(rectifier).includes(hour) }
+}
+
 // Says that the two audits can only differ in the dates of other rectifiers.
 internal spec fn Audit.treats_alike(self, other: Audit, rectifier: Text) -> Bool {
   identical(other, Audit { ..self, service: other.service })

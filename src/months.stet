@@ -52,6 +52,11 @@ pub spec fn meets_rule(audit: Audit, logs: Logs, outages: [Outage], month: Span)
   }) and not has_unlisted_rectifier(audit, logs, month)
 }
 
+// Says that some listed rectifier is in service in each of the month's hours.
+pub spec fn is_served(audit: Audit, month: Span) -> Bool {
+  every index in 0..month.hours() { audit.has_service_in(month.start + index) }
+}
+
 pub spec fn is_allowed(outage: Outage, audit: Audit) -> Bool {
   outage.is_start_known and outage.is_end_known and outage.hours() <= audit.allowed_hours
 }

@@ -37,7 +37,9 @@ fn expect_outages(site: World, unit: Unit, report: Report) {
 fn expect_month(site: World, index: Int, month: Month, outages: [Outage]) {
   (start, end) = (site.month_start(index), site.month_start(index + 1))
   expect "{month.month}" == site.month_name(index) and month.hours == end - start
-  expect month.is_protected == not Unit.all.any(unit => site.has_long_outage(unit, index))
+  without_service = site.hours_without_service(index)
+  expect month.is_protected
+    == (without_service == 0 and not Unit.all.any(unit => site.has_long_outage(unit, index)))
   expect month.outage_hours
     == hours_from(start, end).count(hour => Unit.all.any(unit => site.is_out(unit, hour)))
 

@@ -131,6 +131,16 @@ pub fn World.hours_in_service(self, unit: Unit, month: Int) -> Int {
   count
 }
 
+// Counts the month's hours in which no unit is in service.
+pub fn World.hours_without_service(self, month: Int) -> Int {
+  var count = 0
+  for hour in @month_start(month)..@month_start(month + 1) {
+    if not Unit.all.any(unit => @is_in_service(unit, hour)) { count += 1 }
+  }
+
+  count
+}
+
 fn World.day_of(self, hour: Int) -> Date {
   day("{@month_name(0)}-01").plus_days(hour.floor_div(24)) else panic("not a date")
 }
