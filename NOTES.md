@@ -1,8 +1,5 @@
 # Notes
 
-## Open questions
-- Should a month be protected if no rectifier was in service for some or all of it? Today those hours are nobody's outage, so a gap between retiring one rectifier and installing the next spoils nothing. A month with none in service has no records, and by rule 9 it's protected, with the reason "no outage".
-
 ## Rules that must always hold
 1. A month is never called protected if a single outage in it exceeds the allowed hours, even one that began the month before.
 2. A month's outage hours never add up to more than the hours in that month.
@@ -12,7 +9,7 @@
 6. Only the two folders are read, and only the summary path is written.
 7. A line that isn't a header costs only itself, and no row below a different header is read.
 8. An hour never counts as running if a row shows the rectifier off, with or without its volts, or if all its currents are too high to believe.
-9. A month is protected exactly when all its records are, and no record is protected if one of its coupons fails.
+9. A month is protected exactly when all its records are and some listed rectifier is in service on each of its days. No record is protected if one of its coupons fails.
 10. Repeating a reading, or reordering readings, never changes a coupon's result.
 11. A record's outage hours and drifting hours together never exceed its hours in service, or the hours in its month.
 12. No outage includes an hour in which its rectifier was out of service.

@@ -45,7 +45,7 @@ A rectifier is off at `off_amps` or less (0.1 by default), and drifting when it'
 demo/ has a longer program and sample files. Build it with `stet build demo/main.stet -o tmp/demo`, and run `tmp/demo` from this folder.
 
 ## Records and coupons
-There's a record for each month and each listed rectifier with a day in service in it, in order of month and then name. It has the rectifier's `hours_in_service`, `outage_hours` and `drifting_hours` in that month, its `coupons`' results, a verdict and reasons. A drifting hour is a running one in which a reading would be flagged as drifting, and drift alone decides nothing. An unlisted rectifier has a record only in the months that it counts against. A month is protected exactly when all its records are.
+There's a record for each month and each listed rectifier with a day in service in it, in order of month and then name. It has the rectifier's `hours_in_service`, `outage_hours` and `drifting_hours` in that month, its `coupons`' results, a verdict and reasons. A drifting hour is a running one in which a reading would be flagged as drifting, and drift alone decides nothing. An unlisted rectifier has a record only in the months that it counts against. A month is protected exactly when all its records are and some listed rectifier is in service on each of its days.
 
 Coupons are only judged if the audit gives a criterion.
 
@@ -107,7 +107,7 @@ fn print_hours_in_service() {
 - A rectifier has no record in a month in which it has no day in service, and its rows there count against nothing. So keep a retired one in `targets`.
 - `hours` in the summary by rectifier is the record's `hours_in_service`. Without dates, that's all the month's hours.
 
-**Nothing checks that some rectifier was in service.** A month in which none was has no records, and is called protected.
+A month isn't protected if it has a day on which no listed rectifier is in service, whatever the allowed hours. Its first reason is then like "no rectifier was in service for 624 of its hours". Those hours are nobody's outage, so **all of a month's records may be protected while the month isn't,** and only the monthly summary shows it.
 
 Each name in `service` has to be in `targets`, and a last day can't be before the first. Breaking either rule is a compile error or a panic.
 
@@ -130,12 +130,13 @@ A file has one header, so if a different one follows, as when files are joined, 
 **No rule can recognize every header.** One with fewer than two of the names, such as `unit,time,V,A`, is taken for a damaged line. The rows below it are then read under the first header, so their volts can pass for amps. Keep each logger's output in a file of its own.
 
 An outage is a run of hours in service in which a rectifier was off or has no believable log row. A month is protected unless:
+- it has a day on which no listed rectifier is in service
 - an outage that touches it is longer than `allowed_hours`, counting its hours in other months
 - neither the logs nor the dates show where such an outage began or ended, so include the neighboring months' logs
 - a whole log row in it, or a line that's off and only lacks its volts, is for a rectifier that isn't in `targets`
 - a coupon fails in it
 
-A month's `outage_hours` are those in which at least one rectifier was out. A record is judged by the same conditions, for its own rectifier. NOTES.md has the finer rules.
+A month's `outage_hours` are those in which at least one rectifier was out. A record is judged by the last four conditions, for its own rectifier. NOTES.md has the finer rules.
 
 ## Testing without files
 A test that says `with rectifier` gets empty folders, and a summary file, in memory.
@@ -163,7 +164,7 @@ Months and records:
 - A month isn't protected if a listed rectifier in service went more than the allowed hours at a stretch without running, even if part of that stretch is in another month. Nor is that rectifier's record.
 - Every month of the audit is settled, in order.
 - Each month has a record for each listed rectifier with a day in service in it, for each unlisted one that counts against it, and for no other.
-- A month or a record is protected exactly when none of the four conditions under "The files" applies to it, and it always has a reason. A month is protected exactly when all its records are, even if it has none.
+- A month or a record is protected exactly when none of its conditions under "The files" applies to it, and it always has a reason. A month is protected exactly when all its records are and some listed rectifier is in service in each of its hours.
 - A month's outage hours are exactly its hours that are in some outage, and never more than the hours in that month.
 - A listed rectifier's record has the right hours in service, outage hours and drifting hours. Its outage hours and drifting hours together never exceed its hours in service, which never exceed the month's.
 

@@ -118,22 +118,15 @@ pub fn reconcile(audit: Audit) -> Report fails ReadError uses Folders {
     every record in result.records { record.is_within_its_hours() }
   }
 
-  // A month is protected exactly when all its records are, and none is if one of its coupons
-  // failed.
+  // A month is protected exactly when all its records are and some rectifier is in service in each
+  // of its hours. No record is if one of its coupons failed.
   claim if succeeds {
-    every month in result.months { report.agrees_with(month, result.records) }
+    every month in result.months { report.agrees_with(month, result.records, asked) }
   }
 
   claim if succeeds {
     every record in result.records {
       every judged in record.coupons { not (judged.has_failed and record.is_protected) }
-    }
-  }
-
-  // Some rectifier has to answer for each hour of a protected month.
-  claim if succeeds {
-    every month in result.months {
-      if month.is_protected { months.is_served(asked, calendar.span_of(month.month)) }
     }
   }
 

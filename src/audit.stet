@@ -154,6 +154,21 @@ internal fn Audit.is_in_service(self, rectifier: Str, month: YearMonth) -> Bool 
   part is not none
 }
 
+// Counts the span's hours in which no listed rectifier is in service.
+internal fn Audit.hours_without_service(self, span: Span) -> Int {
+  claim result == range_list(0, span.hours()).count(at => not @has_service_in(span.start + at))
+
+  served = @targets.keys().filter_map(rectifier => @service_of(rectifier).cut(span))
+  var count = 0
+  for index in 0..span.hours() {
+    invariant count == range_list(0, index).count(at => not @has_service_in(span.start + at))
+
+    if not served.any(part => part.has(span.start + index)) { count += 1 }
+  }
+
+  count
+}
+
 // Says that some listed rectifier is in service in that hour.
 internal spec fn Audit.has_service_in(self, hour: Int) -> Bool {
   any rectifier, _ in @targets { @service_of(rectifier).includes(hour) }

@@ -21,7 +21,8 @@ pub type Reason =
   // Why a month or a record is protected. The number is the length of its longest outage, in hours.
   | no_outage
   | outages_within_allowance(Int)
-  // Why it isn't.
+  // Why it isn't. The number is how many of the month's hours had no rectifier in service.
+  | no_rectifier_in_service(Int)
   | outage_too_long(Outage)
   | outage_of_unknown_length(Outage)
   | unlisted_rectifier(Text)
@@ -33,6 +34,7 @@ Reason is Shown {
       :no_outage => "no outage"
       :outages_within_allowance(hours) =>
         "the longest outage was {hours.with_noun("hour")}, which is allowed"
+      :no_rectifier_in_service(hours) => "no rectifier was in service for {hours} of its hours"
       :outage_too_long(outage) => "{outage}, which is more than allowed"
       :outage_of_unknown_length(outage) => "{outage}, and the logs don't show its whole length"
       :unlisted_rectifier(name) => "{name} has logs, but isn't among the audit's rectifiers"
@@ -47,9 +49,11 @@ pub spec fn Month.is_within_its_hours(self) -> Bool {
 
 // The rule, in terms of the outages that were found.
 pub spec fn meets_rule(audit: Audit, logs: Logs, outages: [Outage], month: Span) -> Bool {
-  (every outage in outages {
-    if outage.span.overlaps(month) { is_allowed(outage, audit) }
-  }) and not has_unlisted_rectifier(audit, logs, month)
+  is_served(audit, month)
+    and (every outage in outages {
+      if outage.span.overlaps(month) { is_allowed(outage, audit) }
+    })
+    and not has_unlisted_rectifier(audit, logs, month)
 }
 
 // Says that some listed rectifier is in service in each of the month's hours.
@@ -99,7 +103,8 @@ pub fn judge(
 
   span = calendar.span_of(month)
   outages = all_outages.filter(outage => outage.span.overlaps(span))
-  objections = outages.filter_map(outage => objection_to(outage, audit.allowed_hours))
+  objections = lack_of_service(audit, span)
+    + outages.filter_map(outage => objection_to(outage, audit.allowed_hours))
     + unlisted_rectifiers(audit, logs, span).map(name => Reason.unlisted_rectifier(name))
     + failures_in(results)
   is_protected = objections.is_empty()
@@ -110,6 +115,14 @@ pub fn judge(
     is_protected,
     reasons: if is_protected { [approval_of(outages)] } else { objections },
   }
+}
+
+// Such hours are nobody's outage, so no record objects to them, and the allowed hours don't apply.
+fn lack_of_service(audit: Audit, span: Span) -> List<Reason> {
+  claim result.is_empty() == is_served(audit, span)
+
+  hours = audit.hours_without_service(span)
+  if hours == 0 { [] } else { [:no_rectifier_in_service(hours)] }
 }
 
 pub fn objection_to(outage: Outage, allowed_hours: Size) -> Reason? {

@@ -49,7 +49,7 @@ pub fn settle(audit: Audit, logs: Logs, take readings: List<Entry>) -> Report {
 
   claim every month in result.months { month.is_within_its_hours() }
   claim every record in result.records { record.is_sound() }
-  claim every month in result.months { agrees_with(month, result.records) }
+  claim every month in result.months { agrees_with(month, result.records, audit) }
 
   found = outages.find_all(audit, logs)
   counting = coupons.counting_readings(audit, logs, readings)
@@ -84,7 +84,7 @@ pub fn settle(audit: Audit, logs: Logs, take readings: List<Entry>) -> Report {
     by_rectifier.append(own_records)
   }
 
-  prove every verdict in verdicts { agrees_with(verdict, by_rectifier) } by {
+  prove every verdict in verdicts { agrees_with(verdict, by_rectifier, audit) } by {
     month_agrees_with_records(verdict, by_rectifier, audit, logs, found, readings)
   }
 
@@ -165,10 +165,11 @@ spec fn has_records_for(all_records: [Record], audit: Audit, logs: Logs, month: 
   }
 }
 
-pub spec fn agrees_with(month: Month, all_records: [Record]) -> Bool {
-  month.is_protected == every record in all_records {
-    if record.month == month.month { record.is_protected }
-  }
+pub spec fn agrees_with(month: Month, all_records: [Record], audit: Audit) -> Bool {
+  month.is_protected
+    == (months.is_served(audit, calendar.span_of(month.month)) and every record in all_records {
+      if record.month == month.month { record.is_protected }
+    })
 }
 
 spec fn are_paired_with(entries: [Entry], audit: Audit, logs: Logs) -> Bool {
@@ -188,7 +189,7 @@ proof fn month_agrees_with_records(
   require is_month_settled(month, audit, logs, found, entries)
   require every record in all_records { is_record_settled(record, audit, logs, found, entries) }
   require has_records_for(all_records, audit, logs, month.month)
-  claim agrees_with(month, all_records)
+  claim agrees_with(month, all_records, audit)
 
   coupons.failing_coupons_are_listed(audit, logs, entries, month.month)
 }

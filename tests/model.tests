@@ -43,13 +43,25 @@ fn expect_month(site: World, index: Int, month: Month, outages: [Outage]) {
   expect month.outage_hours
     == hours_from(start, end).count(hour => Unit.all.any(unit => site.is_out(unit, hour)))
 
-  expect month.reasons == reasons_of(site, index, outages)
+  objections: List<Reason> = if without_service > 0 {
+    [:no_rectifier_in_service(without_service)]
+  } else {
+    []
+  }
+
+  expect month.reasons == reasons_of(site, index, outages, objections)
   expect month.is_protected == (month.reasons is [:no_outage | :outages_within_allowance(_)])
 }
 
-fn reasons_of(site: World, month: Int, outages: [Outage]) -> List<Reason> {
+// `reasons` are those that come before any outage's.
+fn reasons_of(
+  site: World,
+  month: Int,
+  outages: [Outage],
+  take reasons: List<Reason> = [],
+) -> List<Reason> {
   (start, end) = (site.month_start(month), site.month_start(month + 1))
-  var reasons = List<Reason>(), longest = 0
+  var longest = 0
   for outage in outages {
     first = first_hour_of(outage, site)
     if first >= end or first + outage.hours() <= start { continue }

@@ -10,13 +10,11 @@ pub const log_header = "rectifier,time,amps,volts"
 pub fn good_log() -> List<List<u8>> { lines_of("{log_header}\n{rows(-240, 504, "10,24")}") }
 
 pub fn failing_upload() -> List<List<u8>> {
-  lines_of(
-    """
+  lines_of("""
     coupon,rectifier,time,millivolts
     C1,R1,2026-02-09T12:00Z,-900
     C1,R1,2026-02-10T12:00Z,-600
-    """
-  )
+    """)
 }
 
 pub fn lines_of(text: Str) -> List<List<u8>> { text.lines().map(line => copy line.bytes) }

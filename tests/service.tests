@@ -188,11 +188,12 @@ test "a coupon only has to report in months in which its rectifier has a day in 
     == [("2026-02 R1", true), ("2026-03 R1", true), ("2026-03 R2", false), ("2026-04 R1", true)]
 }
 
-test "a month with no rectifier in service has no records, and nothing counts against it" {
+test "a month with no rectifier in service has no records, and isn't protected" {
   audit = Audit { ..retired("2026-01-31"), targets: Map.of_pairs([("R2", 10.0)]) }
   report = rectifier.reconcile(audit)
   expect report.records.is_empty() and report.outages.is_empty()
-  expect verdict_of(report) == (true, 0) and report.months[0].reasons == [:no_outage]
+  expect verdict_of(report) == (false, 0)
+  expect report.months[0].reasons == [:no_rectifier_in_service(672)]
 
   summary = rectifier.summary_by_rectifier_of(report)
   expect summary.lines().size == 1
