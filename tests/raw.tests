@@ -33,6 +33,22 @@ pub fn report_of(log: [u8], upload: [u8], audit: Audit = judging_audit()) -> Rep
   with Folders = TwoFiles { log, upload } { rectifier.reconcile(audit) }
 }
 
+// Returns the numbers of the upload's lines that couldn't be read.
+pub fn unreadable_in(report: Report) -> List<Int> {
+  report.readings.filter(entry => entry.time() is none).map(entry => Int(entry.source.line))
+}
+
+pub fn expect_healthy(report: Report) {
+  expect report.months[0].is_protected
+  expect report.outages.is_empty() and report.log_problems.is_empty()
+}
+
+pub fn expect_c1_to_fail(report: Report) {
+  expect report.readings.count(entry => entry.outcome is :paired(_, _)) == 2
+  expect report.records[0].coupons.map(judged => (judged.counted, judged.missed)) == [(2, 1)]
+  expect not report.months[0].is_protected
+}
+
 // The package's own fake only holds UTF-8.
 data TwoFiles { log: List<u8>, upload: List<u8> }
 
