@@ -1,5 +1,6 @@
 // Invisible characters at the start of a line, as from a paged export, DOS or a power cut.
 
+import ./drafts { Draft, plain_report_of }
 import ./february { rows, verdict_of }
 import ./raw {
   expect_c1_to_fail, expect_healthy, failing_upload, file_of, good_log, lines_of, log_header,
@@ -54,4 +55,30 @@ test "a different header is recognized after a stray" {
   rest = lines_of("{each(strays)}rectifier,time,V,A\n{rows(0, 504, "24,0")}")
   report = report_of(file_of(good_log()[..241] + rest), "")
   expect verdict_of(report) == (false, 456) and report.log_problems.size == 505
+}
+
+table Invisible   | text: Str {
+  form_feed       | "\u{c}"
+  ctrl_z          | "\u{1a}"
+  nul             | "\0"
+  byte_order_mark | "\u{feff}"
+  space           | " "
+}
+
+// Puts each of `starts` before a line, for as long as there are both.
+fn spoil(take lines: List<List<u8>>, starts: [List<Invisible>]) -> List<u8> {
+  for at, start in starts.first_items(lines.size) {
+    lines[at] = concat([start.map(character => copy character.text).join(""), lines[at]])
+  }
+
+  file_of(lines)
+}
+
+test "invisible characters at the start of any file's lines change no answer" (
+  log: Draft,
+  upload: Draft,
+  starts: List<List<Invisible>>,
+) {
+  expect report_of(spoil(log.lines(:logs), starts), spoil(upload.lines(:monitors), starts))
+    == plain_report_of(log, upload)
 }
