@@ -15,6 +15,7 @@
 12. No outage includes an hour in which its rectifier was out of service.
 13. One rectifier's dates never change another's record.
 14. An audit with no dates has every rectifier in service in every hour, so it gets the answers that it got before there were dates.
+15. Putting form feeds, Ctrl-Zs, NUL bytes or byte-order marks at the start of a file's lines changes no answer.
 
 ## Other rules
 - Each outage says how many of its hours were unlogged.

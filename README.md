@@ -117,6 +117,8 @@ Both folders hold CSV in UTF-8, in any number of files and subfolders. Names tha
     rectifier,time,amps,volts                 coupon,rectifier,time,millivolts
     R1,2026-02-01T09:00-06:00,12.1,24         MP-12,R1,2026-02-01T09:15-06:00,-912
 
+Form feeds, Ctrl-Zs, NUL bytes and byte-order marks at the start of a line are ignored, in any mix with spaces. A line with nothing else is blank.
+
 A log row stands for the clock hour that its time is in. A damaged line is reported, and the rest of its file is still read. A file that can't be opened or read fails the whole call.
 
 **A last line with no line feed is taken as whole.** So a file that was cut short inside its last number is misread without a warning, as -9 mV for -912.

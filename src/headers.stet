@@ -2,8 +2,7 @@
 // may have their volts where the amps were.
 
 import zone
-
-pub const byte_order_mark = "\u{feff}"
+import ./raw_lines { byte_order_mark }
 
 const padding = ascii_set(" \t\r\"'")
 

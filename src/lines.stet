@@ -3,7 +3,8 @@
 
 import csv
 import zone
-import ./headers { byte_order_mark, is_other_header }
+import ./headers { is_other_header }
+import ./raw_lines { texts_of }
 
 // A file's name below its folder, and a line in it, counted from 1.
 pub data Source { file: Text, line: Size }
@@ -76,7 +77,7 @@ pub type Sheet {
 pub fn Sheet.new(contents: [u8], columns: [Str]) -> Sheet {
   claim result.contents == contents and result.columns == columns
 
-  texts = (contents.strip_prefix(byte_order_mark) else contents).split('\n').list()
+  texts = raw_lines.split(contents)
   header_index = texts.find_where(text => not text.trim().is_empty()) else 0
 
   // If every line is blank, none will be given this flaw.
@@ -190,11 +191,6 @@ pub fn read_number<D: Decimal>(column: Str, cell: Str) -> D fails Flaw {
 }
 
 // What a file says, in the terms that claims use. An index counts lines from 0.
-
-// A file's lines, without their line feeds.
-pub spec fn texts_of(contents: [u8]) -> [List<u8>] {
-  (contents.strip_prefix(byte_order_mark) else contents).parts('\n')
-}
 
 // The header is the first line that isn't blank.
 spec fn header_index_of(contents: [u8]) -> Int {

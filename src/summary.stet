@@ -3,26 +3,27 @@
 import csv
 import time { YearMonth }
 import ./months { Reason }
+import ./raw_lines { texts_of }
 import ./report { Report }
 
 const header = "month,verdict,hours,outage_hours,allowed_hours,readings,off_readings,"
-  + "drifting_readings,unmatched_readings,unreadable_lines_in_all_files,reasons\n"
+  + "drifting_readings,unmatched_readings,unreadable_lines_in_all_files,reasons"
 
 const header_by_rectifier = "month,rectifier,verdict,hours,outage_hours,drifting_hours,coupons,"
-  + "failed_coupons,unreadable_lines_in_all_files,reasons\n"
+  + "failed_coupons,unreadable_lines_in_all_files,reasons"
 
 type ReadingCounts { all: Int = 0, off: Int = 0, drifting: Int = 0, unmatched: Int = 0 }
 
 pub fn text_of(report: Report) -> Text {
   claim is_summary_of(result, report)
 
-  header + csv_of(rows_of(report))
+  header + "\n" + csv_of(rows_of(report))
 }
 
 pub fn text_by_rectifier_of(report: Report) -> Text {
   claim is_summary_by_rectifier_of(result, report)
 
-  header_by_rectifier + csv_of(rows_by_rectifier_of(report))
+  header_by_rectifier + "\n" + csv_of(rows_by_rectifier_of(report))
 }
 
 fn csv_of(rows: [List<Text>]) -> Text {
@@ -47,16 +48,16 @@ fn csv_of(rows: [List<Text>]) -> Text {
 pub spec fn is_summary_of(text: [u8], report: Report) -> Bool {
   rows = rows_of(report)
   has_verdicts(rows, report)
-    and text.starts_with(header)
-    and csv.appends_ignoring_quotes(text[header.size..], "", joined(rows))
+    and text.starts_with(header + "\n")
+    and csv.appends_ignoring_quotes(text[header.size + 1..], "", joined(rows))
 }
 
 // Says the same of the summary by rectifier, with a row for each record.
 pub spec fn is_summary_by_rectifier_of(text: [u8], report: Report) -> Bool {
   rows = rows_by_rectifier_of(report)
   has_records(rows, report)
-    and text.starts_with(header_by_rectifier)
-    and csv.appends_ignoring_quotes(text[header_by_rectifier.size..], "", joined(rows))
+    and text.starts_with(header_by_rectifier + "\n")
+    and csv.appends_ignoring_quotes(text[header_by_rectifier.size + 1..], "", joined(rows))
 }
 
 proof fn quotes_are_ignored_piecewise(first: [u8], second: [u8]) {
@@ -152,22 +153,26 @@ fn count_unreadable_lines(report: Report) -> Int {
 // A summary that was saved among the logs mustn't be taken for one on the next run. A file with
 // anything else in it isn't a summary, since passing it over could lose a reading.
 pub fn is_summary(contents: [u8]) -> Bool {
+  spec texts = texts_of(contents)
+
   claim if result {
-    (contents.starts_with(header) and every line in contents[header.size..].parts('\n') {
-      line.trim().size == 0 or is_month_row(line)
-    })
-      or (contents.starts_with(header_by_rectifier)
-        and every line in contents[header_by_rectifier.size..].parts('\n') {
-          line.trim().size == 0 or is_record_row(line)
-        })
+    (texts[0] == header.bytes
+        and every line in texts[1..] { line.trim().size == 0 or is_month_row(line) })
+      or (texts[0] == header_by_rectifier.bytes
+        and every line in texts[1..] { line.trim().size == 0 or is_record_row(line) })
   }
 
-  if contents.strip_prefix(header_by_rectifier) is some(rows) {
-    return rows.split('\n').all(row => row.trim().is_empty() or is_record_row(row))
+  // This rules out other files without splitting them.
+  start = raw_lines.trim_invisible_start(contents)
+  if not start.starts_with(header) and not start.starts_with(header_by_rectifier) { return false }
+
+  lines = raw_lines.split(contents)
+  if lines.size < 2 { return false }
+  if lines[0] == header_by_rectifier {
+    return lines[1..].all(row => row.trim().is_empty() or is_record_row(row))
   }
 
-  rows = contents.strip_prefix(header) else return false
-  rows.split('\n').all(row => row.trim().is_empty() or is_month_row(row))
+  lines[0] == header and lines[1..].all(row => row.trim().is_empty() or is_month_row(row))
 }
 
 fn is_month_row(line: [u8]) -> Bool {
