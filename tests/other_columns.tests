@@ -1,5 +1,6 @@
 // Stray quotes, and bytes that aren't UTF-8, in columns that are ignored and in those that aren't.
 
+import rectifier { Folder }
 import ./february { verdict_of }
 import ./raw {
   expect_c1_to_fail, expect_healthy, failing_upload, file_of, good_log, report_of, unreadable_in,
@@ -39,4 +40,62 @@ test "a quote that's never closed, or a flaw in a needed column, still costs its
   report = report_of(file_of(good_log()), file_of(upload))
   expect report.readings.size == 2 and unreadable_in(report) == [3]
   expect verdict_of(report) == (true, 0)
+}
+
+type Piece = letter | digit | space | quote | bad_byte | names
+
+// Only a quoted cell can have the commas between `names`.
+data Extra { is_quoted: Bool, pieces: List<Piece> }
+
+fn Extra.bytes(self) -> List<u8> {
+  text = @pieces.flat_map(piece => match piece {
+    :letter => concat(["x"])
+    :digit => concat(["6"])
+    :space => concat([" "])
+    :quote => concat([if @is_quoted { `""` } else { `"` }])
+    :bad_byte => concat([degree])
+    :names => concat([if @is_quoted { "see, rectifier, time, here" } else { "" }])
+  })
+
+  if @is_quoted { concat([`"`, text, `"`]) } else { concat(["n", text]) }
+}
+
+type Kind = own_header | other_header | good | failing | named_like_a_header
+
+table cells_of(folder: Folder, kind: Kind) -> Str {
+  :logs     | :own_header          => "rectifier,time,amps,volts"
+  :logs     | :other_header        => "rectifier,time,V,A"
+  :logs     | :good                => "R1,2026-02-10T12:00Z,10,24"
+  :logs     | :failing             => "R1,2026-02-10T13:00Z,0,"
+  :logs     | :named_like_a_header => "rectifier,2026-02-10T12:00Z,10,volts"
+  :monitors | :own_header          => "coupon,rectifier,time,millivolts"
+  :monitors | :other_header        => "rectifier,coupon,time,millivolts"
+  :monitors | :good                => "C1,R1,2026-02-10T12:00Z,-900"
+  :monitors | :failing             => "C1,R1,2026-02-10T12:30Z,-600"
+  :monitors | :named_like_a_header => "coupon,rectifier,2026-02-10T12:00Z,-900"
+}
+
+type Place = Int where 0 <= it <= 4
+
+// A file with two ignored columns, at these places among the four. Its header is only given once.
+data Wide { places: [Place; 2], names: [Extra; 2], rows: List<(Kind, [Extra; 2])> }
+
+fn Wide.contents(self, folder: Folder, spell: fn(Extra) -> List<u8>) -> List<u8> {
+  lines = [(Kind.own_header, @names)] + @rows.filter(((kind, _)) => kind != :own_header)
+  file_of(lines.map(((kind, extras)) => {
+    var cells = cells_of(folder, kind).split(',').map(cell => copy cell.bytes)
+    for at, extra in extras { cells.insert(@places[at], spell(extra)) }
+    cells.join(",")
+  }))
+}
+
+test "what an ignored column holds changes no answer" (log: Wide, upload: Wide) {
+  expect report_of(
+    log.contents(:logs, extra => extra.bytes()),
+    upload.contents(:monitors, extra => extra.bytes()),
+  )
+    == report_of(
+      log.contents(:logs, _ => concat(["x"])),
+      upload.contents(:monitors, _ => concat(["x"])),
+    )
 }
