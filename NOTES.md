@@ -25,7 +25,7 @@
 - A log row's hour is by the pipeline's clock, and not from the row's own time. If a logger writes on UTC's hours and the clock is at +05:30, a reading at 09:45Z is paired with the row of 10:00Z. A row that's two seconds early leaves its hour unlogged.
 - Of two log rows for one rectifier and hour, the lower current stands. But if that's steady and the higher one is drifting, readings are paired with the higher. If they differ, the later line is reported as a conflict. Conflicts are only between whole rows.
 - Only a whole row of a listed rectifier can be too high to believe. Its readings are flagged by `off_amps` and `drift_percent` alone, so a `drift_percent` above 900 can leave them steady.
-- A line only lacks its volts if it's good CSV and UTF-8, with a cell for each column. One that's cut short before that cell counts for nothing, even at 0 A.
+- A line only lacks its volts if it has a cell for each column, and the four that are needed are good CSV and UTF-8. One that's cut short before that cell counts for nothing, even at 0 A.
 - A damaged line that counts for nothing doesn't stop a month from being protected, even if it's an unlisted rectifier's. Both summaries count damaged lines, but not conflicts.
 - Amps, volts and millivolts are rounded to three places as they're read.
 - Rectifiers' and coupons' names are compared exactly, apart from spaces around them, in the files and in the audit. If two of an audit's rectifiers then have the same name, the later target stands. If dates are given twice for one name, the later entry stands whole, even where it leaves a day out.
@@ -34,8 +34,10 @@
 - An unlisted rectifier's record has all the month's hours as its hours in service.
 - A tolerance below 0 makes an audit invalid, as one above 100 does. Even at 100, a coupon that must report fails if no reading counts.
 - A cell can't hold a line break.
+- A quote only opens a cell if nothing comes before it, not even a space after the comma. Text after the closing quote, as in `"6" main`, damages the line, whatever the column.
 - A repeat of a file's own header costs only its line even if it runs on from a row that had no line feed, so long as that row has its year and doesn't end with a comma.
 - A later header is recognized even if it isn't good CSV or UTF-8. Single quotes and a byte-order mark in it are ignored, and so are all its double quotes if one is never closed.
+- A later line isn't a header for names that it quotes partway through a cell, as a remark may. But quotes inside cells are ordinary characters if they're inch marks, or if the file has other columns and the line then has a cell for each.
 - A reading that's uploaded twice is listed twice, and is twice among the monthly summary's `readings`. It counts once toward its coupon's result.
 - A symbolic link is read if it leads to a file inside its folder. Any other link, and a pipe or a device, fails the whole call.
 - A file in either folder that holds one summary, of either kind, and nothing else is passed over, so a summary may be saved among the logs. If anything was added to it, each of its lines is reported as unreadable.

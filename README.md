@@ -117,6 +117,8 @@ Both folders hold CSV in UTF-8, in any number of files and subfolders. Names tha
     rectifier,time,amps,volts                 coupon,rectifier,time,millivolts
     R1,2026-02-01T09:00-06:00,12.1,24         MP-12,R1,2026-02-01T09:15-06:00,-912
 
+In a column other than those four, a header or a row may have bytes that aren't UTF-8, and a double quote in a cell that doesn't begin with one, as in `6" main`. In the four, both damage the line. So does a quote that opens any cell and is never closed.
+
 Form feeds, Ctrl-Zs, NUL bytes and byte-order marks at the start of a line are ignored, in any mix with spaces. A line with nothing else is blank.
 
 A log row stands for the clock hour that its time is in. A damaged line is reported, and the rest of its file is still read. A file that can't be opened or read fails the whole call.

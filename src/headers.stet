@@ -2,6 +2,7 @@
 // may have their volts where the amps were.
 
 import zone
+import ./csv_cells
 import ./raw_lines { byte_order_mark }
 
 const padding = ascii_set(" \t\r\"'")
@@ -12,7 +13,8 @@ pub fn is_other_header(line: [u8], header: [u8], columns: [Str]) -> Bool {
   words = line.split(',').filter(part => not part.any(byte => byte.is_digit()))
   if words.size < 2 or words.count(word => is_name(bare(word), columns)) < 2 { return false }
 
-  (cells, own_cells) = (loose_cells(line), loose_cells(header))
+  own_cells = strict_cells(header) else loose_cells(header)
+  cells = cells_of(line, own_cells.size, columns)
   names = cells.map(cell => bare(cell))
   names.count(name => is_name(name, columns)) >= 2
     and not (cells.size == own_cells.size and cells.any(is_time))
@@ -24,6 +26,22 @@ pub fn is_other_header(line: [u8], header: [u8], columns: [Str]) -> Bool {
 // have its byte-order mark, so that goes too.
 fn bare(text: [u8]) -> List<u8> {
   text.filter(byte => not padding.has(byte)).replace(byte_order_mark, "").lower_ascii()
+}
+
+// Two quotes inside cells may enclose a remark, with its commas. They don't if they're inch marks,
+// or if the line fits a file that has other columns for them to be in.
+fn cells_of(line: [u8], width: Size, columns: [Str]) -> List<[u8]> {
+  cells = strict_cells(line) else return loose_cells(line)
+  fits = cells.size == width and width > columns.size
+  if fits or not cells.any(may_open_remark) { cells } else { loose_cells(line) }
+}
+
+fn may_open_remark(cell: [u8]) -> Bool {
+  cell.find('"') is some(at) and at > 0 and not cell[at - 1].is_digit()
+}
+
+fn strict_cells(line: [u8]) -> List<[u8]>? {
+  if csv_cells.split(line.trim()) is :cells(cells) { cells } else { none }
 }
 
 // Splits a line that may not be good CSV, or UTF-8, since a damaged header is still a header.

@@ -35,3 +35,20 @@ test "a row with two names in it has to be full, and have a time" {
 test "one name isn't enough, and other columns' names don't count" {
   expect not ends_log(each("unit,time,V,A,note", "rectifier;time;volts;amps;note"))
 }
+
+test "inch marks don't hide a header's names, or the commas between them" {
+  expect ends_log(
+    each(
+      `6" pipe,time,amps,V,8" pipe`,
+      `R1,2026-02-10T00:00Z,10,24,6" mainunit,time,amps,V,8" pipe`,
+    )
+  )
+}
+
+test "a remark may quote the columns' names partway through a cell" {
+  remark = each(`# saw "rectifier, time, amps, volts"`, `R1,noon,10,24, "the, time, amps, too"`)
+  expect not is_other_header(remark, "rectifier,time,amps,volts", [
+    "rectifier", "time", "amps", "volts",
+  ])
+  expect not ends_log(remark)
+}

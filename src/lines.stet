@@ -3,6 +3,7 @@
 
 import csv
 import zone
+import ./csv_cells { Split }
 import ./headers { is_other_header }
 import ./raw_lines { texts_of }
 
@@ -50,7 +51,7 @@ pub fn Line.cells_or_fail(self) -> [Text] fails Flaw {
 type Header = found(Layout) | unusable(Flaw)
 type Layout { width: Size, positions: List<Size> }
 
-spec fn Header.describes(self, cells: List<Text>?, columns: [Str]) -> Bool {
+spec fn Header.describes(self, cells: List<[u8]>?, columns: [Str]) -> Bool {
   match self {
     :found(layout) => cells is some(names)
       and layout.width == names.size
@@ -119,55 +120,64 @@ pub fn Sheet.line(self, index: Size) -> Line? {
 
 // Returns none for a blank line. Each is split by itself, so that a stray quote can't swallow the
 // lines after it.
-fn split(bytes: [u8]) -> Line? {
-  spec parts = bytes.trim().parts(',')
-  spec is_plain = not bytes.trim().has('"') and not bytes.trim().has('\r')
-
+fn split(bytes: [u8]) -> Split? {
   claim (result is none) == is_blank_line(bytes)
-  claim if is_plain and is_utf8(bytes.trim()) and not is_blank_line(bytes) {
-    result is some(:cells(cells))
-      and cells.size == parts.size
-      and every at, cell in cells { cell == parts[at].trim() }
-  }
 
   trimmed = bytes.trim()
   if trimmed.is_empty() { return none }
-  text = trimmed.utf8() else return :flawed(:not_csv(:invalid_utf8))
-  if not text.has('"') and not text.has('\r') {
-    return :cells(text.split(',').map(cell => copy cell.trim()))
-  }
-
-  var reader = csv.reader(text, ',')
-  _ = reader.next() catch error { return :flawed(:not_csv(error.kind)) }
-  :cells(reader.row.map(cell => copy cell.trim()))
+  csv_cells.split(trimmed)
 }
 
-fn read_header(line: Line, columns: [Str]) -> Header {
+fn read_header(line: Split, columns: [Str]) -> Header {
   claim result.describes(if line is :cells(cells) { cells } else { none }, columns)
 
   names = match line {
     :cells(cells) => cells
-    :flawed(flaw) => return :unusable(flaw)
+    :flawed(kind) => return :unusable(:not_csv(kind))
   }
 
   var positions = List<Size>()
   for column in columns {
-    position = names.find_where(name => name.lower_ascii() == column)
-      else return :unusable(:bad_header(column))
-    if names.count(name => name.lower_ascii() == column) > 1 {
-      return :unusable(:bad_header(column))
-    }
-
+    position = names.find_where(name => is_named(name, column))
+      else return :unusable(why_missing(column, names))
+    if names.count(name => is_named(name, column)) > 1 { return :unusable(:bad_header(column)) }
     positions.push(position)
   }
 
   :found(Layout { width: names.size, positions })
 }
 
-fn Layout.pick(self, line: Line) -> Line {
-  :cells(cells) = line else return line
+fn is_named(cell: [u8], column: Str) -> Bool {
+  csv_cells.text_of(cell) is some(name) and name.lower_ascii() == column
+}
+
+// A column's name may be there but damaged, as in a file of UTF-16.
+fn why_missing(column: Str, names: [[u8]]) -> Flaw {
+  for name in names {
+    letters = name.filter(byte => byte.is_letter())
+    if letters.equals_no_case_ascii(column) and csv_cells.text_of(name) is none {
+      return :not_csv(csv_cells.flaw_of(name))
+    }
+  }
+
+  :bad_header(column)
+}
+
+// Only the columns that were asked for are read, so a flaw in another's cell costs nothing.
+fn Layout.pick(self, line: Split) -> Line {
+  cells = match line {
+    :cells(cells) => cells
+    :flawed(kind) => return :flawed(:not_csv(kind))
+  }
+
   if cells.size != @width { return :flawed(:wrong_cell_count) }
-  :cells(@positions.map(position => cells[position]))
+  var texts = List<Text>()
+  for position in @positions {
+    cell = cells[position]
+    texts.push(csv_cells.text_of(cell) else return :flawed(:not_csv(csv_cells.flaw_of(cell))))
+  }
+
+  :cells(texts)
 }
 
 pub fn read_name(column: Str, cell: Str) -> Text fails Flaw {
@@ -208,15 +218,15 @@ pub spec fn is_cut_off(contents: [u8], columns: [Str], index: Int) -> Bool {
 
 spec fn is_blank_line(text: [u8]) -> Bool { text.trim().size == 0 }
 
-spec fn cells_at(contents: [u8], index: Int) -> List<Text>? {
+spec fn cells_at(contents: [u8], index: Int) -> List<[u8]>? {
   texts = texts_of(contents)
   if not (0 <= index < texts.size) { return none }
   if split(texts[index]) is some(:cells(cells)) { cells } else { none }
 }
 
-spec fn position_of(names: [Text], column: Str) -> Int? {
-  if names.count(name => name.lower_ascii() == column) != 1 { return none }
-  names.find_where(name => name.lower_ascii() == column)
+spec fn position_of(names: [[u8]], column: Str) -> Int? {
+  if names.count(name => is_named(name, column)) != 1 { return none }
+  names.find_where(name => is_named(name, column))
 }
 
 // What a line has in the one column of that name, if it has a cell for each column.
@@ -224,7 +234,7 @@ pub spec fn cell_at(contents: [u8], index: Int, column: Str) -> Text? {
   names = try cells_at(contents, header_index_of(contents))
   cells = try cells_at(contents, index)
   if index == header_index_of(contents) or cells.size != names.size { return none }
-  cells[try position_of(names, column)]
+  csv_cells.text_of(cells[try position_of(names, column)])
 }
 
 // A record is any line but a blank one, or a header that has all the columns.
@@ -235,7 +245,7 @@ pub spec fn is_record(contents: [u8], columns: [Str], index: Int) -> Bool {
     and not (index == header_index_of(contents) and is_header(cells_at(contents, index), columns))
 }
 
-spec fn is_header(cells: List<Text>?, columns: [Str]) -> Bool {
+spec fn is_header(cells: List<[u8]>?, columns: [Str]) -> Bool {
   cells is some(names) and every column in columns { position_of(names, column) is not none }
 }
 

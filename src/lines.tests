@@ -32,6 +32,23 @@ test "without a good header, every line is flawed" {
   expect lines_of("{each("a,c", "a,b,B")}\n1,2") == [(1, flawed), (2, flawed)]
 }
 
+test "a header's flaw is in the column that it lacks, and not in one that's ignored" {
+  (header, flaw) = each(
+    (concat(["a,b", [0xb0]]), Flaw.not_csv(:invalid_utf8)),
+    (concat([[0xff, 0xfe], "a\0,\0b\0"]), Flaw.not_csv(:invalid_utf8)),
+    (concat([`a,b"`]), Flaw.not_csv(:bare_quote)),
+    (concat([`a,b,"c`]), Flaw.not_csv(:unclosed_quote)),
+    (concat(["a,c", [0xb0], `,6"`]), Flaw.bad_header("b")),
+  )
+
+  expect lines_of(header) == [(1, :flawed(flaw))]
+}
+
+test "an ignored cell that begins with a quote has to end with one" {
+  expect lines_of("a,b,c\n1,2,\"6\" main\n3,4, \"6 main")
+    == [(2, :flawed(:not_csv(:text_after_quote))), (3, :cells(["3", "4"]))]
+}
+
 type Piece = comma | quote | carriage_return | line_feed | space | letter | bad_byte
 
 fn bytes_of(pieces: [Piece]) -> List<u8> {
@@ -39,14 +56,22 @@ fn bytes_of(pieces: [Piece]) -> List<u8> {
   pieces.map(piece => bytes[Int(piece)])
 }
 
+// Returns none if any cell has a flaw, as the csv library would.
+fn texts_in(line: Split) -> List<Text>? {
+  :cells(cells) = line else return none
+  texts = cells.filter_map(cell => csv_cells.text_of(cell))
+  if texts.size == cells.size { texts } else { none }
+}
+
 test "a line is split as the csv library splits it" (pieces: List<Piece>) {
   bytes = bytes_of(pieces.filter(piece => piece != :line_feed))
   var reader = csv.line_reader(',')
+  texts = split(bytes).map(line => texts_in(line))
   match reader.add_line(bytes.trim()) {
-    :row => expect split(bytes) == :cells(reader.row.map(cell => copy cell.trim()))
-    :invalid(_) => expect split(bytes) is some(:flawed(:not_csv(_)))
-    :need_input if reader.is_mid_row() => expect split(bytes) is some(:flawed(:not_csv(_)))
-    :need_input => expect split(bytes) is none
+    :row => expect texts is some(some(found)) and found == reader.row.map(cell => copy cell.trim())
+    :invalid(_) => expect texts is some(none)
+    :need_input if reader.is_mid_row() => expect texts is some(none)
+    :need_input => expect texts is none
   }
 }
 

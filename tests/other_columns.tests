@@ -42,6 +42,12 @@ test "a quote that's never closed, or a flaw in a needed column, still costs its
   expect verdict_of(report) == (true, 0)
 }
 
+test "a flaw in the volts damages more than the volts, even at 0 A" {
+  row = concat(["R1,2026-02-10T00:00Z,0,24", each(concat([`"`]), concat([degree]))])
+  report = report_of(file_of(good_log() + [row]), "")
+  expect report.log_problems.size == 1 and report.outages.is_empty()
+}
+
 type Piece = letter | digit | space | quote | bad_byte | names
 
 // Only a quoted cell can have the commas between `names`.
