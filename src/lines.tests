@@ -77,12 +77,13 @@ test "a line is split as the csv library splits it" (pieces: List<Piece>) {
 
 test "every line that isn't blank is visited once" (pieces: List<Piece>) {
   contents = concat(["a,b\n", bytes_of(pieces)])
-  var expected = List<Int>()
-  for index, line in contents.split('\n').list() {
-    if index > 0 and line.any(byte => byte != ' ' and byte != '\r') { expected.push(index + 1) }
+  var expected = List<Int>(), number = 1
+  for at, byte in contents {
+    if byte == '\r' or (byte == '\n' and contents[at - 1] != '\r') { number += 1 }
+    if number > 1 and not byte.is_space() { expected.push_unique(number) }
   }
 
-  expect lines_of(contents).map(((number, _)) => number) == expected
+  expect lines_of(contents).map(((visited, _)) => visited) == expected
 }
 
 test "a time needs an offset" {

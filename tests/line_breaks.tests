@@ -1,7 +1,8 @@
 // CR, LF and CR LF, in the files that are read and in the audit's names.
 
 import csv
-import rectifier { Audit, Report }
+import rectifier { Coupon, Criterion, Report }
+import ./drafts { Draft, plain_report_of }
 import ./february { verdict_of }
 import ./raw {
   expect_c1_to_fail, failing_upload, file_of, good_log, judging_audit, lines_of, report_of,
@@ -39,4 +40,38 @@ test "a saved summary is passed over after its line ends were changed" {
   saved = each(summaries_of(empty))
   changed = concat([each("", "\u{feff}"), file_of(lines_of(saved), [each("\r\n", "\r")])])
   expect report_of(changed, "") == empty and report_of("", changed) == empty
+}
+
+table Break | text: Str {
+  cr        | "\r"
+  lf        | "\n"
+  cr_lf     | "\r\n"
+}
+
+test "the kinds of a file's line breaks change no answer" (
+  log: Draft,
+  upload: Draft,
+  first: Break,
+  others: List<Break>,
+) {
+  breaks = [first.text] + others.map(other => other.text)
+  expect report_of(file_of(log.lines(:logs), breaks), file_of(upload.lines(:monitors), breaks))
+    == plain_report_of(log, upload)
+}
+
+// The name is a rectifier's, and that of its coupon which must report.
+fn summaries_naming(name: Str) -> List<Text> {
+  var audit = judging_audit()
+  audit.targets[name] = 10.0
+  audit.criterion = Criterion {
+    millivolts: -850.0,
+    must_report: [Coupon { rectifier: name, name }],
+  }
+
+  summaries_of(report_of("", "", audit))
+}
+
+test "the summaries are the same as if each break in a name were a space" (breaks: List<Break>) {
+  expect summaries_naming("R{breaks.map(kind => "{kind.text}2").join("")}")
+    == summaries_naming("R{" 2".repeat(breaks.size)}")
 }
