@@ -15,7 +15,7 @@
 12. No outage includes an hour in which its rectifier was out of service.
 13. One rectifier's dates never change another's record.
 14. An audit with no dates has every rectifier in service in every hour, so it gets the answers that it got before there were dates.
-15. Putting form feeds, Ctrl-Zs, NUL bytes or byte-order marks at the start of a file's lines changes no answer.
+15. Changing all of a file's line breaks to another kind, or putting form feeds, Ctrl-Zs, NUL bytes or byte-order marks at the start of its lines, changes no answer.
 
 ## Other rules
 - Each outage says how many of its hours were unlogged.
@@ -35,12 +35,12 @@
 - A tolerance below 0 makes an audit invalid, as one above 100 does. Even at 100, a coupon that must report fails if no reading counts.
 - A cell can't hold a line break.
 - A quote only opens a cell if nothing comes before it, not even a space after the comma. Text after the closing quote, as in `"6" main`, damages the line, whatever the column.
-- A repeat of a file's own header costs only its line even if it runs on from a row that had no line feed, so long as that row has its year and doesn't end with a comma.
+- A repeat of a file's own header costs only its line even if it runs on from a row that had no line break, so long as that row has its year and doesn't end with a comma.
 - A later header is recognized even if it isn't good CSV or UTF-8. Single quotes and a byte-order mark in it are ignored, and so are all its double quotes if one is never closed.
 - A later line isn't a header for names that it quotes partway through a cell, as a remark may. But quotes inside cells are ordinary characters if they're inch marks, or if the file has other columns and the line then has a cell for each.
 - A reading that's uploaded twice is listed twice, and is twice among the monthly summary's `readings`. It counts once toward its coupon's result.
 - A symbolic link is read if it leads to a file inside its folder. Any other link, and a pipe or a device, fails the whole call.
 - A file in either folder that holds one summary, of either kind, and nothing else is passed over, so a summary may be saved among the logs. If anything was added to it, each of its lines is reported as unreadable.
-- Each row of a summary is one line, so a line break in a rectifier's or a coupon's name is written as a space.
+- Each row of a summary is one line, and ends with LF. So a CR, an LF or a CR LF in a rectifier's or a coupon's name is written as one space.
 - A summary's row may have every cell in quotes, as it does when a reason gives a negative potential.
 - Times in reasons are in UTC, whatever the pipeline's clock.

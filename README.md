@@ -119,11 +119,11 @@ Both folders hold CSV in UTF-8, in any number of files and subfolders. Names tha
 
 In a column other than those four, a header or a row may have bytes that aren't UTF-8, and a double quote in a cell that doesn't begin with one, as in `6" main`. In the four, both damage the line. So does a quote that opens any cell and is never closed.
 
-Form feeds, Ctrl-Zs, NUL bytes and byte-order marks at the start of a line are ignored, in any mix with spaces. A line with nothing else is blank.
+A line ends with CR, LF or CR LF, in any mix. Form feeds, Ctrl-Zs, NUL bytes and byte-order marks at the start of a line are ignored, in any mix with spaces. A line with nothing else is blank.
 
 A log row stands for the clock hour that its time is in. A damaged line is reported, and the rest of its file is still read. A file that can't be opened or read fails the whole call.
 
-**A last line with no line feed is taken as whole.** So a file that was cut short inside its last number is misread without a warning, as -9 mV for -912.
+**A last line with no line break is taken as whole.** So a file that was cut short inside its last number is misread without a warning, as -9 mV for -912.
 
 A damaged line of a log counts for nothing, unless its only flaw is blank or unreadable volts and its current is off. Then it's still reported, but its hour is a logged hour of being off, whatever other rows say. A reading in that hour is paired with the lowest current and flagged as off. Its interval's `volts` is none, unless a whole row has that same current.
 

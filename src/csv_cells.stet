@@ -8,11 +8,9 @@ pub type Split = cells(List<[u8]>) | flawed(csv.ErrorKind)
 
 // Only a quote that begins a cell opens it.
 pub fn split(line: [u8]) -> Split {
-  claim if not line.has('"') and not line.has('\r') {
-    result is :cells(cells) and cells == line.parts(',')
-  }
+  claim if not line.has('"') { result is :cells(cells) and cells == line.parts(',') }
 
-  if not line.has('"') and not line.has('\r') { return :cells(line.split(',').list()) }
+  if not line.has('"') { return :cells(line.split(',').list()) }
   var cells = List<[u8]>(), rest = line
   loop {
     decreases rest.size
@@ -23,7 +21,6 @@ pub fn split(line: [u8]) -> Split {
       rest.find_or_end(',')
     }
 
-    if not rest.starts_with("\"") and rest[..size].has('\r') { return :flawed(:bare_cr) }
     cells.push(rest[..size])
     if size == rest.size { return :cells(cells) }
     if rest[size] != ',' { return :flawed(:text_after_quote) }

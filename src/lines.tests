@@ -64,7 +64,7 @@ fn texts_in(line: Split) -> List<Text>? {
 }
 
 test "a line is split as the csv library splits it" (pieces: List<Piece>) {
-  bytes = bytes_of(pieces.filter(piece => piece != :line_feed))
+  bytes = bytes_of(pieces.filter(piece => piece is not :line_feed | :carriage_return))
   var reader = csv.line_reader(',')
   texts = split(bytes).map(line => texts_in(line))
   match reader.add_line(bytes.trim()) {

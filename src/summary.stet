@@ -141,7 +141,11 @@ fn verdict_of(is_protected: Bool) -> Str {
 fn cell_of(reasons: [Reason]) -> Text { on_one_line(reasons.map(reason => "{reason}").join("; ")) }
 
 // A name in the audit may have a line break, and `is_summary` reads a line at a time.
-fn on_one_line(text: Str) -> Text { text.replace("\n", " ") }
+fn on_one_line(text: Str) -> Text {
+  claim not result.bytes.has('\r') and not result.bytes.has('\n')
+
+  text.replace("\r\n", "\n").replace("\r", "\n").replace("\n", " ")
+}
 
 // A line that can't be read could belong to any month, so every row owns up to all of them. Rows
 // that are too high to believe are counted with them.

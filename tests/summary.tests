@@ -72,10 +72,10 @@ test "a reading can't hide in a summary's last row" {
   cut_short = whole.trim_suffix("\"")
   reading = "C1,R1,2026-01-05T00:30Z,-900"
   Folders.monitors["joined.csv"] =
-    each("{whole}{reading}", "{whole}\r{reading}", "{whole},{reading}", "{cut_short}{reading}")
+    each("{whole}{reading}", "{whole},{reading}", "{cut_short}{reading}")
   expect unreadable_lines() == [1, 2, 3]
 
-  Folders.monitors["joined.csv"] = "{cut_short}\n{reading}\""
+  Folders.monitors["joined.csv"] = each("{whole}\r{reading}", "{cut_short}\n{reading}\"")
   expect unreadable_lines() == [1, 2, 3, 4]
 }
 
