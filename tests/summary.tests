@@ -79,6 +79,14 @@ test "a reading can't hide in a summary's last row" {
   expect unreadable_lines() == [1, 2, 3, 4]
 }
 
+test "a reading that runs on from a row that was cut short is reported" {
+  header = sample_summary().lines()[0]
+  Folders.monitors["joined.csv"] =
+    "{header}\n2026-02,protected,672,0,24,0,0,C1,R1,2026-02-10T00:00Z,-500"
+  expect unreadable_lines() == [1, 2]
+  expect csv.rows(sample_summary(), ',')[1][9] == "2"
+}
+
 test "a reading with as many cells as a summary's row isn't taken for one" {
   first_cells = each("2026-01,C1", "C1,protected")
   Folders.monitors["joined.csv"] = "{sample_summary()}{first_cells},R1,2026-01-05T00:30Z,-900,,,,,,"
