@@ -43,6 +43,20 @@ Reason is Shown {
   }
 }
 
+// A saved summary is recognized by these, so keep the old ending if a reason is reworded.
+const reason_endings: List<Text> = [
+  "no outage",
+  "which is allowed",
+  "of its hours",
+  "more than allowed",
+  "its whole length",
+  "the audit's rectifiers",
+  "no reading counted",
+  " mV",
+]
+
+pub fn ends_with_reason(text: Str) -> Bool { reason_endings.any(ending => text.ends_with(ending)) }
+
 pub spec fn Month.is_within_its_hours(self) -> Bool {
   0 <= @outage_hours <= @hours and @hours == 24 * time.days_in_month(@month.year, @month.month)
 }

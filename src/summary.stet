@@ -184,6 +184,7 @@ fn is_month_row(line: [u8]) -> Bool {
   cells.size == header.split(',').count()
     and YearMonth.parse(cells[0]) is not none
     and cells[1] is "protected" | "not protected"
+    and are_counts_then_reasons(cells[2..])
 }
 
 fn is_record_row(line: [u8]) -> Bool {
@@ -191,7 +192,14 @@ fn is_record_row(line: [u8]) -> Bool {
   cells.size == header_by_rectifier.split(',').count()
     and YearMonth.parse(cells[0]) is not none
     and cells[2] is "protected" | "not protected"
-    and cells[3..9].all(cell => cell.to_u64() is not none)
+    and are_counts_then_reasons(cells[3..])
+}
+
+// A row that was cut short may have a reading run on from it, in any of these cells.
+fn are_counts_then_reasons(cells: [Text]) -> Bool {
+  reasons = cells.last() else return false
+  cells[..cells.size - 1].all(cell => cell.to_u64() is not none)
+    and months.ends_with_reason(reasons)
 }
 
 fn cells_of(line: [u8]) -> List<Text>? {
