@@ -122,6 +122,9 @@ pub fn Sheet.line(self, index: Size) -> Line? {
 // lines after it.
 fn split(bytes: [u8]) -> Split? {
   claim (result is none) == is_blank_line(bytes)
+  claim if not bytes.trim().has('"') and not is_blank_line(bytes) {
+    result is some(:cells(cells)) and cells == bytes.trim().parts(',')
+  }
 
   trimmed = bytes.trim()
   if trimmed.is_empty() { return none }
@@ -225,8 +228,12 @@ spec fn cells_at(contents: [u8], index: Int) -> List<[u8]>? {
 }
 
 spec fn position_of(names: [[u8]], column: Str) -> Int? {
-  if names.count(name => is_named(name, column)) != 1 { return none }
-  names.find_where(name => is_named(name, column))
+  if names.count(name => is_name_of(name, column)) != 1 { return none }
+  names.find_where(name => is_name_of(name, column))
+}
+
+spec fn is_name_of(cell: [u8], column: Str) -> Bool {
+  csv_cells.text_of(cell) is some(name) and name.lower_ascii() == column
 }
 
 // What a line has in the one column of that name, if it has a cell for each column.

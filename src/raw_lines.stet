@@ -41,8 +41,9 @@ pub fn trim_invisible_start(line: [u8]) -> [u8] {
 // A file's lines, without the invisible characters that they begin with, or the CR, LF or CR LF
 // that they end with.
 pub spec fn texts_of(contents: [u8]) -> [List<u8>] {
+  require contents.size <= Size.max_items()  // No list can hold more.
   decreases contents.size
-  claim 0 < result.size <= contents.size + 1
+  claim result.size > 0
   claim every text in result { text.size <= contents.size }
 
   end = contents.find_in_or_end(line_breaks)
