@@ -98,6 +98,22 @@ tr -d '"' < records.csv | grep -q '^2025-03,R2,not protected,744,62,0,1,1,0,.* 1
 grep -q '^2025-03,R1,protected,720,60,0,1,0,0,' records.csv
 grep -q '^2025-03,R2,protected,24,2,0,1,0,0,' records.csv
 
+# Nothing changes if lines end with CR, begin with invisible characters and have a column of Latin-1
+# with an inch mark, or if the summaries are put among the files with CR LF.
+cp summary.csv summary.before
+cp records.csv records.before
+python3 - <<'END'
+from pathlib import Path
+for path in [*Path("logs").iterdir(), *Path("monitors").iterdir()]:
+    lines = path.read_bytes().splitlines()
+    path.write_bytes(b"".join(b'\0\f\x1a' + line + b',6" at 5\xb0C\r' for line in lines))
+for folder, name in [("logs", "summary.csv"), ("monitors", "records.csv")]:
+    Path(folder, name).write_bytes(Path(name).read_bytes().replace(b"\n", b"\r\n"))
+END
+[ "$(./program "$rectifiers" dated)" = "$((1096 * (rectifiers - 1))) $((2192 * rectifiers)) 0" ]
+cmp summary.csv summary.before
+cmp records.csv records.before
+
 fails_with() {
   if ./program 1 undated 2> error.log; then echo "expected a failure: $1"; exit 1; fi
   grep -q "$1" error.log || { cat error.log; exit 1; }
