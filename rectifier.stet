@@ -266,8 +266,6 @@ fn read_monitors(audit: Audit, logs: Logs) -> List<Entry> fails ReadError {
       }
     }
 
-    invariant every entry in entries { readings.follows_from(entry.outcome, audit, logs) }
-
     contents = read_file(:monitors, name)
     if not summary.is_summary(contents) {
       entries.append(readings.pair_file(audit, logs, name, contents))

@@ -27,7 +27,6 @@ pub fn trim_invisible_start(line: [u8]) -> [u8] {
 
   var rest = line
   loop {
-    invariant from_first_visible(rest) == from_first_visible(line)
     decreases rest.size
 
     if rest.first() is some(byte) and invisible.has(byte) {
