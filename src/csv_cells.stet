@@ -50,8 +50,9 @@ pub fn text_of(cell: [u8]) -> Text? {
 
   written = try cell.utf8()
   if not written.has('"') { return copy written.trim() }
-  quoted = try (try written.strip_prefix("\"")).strip_suffix("\"")
-  quoted.trim().replace("\"\"", "\"")
+  if written.size < 2 or written[0] != '"' { return none }
+  quoted = written[1..written.size - 1].trim()
+  if quoted.has('"') { quoted.replace("\"\"", "\"") } else { copy quoted }
 }
 
 // Says why a cell has no text.
