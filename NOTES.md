@@ -1,5 +1,8 @@
 # Notes
 
+## Open questions
+- Should the test for a later header be widened? It misses one that runs on from a row with no line break and has just one name left in a cell of its own, as in `R1,…,10,24rectifier,time,V,A`. Volts below that pass for amps, against rule 7. This is the first bug in REVIEWS.md.
+
 ## Rules that must always hold
 1. A month is never called protected if a single outage in it exceeds the allowed hours, even one that began the month before.
 2. A month's outage hours never add up to more than the hours in that month.
@@ -40,7 +43,7 @@
 - A later line isn't a header for names that it quotes partway through a cell, as a remark may. But quotes inside cells are ordinary characters if they're inch marks, or if the file has other columns and the line then has a cell for each.
 - A reading that's uploaded twice is listed twice, and is twice among the monthly summary's `readings`. It counts once toward its coupon's result.
 - A symbolic link is read if it leads to a file inside its folder. Any other link, and a pipe or a device, fails the whole call.
-- A file in either folder that holds one summary, of either kind, and nothing else is passed over, so a summary may be saved among the logs. If anything was added to it, each of its lines is reported as unreadable. So they are if one of its counts isn't a whole number, or a row doesn't end as a reason does.
+- A file in either folder that holds one summary, of either kind, and nothing else is passed over, so a summary may be saved among the logs. If anything was added to it, each of its lines is reported as unreadable. That includes a row with a count that isn't a whole number, or that doesn't end as a reason does.
 - Each row of a summary is one line, and ends with LF. So a CR, an LF or a CR LF in a rectifier's or a coupon's name is written as one space.
 - A summary's row may have every cell in quotes, as it does when a reason gives a negative potential.
 - Times in reasons are in UTC, whatever the pipeline's clock.

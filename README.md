@@ -162,7 +162,7 @@ test "an outage that began in January spoils February" with rectifier {
 ## What's proved
 These are proved of every report that `reconcile` returns, starting from the bytes of the files that `Folders` lists, other than saved summaries.
 
-A row here is a line of a log that's whole, or that's off and only lacks its volts. A rectifier *ran* in an hour if a whole row shows a current above `off_amps` and at most ten times its target, and no row shows it off or reversed.
+Lines here end at each CR, LF or CR LF, and lack the invisible characters that they began with. A row is a line of a log that's whole, or that's off and only lacks its volts. A rectifier *ran* in an hour if a whole row shows a current above `off_amps` and at most ten times its target, and no row shows it off or reversed.
 
 Months and records:
 - A month isn't protected if a listed rectifier in service went more than the allowed hours at a stretch without running, even if part of that stretch is in another month. Nor is that rectifier's record.
@@ -206,12 +206,13 @@ These are also only tested:
 - which files `DiskFolders` lists, and that it reads them from the right folder
 - that `DiskSummary` saves under the name that you gave it
 - that a saved summary is recognized, and that a row under its header is only taken for a month's or a record's if it is one
-- splitting a line that has quotes, and rounding a number of more than three places
+- that a whole report is the same whatever its files' line breaks, the invisible characters that their lines begin with, and what their ignored columns hold
+- splitting a line that has quotes, reading a cell that has one, and rounding a number of more than three places
 - which flaw a damaged line is given, which rows are reported as conflicts, and that no good row is listed as a problem
 - the order of outages, that each is listed once and touches the audit's months, and their unlogged hours
 - the order of records and of their results, and that each is listed once
 - that an invalid criterion is refused, and that a valid one changes nothing else in a report
 - that invalid dates are refused, which stand if a name has two sets, and that dates change no reading, log problem or other rectifier's reasons
-- which reasons are given, all wording, and the summaries' quoting and their other columns
+- which reasons are given, their figures and all wording, and the summaries' quoting, their other columns and how they write a line break in a name
 
 Whole reports and summaries are compared with a slow model, over several months, clocks, limits, dates and files. The disk code is run under simulated faults, and on real files, links and pipes.

@@ -171,7 +171,7 @@ pub fn is_summary(contents: [u8]) -> Bool {
   if not start.starts_with(header) and not start.starts_with(header_by_rectifier) { return false }
 
   lines = raw_lines.split(contents)
-  if lines.size < 2 { return false }
+  if lines.size < 2 { return false }  // A saved header always ends with a line break.
   if lines[0] == header_by_rectifier {
     return lines[1..].all(row => row.trim().is_empty() or is_record_row(row))
   }
