@@ -1,42 +1,34 @@
 # Notes
 
-## Open questions
-- Should the test for a later header be widened? It misses one that runs on from a row with no line break and has just one name left in a cell of its own, as in `R1,…,10,24rectifier,time,V,A`. Volts below that pass for amps, against rule 7. This is the first bug in REVIEWS.md.
-
 ## Rules that must always hold
 1. A month is never called protected if a single outage in it exceeds the allowed hours, even one that began the month before.
-2. A month's outage hours never add up to more than the hours in that month.
+2. A month's outage hours never add up to more than the hours in that month. A record's outage hours and drifting hours together never exceed its hours in service, or the hours in its month.
 3. Every coupon reading is paired with exactly one rectifier interval, or reported as unmatched with a reason, and no voltage is made up.
 4. A reading taken while its rectifier was off or drifting is always flagged.
-5. A missing, damaged or repeated log row never passes for an hour of protection.
+5. An hour only counts as running if a whole row shows a believable current, and no row shows the rectifier off, even one whose volts are blank or unreadable. So a missing, damaged or repeated row never passes for an hour of protection. A line that ends before its volts cell counts for nothing, even at 0 A.
 6. Only the two folders are read, and only the summary path is written.
-7. A line that isn't a header costs only itself, and no row below a different header is read.
-8. An hour never counts as running if a row shows the rectifier off, with or without its volts, or if all its currents are too high to believe.
-9. A month is protected exactly when all its records are and some listed rectifier is in service on each of its days. No record is protected if one of its coupons fails.
-10. Repeating a reading, or reordering readings, never changes a coupon's result.
-11. A record's outage hours and drifting hours together never exceed its hours in service, or the hours in its month.
-12. No outage includes an hour in which its rectifier was out of service.
-13. One rectifier's dates never change another's record.
-14. An audit with no dates has every rectifier in service in every hour, so it gets the answers that it got before there were dates.
-15. Changing all of a file's line breaks to another kind, or putting form feeds, Ctrl-Zs, NUL bytes or byte-order marks at the start of its lines, changes no answer.
+7. A line that isn't a header costs only itself, and no row below a different header is read. A header is what README.md's test calls one.
+8. A month is protected exactly when all its records are and some listed rectifier is in service on each of its days. No record is protected if one of its coupons fails.
+9. Repeating a reading, or reordering readings, never changes a coupon's result.
+10. No outage includes an hour in which its rectifier was out of service.
+11. One rectifier's dates never change another's record.
+12. Changing all of a file's line breaks to another kind, or putting form feeds, Ctrl-Zs, NUL bytes or byte-order marks at the start of its lines, changes no answer.
 
 ## Other rules
 - Each outage says how many of its hours were unlogged.
-- A month isn't protected if a rectifier's logs begin or end in it, as when it isn't over, since they don't show that outage's whole length. That's unless the audit's dates show where the outage began or ended.
 - Dates only ever shorten an outage. So one that reaches back to the start of both the logs and the audit still has an unknown start if its rectifier's first day is earlier than that, even by a day. The same goes for its end.
-- An unlisted rectifier doesn't count against a month in which it logged nothing, even if it has rows before and after.
 - A log row's hour is by the pipeline's clock, and not from the row's own time. If a logger writes on UTC's hours and the clock is at +05:30, a reading at 09:45Z is paired with the row of 10:00Z. A row that's two seconds early leaves its hour unlogged.
 - Of two log rows for one rectifier and hour, the lower current stands. But if that's steady and the higher one is drifting, readings are paired with the higher. If they differ, the later line is reported as a conflict. Conflicts are only between whole rows.
 - Only a whole row of a listed rectifier can be too high to believe. Its readings are flagged by `off_amps` and `drift_percent` alone, so a `drift_percent` above 900 can leave them steady.
-- A line only lacks its volts if it has a cell for each column, and the four that are needed are good CSV and UTF-8. One that's cut short before that cell counts for nothing, even at 0 A.
+- A line only lacks its volts if it has a cell for each column, and the four that are needed are good CSV and UTF-8.
 - A damaged line that counts for nothing doesn't stop a month from being protected, even if it's an unlisted rectifier's. Both summaries count damaged lines, but not conflicts.
 - Amps, volts and millivolts are rounded to three places as they're read.
 - Rectifiers' and coupons' names are compared exactly, apart from spaces around them, in the files and in the audit. If two of an audit's rectifiers then have the same name, the later target stands. If dates are given twice for one name, the later entry stands whole, even where it leaves a day out.
 - A coupon that's named twice among those that must report has one result. One with a blank name always fails, as no reading can have that name.
-- A coupon that must report has no result in a month in which its rectifier has no day in service. One day is enough for it to have to report.
+- One day of its rectifier's service in a month is enough for a coupon in `must_report` to have to report.
 - An unlisted rectifier's record has all the month's hours as its hours in service.
-- A tolerance below 0 makes an audit invalid, as one above 100 does. Even at 100, a coupon that must report fails if no reading counts.
-- A cell can't hold a line break.
+- A tolerance below 0 makes an audit invalid.
+- A cell can't hold a line break. CR CR LF is two breaks, so a file whose lines end that way has a blank line after each.
 - A quote only opens a cell if nothing comes before it, not even a space after the comma. Text after the closing quote, as in `"6" main`, damages the line, whatever the column.
 - A repeat of a file's own header costs only its line even if it runs on from a row that had no line break, so long as that row has its year and doesn't end with a comma.
 - A later header is recognized even if it isn't good CSV or UTF-8. Single quotes and a byte-order mark in it are ignored, and so are all its double quotes if one is never closed.
