@@ -3,12 +3,12 @@
 import csv
 import rectifier { Audit, Folders, SaveError, SummaryFile, TargetAmps }
 import time { YearMonth }
-import ./pipeline { change_rows, on_the_10th, plain_audit, run_both, start }
+import ./support/healthy_february { audit_of_both, change_rows, log_start, on_the_10th, run_both }
 
 with rectifier
 
 fn summary() -> Text {
-  rectifier.summary_by_rectifier_of(rectifier.reconcile(plain_audit()))
+  rectifier.summary_by_rectifier_of(rectifier.reconcile(audit_of_both()))
 }
 
 test "the summary by rectifier has a row for each record" {
@@ -18,7 +18,8 @@ test "the summary by rectifier has a row for each record" {
   change_rows("R2", on_the_10th("00:00"), 100, 8.0)
   Folders.upload("C1", "R1", on_the_10th("12:00"), -500.0)
 
-  expect summary() == """
+  report = rectifier.reconcile(Audit { ..audit_of_both(), criterion: none })
+  expect rectifier.summary_by_rectifier_of(report) == """
     month,rectifier,verdict,hours,outage_hours,drifting_hours,coupons,failed_coupons,unreadable_lines_in_all_files,reasons
     2026-02,R1,not protected,672,18,0,0,0,0,"R1 was out for 30 hours from 2026-01-31T12:00:00Z, which is more than allowed"
     2026-02,R2,protected,672,20,100,0,0,0,"the longest outage was 20 hours, which is allowed"
@@ -34,14 +35,14 @@ test "a saved summary by rectifier is passed over in both folders" {
     R1,{on_the_10th("02:00")},65535,24
     """
 
-  report = rectifier.reconcile(plain_audit())
+  report = rectifier.reconcile(audit_of_both())
   rectifier.save_summary_by_rectifier(report)
   saved = SummaryFile.contents else panic("nothing was saved")
   expect saved.lines()[1] == "2026-02,R1,protected,672,0,2,0,0,1,no outage"
 
   Folders.logs["summary.csv"] = saved
   Folders.monitors["summary.csv"] = saved
-  expect rectifier.reconcile(plain_audit()) == report
+  expect rectifier.reconcile(audit_of_both()) == report
 }
 
 test "each row is one line, and is passed over, whatever its month and its names" (
@@ -62,7 +63,7 @@ test "each row is one line, and is passed over, whatever its month and its names
 test "a rectifier's name can't become a formula" {
   name = each("=1+1", "@SUM(A1)", "+A1", "-A1")
   run_both()
-  Folders.log(name, start, hours: 48, amps: 10.0)
+  Folders.log(name, log_start, hours: 48, amps: 10.0)
   row = csv.rows(summary(), ',')[1]
   expect row[1] == "'{name}"
   expect row[9] == "'{name} has logs, but isn't among the audit's rectifiers"
@@ -70,7 +71,7 @@ test "a rectifier's name can't become a formula" {
 
 test "a summary by rectifier that may not have been saved is a failure" {
   SummaryFile.save.answer_next(each(:failed(:full), :timed_out, :canceled, :malformed))
-  report = rectifier.reconcile(plain_audit())
+  report = rectifier.reconcile(audit_of_both())
   expect rectifier.save_summary_by_rectifier(report) fails SaveError { .. }
 }
 
@@ -80,5 +81,5 @@ test "a reading can't hide in a summary by rectifier, wherever that was cut shor
   kept = last_row[..each(0..=last_row.size)]
   joined = "{summary().trim_suffix(last_row)}{kept}C1,R1,{on_the_10th("12:00")},-500"
   Folders.monitors["joined.csv"] = joined
-  expect rectifier.reconcile(plain_audit()).readings.size == joined.lines().size
+  expect rectifier.reconcile(audit_of_both()).readings.size == joined.lines().size
 }

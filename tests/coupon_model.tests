@@ -3,7 +3,7 @@
 import csv
 import random
 import rectifier { Audit, Coupon, CouponResult, Criterion, Folders, Millivolts, Reason, Report }
-import ./world { Spot, Unit, World }
+import ./support/world { Spot, Unit, World }
 
 with rectifier
 

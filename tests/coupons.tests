@@ -3,9 +3,8 @@
 import csv
 import rectifier { Audit, Coupon, Criterion, Folders, Millivolts, Report, TolerancePercent }
 import ../src/samples { march }
-import ./pipeline {
-  change_rows, hours_of, on_the_10th, plain_audit, run_both, said, start, verdicts_of,
-}
+import ./support/healthy_february { audit_of_both, change_rows, log_start, on_the_10th, run_both }
+import ./support/reports { hours_of, record_verdicts_of, said }
 
 with rectifier
 
@@ -13,7 +12,7 @@ const c1 = Coupon { rectifier: "R1", name: "C1" }
 
 fn audit_with(tolerance_percent: TolerancePercent = 0, must_report: [Coupon] = []) -> Audit {
   Audit {
-    ..plain_audit(),
+    ..audit_of_both(),
     criterion: Criterion { millivolts: -850.0, tolerance_percent, must_report },
   }
 }
@@ -37,8 +36,8 @@ fn protection_of(report: Report) -> List<Bool> {
 }
 
 test "a coupon that misses spoils its record and its month, and drift alone doesn't" {
-  Folders.log("R1", start, hours: 720, amps: 0.2)
-  Folders.log("R2", start, hours: 720, amps: 10.0)
+  Folders.log("R1", log_start, hours: 720, amps: 0.2)
+  Folders.log("R2", log_start, hours: 720, amps: 10.0)
   read_at_noon(1, 28, -500.0)
 
   report = rectifier.reconcile(audit_with())
@@ -136,14 +135,14 @@ test "a coupon is known by its rectifier too" {
 }
 
 test "a reading counts in its month by the audit's clock" {
-  run_both(hours: 1488)
+  run_both(end: "2026-04-03T00:00:00Z")
   Folders.upload("C1", "R1", "2026-03-01T05:59Z", -800.0)
   Folders.upload("C1", "R1", "2026-03-01T06:00Z", -900.0)
   Folders.upload("C2", "R2", on_the_10th("12:00"), -900.0)
 
   audit = audit_with(must_report: [c1, Coupon { rectifier: "R2", name: "C2" }])
   report = rectifier.reconcile(Audit { ..audit, last_month: march, utc_offset: -6h })
-  expect verdicts_of(report)
+  expect record_verdicts_of(report)
     == [("2026-02 R1", false), ("2026-02 R2", true), ("2026-03 R1", true), ("2026-03 R2", false)]
   expect report.months.map(month => month.is_protected) == [false, false]
 }

@@ -3,7 +3,7 @@
 import rectifier { Audit, Coupon, Criterion, Millivolts }
 import sim
 import tasks
-import ./pipeline { plain_audit }
+import ./support/healthy_february { audit_of_both }
 
 with rectifier
 
@@ -12,7 +12,7 @@ fn audit_with(millivolts: Millivolts, tolerance_percent: Int, coupons_rectifier:
     Coupon { rectifier: "R2", name: "C2" },
     Coupon { rectifier: coupons_rectifier, name: "C1" },
   ]
-  Audit { ..plain_audit(), criterion: Criterion { millivolts, tolerance_percent, must_report } }
+  Audit { ..audit_of_both(), criterion: Criterion { millivolts, tolerance_percent, must_report } }
 }
 
 test "any negative criterion is valid, with a tolerance from 0 to 100" {
@@ -36,7 +36,7 @@ test "no report comes of an audit with an invalid criterion" {
 
 test "a coupon's names are trimmed, as its rectifier's is" {
   audit = Audit {
-    ..plain_audit(),
+    ..audit_of_both(),
     targets: Map.of_pairs([("R1\t", 10.0)]),
     criterion: Criterion {
       millivolts: -850.0,

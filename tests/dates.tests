@@ -4,7 +4,7 @@ import rectifier { Audit, Service }
 import sim
 import tasks
 import ../src/samples { day }
-import ./pipeline { plain_audit }
+import ./support/healthy_february { audit_of_both }
 
 with rectifier
 
@@ -14,7 +14,7 @@ fn audit_with(name: Str, first_day: Str?, last_day: Str?) -> Audit {
     last_day: last_day.map(text => day(text)),
   }
 
-  Audit { ..plain_audit(), service: Map.of_pairs([("R1", Service {}), (name, dates)]) }
+  Audit { ..audit_of_both(), service: Map.of_pairs([("R1", Service {}), (name, dates)]) }
 }
 
 test "a listed rectifier may have a first day, a last day or both, which may be the same" {
@@ -40,7 +40,7 @@ test "no report comes of dates for an unlisted rectifier, or of a last day befor
 test "the names that dates are given for are trimmed, and the later dates stand" {
   retired = Service { last_day: day("2026-02-20") }
   audit = Audit {
-    ..plain_audit(),
+    ..audit_of_both(),
     targets: Map.of_pairs([("R2\t", 10.0)]),
     service: Map.of_pairs([("R2", Service { first_day: day("2026-02-10") }), (" R2 ", retired)]),
   }

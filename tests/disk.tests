@@ -1,7 +1,7 @@
 // Runs the real providers on a simulated disk.
 
 import grants
-import rectifier { Audit, DiskFolders, DiskSummary, Folders, ReadError, Report, SummaryFile }
+import rectifier { DiskFolders, DiskSummary, Folders, ReadError, Report, SummaryFile }
 import system { FakeDisk }
 import ../src/samples { sample_audit }
 

@@ -1,7 +1,9 @@
 // Which of a file's later lines are headers, and so end what can be read.
 
-import rectifier { Folder, Folders }
-import ./february { log_with, readings_of, rows, settle, verdict_of }
+import rectifier { Folders }
+import ./support/bytes { report_of }
+import ./support/healthy_february { good_log, log_with, rows, settle }
+import ./support/reports { readings_of, unreadable_in, verdict_of }
 
 with rectifier
 
@@ -18,7 +20,7 @@ test "a remark, a row of units or a repeated header costs only itself" {
 }
 
 test "a failed reading that mentions the columns costs only itself" {
-  Folders.logs["a.csv"] = log_with("")
+  Folders.logs["a.csv"] = good_log()
   Folders.monitors["b.csv"] = """
     coupon,rectifier,time,millivolts
     Coupon 3,Rectifier 12,timeout,
@@ -34,9 +36,9 @@ test "a failed reading that mentions the columns costs only itself" {
 }
 
 test "a header that names only two of the columns ends what can be read" {
-  Folders.logs["a.csv"] = log_with("rectifier,time,V,A\n{rows(0, 480, "24,0")}", hours: 480)
+  Folders.logs["a.csv"] = log_with("rectifier,time,V,A\n{rows(0, 504, "24,0")}", hours: 504)
   report = settle()
-  expect verdict_of(report) == (false, 456) and report.log_problems.size == 481
+  expect verdict_of(report) == (false, 456) and report.log_problems.size == 505
 }
 
 type Column = Int where 0 <= it < 4
@@ -141,21 +143,8 @@ fn Draft.is_different_header(self) -> Bool {
 
 // Returns the numbers of the lines that can't be read.
 fn Draft.lost_lines(self) -> List<Int> {
-  folder: Folder = if @is_log { :logs } else { :monitors }
-  report = with Folders = OneFile { folder, contents: @contents() } { settle() }
-  report.log_problems.map(problem => Int(problem.source.line))
-    + report.readings.filter(entry => entry.time() is none).map(entry => Int(entry.source.line))
-}
-
-// The package's own fake only holds UTF-8.
-data OneFile { folder: Folder, contents: List<u8> }
-
-OneFile is Folders {
-  fn list(self, folder: Folder) -> Folders.list {
-    :names(if folder == @folder { ["a.csv"] } else { [] })
-  }
-
-  fn read(self, _folder: Folder, _name: Str) -> Folders.read { :contents(@contents) }
+  report = if @is_log { report_of(@contents(), "") } else { report_of("", @contents()) }
+  report.log_problems.map(problem => Int(problem.source.line)) + unreadable_in(report)
 }
 
 test "a line that isn't a different header costs only itself" (draft: Draft) {

@@ -2,7 +2,7 @@
 
 import rectifier { Folders, Month, Outage, Reason, Record, Report }
 import time { YearMonth }
-import ./world { Spot, Unit, World }
+import ./support/world { Spot, Unit, World }
 
 with rectifier
 

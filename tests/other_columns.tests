@@ -1,10 +1,9 @@
 // Stray quotes, and bytes that aren't UTF-8, in columns that are ignored and in those that aren't.
 
 import rectifier { Folder }
-import ./february { verdict_of }
-import ./raw {
-  expect_c1_to_fail, expect_healthy, failing_upload, file_of, good_log, report_of, unreadable_in,
-}
+import ./support/bytes { file_of, lines_of, report_of }
+import ./support/healthy_february { expect_c1_to_fail, expect_healthy, failing_upload, good_log }
+import ./support/reports { unreadable_in, verdict_of }
 
 const degree: [u8; 1] = [0xb0]
 
@@ -20,31 +19,31 @@ fn with_odd_column(lines: [List<u8>]) -> List<List<u8>> {
 }
 
 test "a flaw in an ignored column loses no reading" {
-  report = report_of(file_of(good_log()), file_of(with_odd_column(failing_upload())))
+  report = report_of(good_log(), file_of(with_odd_column(lines_of(failing_upload))))
   expect_c1_to_fail(report)
   expect report.readings.size == 2
 }
 
 test "a flaw in an ignored column makes no outage" {
-  expect_healthy(report_of(file_of(with_odd_column(good_log())), ""))
+  expect_healthy(report_of(file_of(with_odd_column(lines_of(good_log()))), ""))
 }
 
 test "a quote that's never closed, or a flaw in a needed column, still costs its line" {
-  var upload = with_odd_column(failing_upload())
+  var upload = with_odd_column(lines_of(failing_upload))
   upload[2] = each(
     concat([`C1,R1,2026-02-10T12:00Z,-600,"6 main`]),
     concat([`C"1,R1,2026-02-10T12:00Z,-600,main`]),
     concat(["C", degree, "1,R1,2026-02-10T12:00Z,-600,main"]),
   )
 
-  report = report_of(file_of(good_log()), file_of(upload))
+  report = report_of(good_log(), file_of(upload))
   expect report.readings.size == 2 and unreadable_in(report) == [3]
   expect verdict_of(report) == (true, 0)
 }
 
 test "a flaw in the volts damages more than the volts, even at 0 A" {
   row = concat(["R1,2026-02-10T00:00Z,0,24", each(concat([`"`]), concat([degree]))])
-  report = report_of(file_of(good_log() + [row]), "")
+  report = report_of(file_of(lines_of(good_log()) + [row]), "")
   expect report.log_problems.size == 1 and report.outages.is_empty()
 }
 

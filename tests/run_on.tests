@@ -1,7 +1,8 @@
 // A saved summary is only passed over if nothing ran on from it.
 
 import rectifier { Reason, Report }
-import ./raw { file_of, good_log, report_of }
+import ./support/bytes { report_of }
+import ./support/healthy_february { good_log }
 
 type Kind = monthly | by_rectifier
 
@@ -33,7 +34,7 @@ fn Row.text(self) -> Text {
 
 test "no row can hide in a summary, wherever that was cut short" (kind: Kind, row: Row) {
   // The first summary's reasons have no quotes, and the second's do.
-  for log in [file_of(good_log()), []] {
+  for log in [good_log(), ""] {
     saved = kind.summary_of(report_of(log, ""))
     for kept in saved.find_or_end('\n')..=saved.size {
       joined = saved[..kept] + row.text()

@@ -3,9 +3,9 @@
 import csv
 import rectifier { Audit, Coupon, CouponResult, Criterion, Folders, Report, Service }
 import time { YearMonth }
-import ../src/samples { at, day }
-import ./february { outages_of, verdict_of }
-import ./pipeline { change_rows, hours_of, on_the_10th, plain_audit, said, start, verdicts_of }
+import ../src/samples { day }
+import ./support/healthy_february { audit_of_both, change_rows, log_start, on_the_10th, run }
+import ./support/reports { hours_of, outages_of, record_verdicts_of, said, verdict_of }
 
 with rectifier
 
@@ -13,17 +13,16 @@ const april = YearMonth { year: 2026, month: 4 }
 
 const c1 = Coupon { rectifier: "R2", name: "C1" }
 
-fn run(name: Str, first: Str, end: Str = "2026-05-03T00:00:00Z") {
-  Folders.log(name, first, hours: (at(end) - at(first)) / 1h, amps: 10.0)
-}
+const in_may = "2026-05-03T00:00:00Z"
 
-fn run_r1_and_r2(first: Str, end: Str = "2026-05-03T00:00:00Z") {
-  run("R1", start)
+// The times are R2's.
+fn run_r1_and_r2(first: Str, end: Str = in_may) {
+  run("R1", log_start, in_may)
   run("R2", first, end)
 }
 
 fn dated(dates: Service, name: Str = "R2") -> Audit {
-  Audit { ..plain_audit(), service: Map.of_pairs([(name, dates)]) }
+  Audit { ..audit_of_both(), service: Map.of_pairs([(name, dates)]) }
 }
 
 fn installed(first_day: Str) -> Audit { dated(Service { first_day: day(first_day) }) }
@@ -49,7 +48,7 @@ test "the days before a rectifier was installed are no outage" {
     `2026-02,R2,protected,456,9,0,0,0,0,"the longest outage was 9 hours, which is allowed"`,
   ]
 
-  expect verdict_of(rectifier.reconcile(plain_audit())) == (false, 225)
+  expect verdict_of(rectifier.reconcile(audit_of_both())) == (false, 225)
 }
 
 test "an outage from the first hour of service may last the allowed hours, and no longer" {
@@ -58,11 +57,11 @@ test "an outage from the first hour of service may last the allowed hours, and n
   report = rectifier.reconcile(installed("2026-02-10"))
   expect report.outages.map(outage => outage.hours()) == [hours]
   expect verdict_of(report) == (is_protected, hours)
-  expect verdicts_of(report) == [("2026-02 R1", true), ("2026-02 R2", is_protected)]
+  expect record_verdicts_of(report) == [("2026-02 R1", true), ("2026-02 R2", is_protected)]
 }
 
 test "the days after a rectifier was retired are no outage, even if its logger goes on" {
-  run_r1_and_r2(start, "2026-03-10T15:00:00Z")
+  run_r1_and_r2(log_start, "2026-03-10T15:00:00Z")
   goes_on = each(false, true)
   if goes_on {
     Folders.log("R2", "2026-03-10T15:00:00Z", hours: 9 + 24 * 51, amps: 0.0)
@@ -107,7 +106,7 @@ test "a first day before the logs and the audit doesn't show where an outage beg
 }
 
 test "a last day after the logs and the audit doesn't show where an outage ended" {
-  run_r1_and_r2(start, "2026-02-28T19:00:00Z")
+  run_r1_and_r2(log_start, "2026-02-28T19:00:00Z")
   report = rectifier.reconcile(retired(each("2026-03-01", "9999-12-31")))
   expect known_ends_of(report) == [(true, false)] and verdict_of(report) == (false, 5)
 
@@ -116,7 +115,7 @@ test "a last day after the logs and the audit doesn't show where an outage ended
 }
 
 test "an outage's unlogged hours are those of the part that's left" {
-  run_r1_and_r2(start)
+  run_r1_and_r2(log_start)
   change_rows("R2", "2026-02-09T10:00:00Z", 10, none)
   change_rows("R2", "2026-02-09T20:00:00Z", 7, 0.0)
   change_rows("R2", on_the_10th("03:00"), 2, none)
@@ -127,15 +126,15 @@ test "an outage's unlogged hours are those of the part that's left" {
 }
 
 test "an outage isn't listed if the part that's left is outside the audit's months" {
-  run_r1_and_r2(start, "2026-01-31T15:00:00Z")
-  run("R2", "2026-03-01T09:00:00Z")
+  run_r1_and_r2(log_start, "2026-01-31T15:00:00Z")
+  run("R2", "2026-03-01T09:00:00Z", in_may)
   report = rectifier.reconcile(each(retired("2026-01-31"), installed("2026-03-01")))
   expect report.outages.is_empty() and verdict_of(report) == (true, 0)
 }
 
 test "an outage that began in service the month before still counts in full" {
   run_r1_and_r2("2026-01-20T00:00:00Z", "2026-01-20T01:00:00Z")
-  run("R2", "2026-02-01T01:00:00Z")
+  run("R2", "2026-02-01T01:00:00Z", in_may)
   report = rectifier.reconcile(installed("2026-01-31"))
   expect outages_of(report) == ["R2 was out for 25 hours (25 unlogged) from 2026-01-31T00:00:00Z"]
   expect verdict_of(report) == (false, 1)
@@ -147,8 +146,7 @@ test "hours outside its service don't drift, and their readings are flagged but 
   Folders.upload("C1", "R2", "2026-02-09T12:00:00Z", -600.0)
   Folders.upload("C1", "R2", on_the_10th("12:00"), -900.0)
 
-  criterion = Criterion { millivolts: -850.0 }
-  report = rectifier.reconcile(Audit { ..installed("2026-02-10"), criterion })
+  report = rectifier.reconcile(installed("2026-02-10"))
   expect report.readings.map(entry => "{entry}") == [
     "fake.csv:2: C1 was read with R2 drifting at 5.000 A",
     "fake.csv:3: C1 was read with R2 steady at 10.000 A",
@@ -162,7 +160,7 @@ test "hours outside its service don't drift, and their readings are flagged but 
 }
 
 test "a log's problems are listed even outside its rectifier's service" {
-  run_r1_and_r2(start)
+  run_r1_and_r2(log_start)
   Folders.logs["more.csv"] = """
     rectifier,time,amps,volts
     R2,2026-02-05T00:00Z,65535,24
@@ -171,11 +169,11 @@ test "a log's problems are listed even outside its rectifier's service" {
 
   report = rectifier.reconcile(installed("2026-02-10"))
   expect report.log_problems.size == 3 and verdict_of(report) == (true, 0)
-  expect report.log_problems == rectifier.reconcile(plain_audit()).log_problems
+  expect report.log_problems == rectifier.reconcile(audit_of_both()).log_problems
 }
 
 test "a coupon only has to report in months in which its rectifier has a day in service" {
-  run_r1_and_r2(start)
+  run_r1_and_r2(log_start)
   Folders.upload("C1", "R2", "2026-03-02T00:00:00Z", -900.0)
   Folders.upload("C1", "R2", "2026-04-02T00:00:00Z", -500.0)
   one_day = dated(Service { first_day: day("2026-03-01"), last_day: day("2026-03-01") })
@@ -184,7 +182,7 @@ test "a coupon only has to report in months in which its rectifier has a day in 
   report = rectifier.reconcile(Audit { ..one_day, last_month: april, criterion })
   expect report.months.map(month => said(month.reasons))
     == [["no outage"], ["coupon C1 of R2 failed, as no reading counted"], ["no outage"]]
-  expect verdicts_of(report)
+  expect record_verdicts_of(report)
     == [("2026-02 R1", true), ("2026-03 R1", true), ("2026-03 R2", false), ("2026-04 R1", true)]
 }
 
@@ -202,7 +200,7 @@ test "a month with no rectifier in service has no records, and isn't protected" 
 }
 
 test "the first and last hours of service count, and the hours beside them don't" {
-  run_r1_and_r2(start)
+  run_r1_and_r2(log_start)
   change_rows("R2", "2026-02-09T23:00:00Z", 26, 5.0)
   Folders.upload("C1", "R2", "2026-02-09T23:59:59Z", -500.0)
   Folders.upload("C1", "R2", on_the_10th("00:00"), -900.0)
@@ -210,7 +208,7 @@ test "the first and last hours of service count, and the hours beside them don't
   Folders.upload("C1", "R2", "2026-02-11T00:00:00Z", -500.0)
 
   one_day = dated(Service { first_day: day("2026-02-10"), last_day: day("2026-02-10") })
-  report = rectifier.reconcile(Audit { ..one_day, criterion: Criterion { millivolts: -850.0 } })
+  report = rectifier.reconcile(one_day)
   expect hours_of(report) == [(0, 0), (0, 24)]
   expect report.records[1].coupons.map(judged => (judged.counted, judged.missed)) == [(2, 0)]
 }
@@ -226,7 +224,6 @@ test "a service may span the whole calendar, and a reading beyond its ends doesn
     first_month: month,
     last_month: month,
     utc_offset,
-    criterion: Criterion { millivolts: -850.0 },
   })
 
   expect report.records.map(record => record.hours_in_service) == [744, 744]

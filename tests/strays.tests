@@ -1,11 +1,11 @@
 // Invisible characters at the start of a line, as from a paged export, DOS or a power cut.
 
-import ./drafts { Draft, plain_report_of }
-import ./february { rows, verdict_of }
-import ./raw {
-  expect_c1_to_fail, expect_healthy, failing_upload, file_of, good_log, lines_of, log_header,
-  report_of, unreadable_in,
+import ./support/bytes { file_of, lines_of, report_of }
+import ./support/drafts { Draft, plain_report_of }
+import ./support/healthy_february {
+  expect_c1_to_fail, expect_healthy, failing_upload, good_log, rows,
 }
+import ./support/reports { unreadable_in, verdict_of }
 
 const strays: List<Text> = [
   "\u{c}",
@@ -16,36 +16,36 @@ const strays: List<Text> = [
 ]
 
 test "an upload's own header costs only itself after a stray" {
-  var upload = failing_upload()
+  var upload = lines_of(failing_upload)
   upload.insert(2, concat([each(strays), upload[0]]))
-  report = report_of(file_of(good_log()), file_of(upload))
+  report = report_of(good_log(), file_of(upload))
   expect_c1_to_fail(report)
   expect report.readings.size == 3 and unreadable_in(report) == [3]
 }
 
 test "NUL bytes at the end of a line still damage it" {
-  var upload = failing_upload()
+  var upload = lines_of(failing_upload)
   upload[2] = concat(["C1,R1,2026-02-10T12:00Z,-6\0\0"])
-  report = report_of(file_of(good_log()), file_of(upload))
+  report = report_of(good_log(), file_of(upload))
   expect unreadable_in(report) == [3] and verdict_of(report) == (true, 0)
 }
 
 test "a stray before a log's header or row is ignored" {
-  var log = good_log()
+  var log = lines_of(good_log())
   index = each(0, 241)
   log[index] = concat([each(strays), log[index]])
   expect_healthy(report_of(file_of(log), ""))
 }
 
 test "a line with only a stray is blank" {
-  var log = good_log()
+  var log = lines_of(good_log())
   log.insert(each(0, 241, 745), concat([each(strays)]))
   expect_healthy(report_of(file_of(log), ""))
 }
 
 test "a log's own header costs only itself after a stray" {
-  var log = good_log()
-  log.insert(241, concat([each(strays), log_header]))
+  var log = lines_of(good_log())
+  log.insert(241, concat([each(strays), log[0]]))
   report = report_of(file_of(log), "")
   expect report.log_problems.map(problem => "{problem.source}") == ["a.csv:242"]
   expect report.outages.is_empty()
@@ -53,7 +53,7 @@ test "a log's own header costs only itself after a stray" {
 
 test "a different header is recognized after a stray" {
   rest = lines_of("{each(strays)}rectifier,time,V,A\n{rows(0, 504, "24,0")}")
-  report = report_of(file_of(good_log()[..241] + rest), "")
+  report = report_of(file_of(lines_of(good_log())[..241] + rest), "")
   expect verdict_of(report) == (false, 456) and report.log_problems.size == 505
 }
 

@@ -3,13 +3,11 @@
 import csv
 import rectifier { Audit, Folders, Report, TargetAmps }
 import ../src/samples { sample_audit }
-import ./february {
-  log_with, outages_of, problems_of, read_coupon, readings_of, rows, settle, verdict_of,
-}
+import ./support/healthy_february { log_header, log_with, read_coupon, rows, settle }
+import ./support/reports { outages_of, problems_of, readings_of, verdict_of }
 
 with rectifier
 
-const header = "rectifier,time,amps,volts\n"
 const too_high = "amps is too high to believe, at more than ten times the target"
 
 fn unreadable_lines(report: Report) -> Text { csv.rows(rectifier.summary_of(report), ',')[1][9] }
@@ -35,14 +33,14 @@ test "ten times the target is believed, and so is another row beside one that's 
   expect outages_of(alone) == ["R1 was out for 1 hour (1 unlogged) from 2026-02-10T01:00:00Z"]
   expect problems_of(alone) == ["a.csv:243: {too_high}"]
 
-  Folders.logs["b.csv"] = header + rows(1, 2, "10,24")
+  Folders.logs["b.csv"] = log_header + rows(1, 2, "10,24")
   beside = settle()
   expect verdict_of(beside) == (true, 0) and beside.outages.is_empty()
   expect readings_of(beside) == ["fake.csv:2: C1 was read with R1 drifting at 100.001 A"]
 }
 
 test "a row that's too high and in conflict is listed for both, and counted once" {
-  Folders.logs["a.csv"] = header + rows(0, 1, "10,24") + rows(0, 1, "65535,24")
+  Folders.logs["a.csv"] = log_header + rows(0, 1, "10,24") + rows(0, 1, "65535,24")
   report = settle()
   expect problems_of(report)
     == ["a.csv:3: {too_high}", "a.csv:3: disagrees with an earlier row for the same hour"]
@@ -57,7 +55,7 @@ test "a high line with no volts is only damaged, and an unlisted rectifier's is 
 }
 
 test "a stuck meter doesn't show where an outage began" {
-  Folders.logs["a.csv"] = header + rows(-218, -215, "65535,24") + rows(-215, 480, "10,24")
+  Folders.logs["a.csv"] = log_header + rows(-218, -215, "65535,24") + rows(-215, 480, "10,24")
   report = settle()
   expect verdict_of(report) == (false, 1)
   expect outages_of(report)
@@ -69,13 +67,13 @@ fn audit_with(target: TargetAmps) -> Audit {
 }
 
 test "a row that's both off and too high leaves its hour unlogged" {
-  Folders.logs["a.csv"] = header + rows(0, 1, "0.05,24") + rows(1, 2, "0.051,24")
+  Folders.logs["a.csv"] = log_header + rows(0, 1, "0.05,24") + rows(1, 2, "0.051,24")
   report = rectifier.reconcile(audit_with(0.005))
   expect problems_of(report) == ["a.csv:3: {too_high}"]
   expect report.outages.map(outage => outage.hours() - outage.unlogged_hours) == [1]
 }
 
 test "no current is too high for the largest target" {
-  Folders.logs["a.csv"] = header + rows(0, 1, "9223372036854775.807,24")
+  Folders.logs["a.csv"] = log_header + rows(0, 1, "9223372036854775.807,24")
   expect rectifier.reconcile(audit_with(9223372036854775.807)).log_problems.is_empty()
 }

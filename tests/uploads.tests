@@ -2,7 +2,7 @@
 
 import csv
 import rectifier { Entry, Flaw, Folders, Interval, Outcome, Reading, Source, SummaryFile }
-import ./world { Spot, Unit, World }
+import ./support/world { Spot, Unit, World, amps_of }
 
 with rectifier
 
@@ -67,7 +67,7 @@ fn Line.outcome(self, site: World) -> Outcome {
   milliamps = site.milliamps(@unit, hour) else return :unmatched(:not_logged(reading))
   :paired(reading, Interval {
     start: site.start() + 1h * hour,
-    amps: world.amps_of(milliamps),
+    amps: amps_of(milliamps),
     volts: if site.off_without_volts(@unit, hour) is none { 24.0 } else { none },
     state: site.state(@unit, hour) else panic("the hour was logged"),
   })

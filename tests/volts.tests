@@ -1,13 +1,12 @@
 // Log lines whose volts are blank or unreadable.
 
 import rectifier { Amps, Folders, Interval, Report, Volts }
-import ./february {
-  log_with, outages_of, problems_of, read_coupon, readings_of, rows, settle, time_of, verdict_of,
+import ./support/healthy_february {
+  good_log, log_header, log_with, read_coupon, rows, settle, time_of,
 }
+import ./support/reports { outages_of, problems_of, readings_of, verdict_of }
 
 with rectifier
-
-const header = "rectifier,time,amps,volts\n"
 
 fn interval_of(report: Report) -> Interval? {
   if report.readings[0].outcome is :paired(_, interval) { interval } else { none }
@@ -15,8 +14,8 @@ fn interval_of(report: Report) -> Interval? {
 
 test "another log's good rows don't overrule rows of 0 A with no volts" {
   (volts, flaw) = each(("", "is blank"), ("ERR", "isn't a number"))
-  Folders.logs[each("a.csv", "c.csv")] = log_with("")
-  Folders.logs["b.csv"] = header + rows(0, 30, "0,{volts}")
+  Folders.logs[each("a.csv", "c.csv")] = good_log()
+  Folders.logs["b.csv"] = log_header + rows(0, 30, "0,{volts}")
   read_coupon(1)
 
   report = settle()
@@ -28,13 +27,13 @@ test "another log's good rows don't overrule rows of 0 A with no volts" {
 }
 
 test "an unlisted rectifier's line with no volts counts against its month if it's off" {
-  Folders.logs["a.csv"] = log_with("")
-  Folders.logs["b.csv"] = header + rows(0, 30, "0,", "R9")
+  Folders.logs["a.csv"] = good_log()
+  Folders.logs["b.csv"] = log_header + rows(0, 30, "0,", "R9")
   report = settle()
   expect verdict_of(report) == (false, 0)
   expect report.months[0].reasons == [:unlisted_rectifier("R9")]
 
-  Folders.logs["b.csv"] = header + rows(0, 30, "10,", "R9") + rows(-240, -216, "0,", "R9")
+  Folders.logs["b.csv"] = log_header + rows(0, 30, "10,", "R9") + rows(-240, -216, "0,", "R9")
   expect verdict_of(settle()) == (true, 0)
 }
 
@@ -53,7 +52,7 @@ test "a line with no volts only makes a logged hour if it's off" {
 }
 
 fn report_of(outputs: [Str]) -> Report {
-  Folders.logs["a.csv"] = header + outputs.map(output => rows(0, 1, output)).join("")
+  Folders.logs["a.csv"] = log_header + outputs.map(output => rows(0, 1, output)).join("")
   read_coupon(0)
   settle()
 }
@@ -79,11 +78,11 @@ test "conflicts are only between whole rows" {
 }
 
 test "a line of 0 A with any other flaw still counts for nothing" {
-  Folders.logs["a.csv"] = log_with("")
+  Folders.logs["a.csv"] = good_log()
   Folders.logs["b.csv"] = each(
-    header + rows(0, 30, "0"),
-    header + rows(0, 30, "0,,"),
-    header + "rectifier,time,volts,amps\n" + rows(0, 30, "0,"),
+    log_header + rows(0, 30, "0"),
+    log_header + rows(0, 30, "0,,"),
+    log_header + "rectifier,time,volts,amps\n" + rows(0, 30, "0,"),
     "rectifier,time,amps\n" + rows(0, 30, "0"),
   )
   expect verdict_of(settle()) == (true, 0)

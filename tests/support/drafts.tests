@@ -1,7 +1,7 @@
 // Draws the lines of a log, an upload or a saved summary, with good and bad ones in any order.
 
 import rectifier { Folder, Report }
-import ./raw { file_of, lines_of, report_of }
+import ./bytes { file_of, lines_of, report_of }
 
 type Content = raw | summary | summary_by_rectifier
 type Kind = good | failing | quoted | cut_short | open_quote | own_header | other_header | blank

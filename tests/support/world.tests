@@ -4,7 +4,7 @@
 
 import rectifier { Amps, Audit, Service, State, TargetAmps }
 import time { Date, YearMonth }
-import ../src/samples { at, day }
+import ../../src/samples { at, day }
 
 // The audit starts at one of the first four of these.
 const months: List<(Text, Int)> = [
