@@ -7,7 +7,11 @@ import ./support/healthy_february { audit_of_both }
 
 with rectifier
 
-fn audit_with(millivolts: Millivolts, tolerance_percent: Int, coupons_rectifier: Str) -> Audit {
+fn audit_with_criterion(
+  millivolts: Millivolts,
+  tolerance_percent: Int,
+  coupons_rectifier: Str,
+) -> Audit {
   must_report: List<Coupon> = [
     Coupon { rectifier: "R2", name: "C2" },
     Coupon { rectifier: coupons_rectifier, name: "C1" },
@@ -16,7 +20,7 @@ fn audit_with(millivolts: Millivolts, tolerance_percent: Int, coupons_rectifier:
 }
 
 test "any negative criterion is valid, with a tolerance from 0 to 100" {
-  audit = audit_with(each(-0.001, -850.0, -9999.0), each(0, 100), each("R1", " R1 "))
+  audit = audit_with_criterion(each(-0.001, -850.0, -9999.0), each(0, 100), each("R1", " R1 "))
   expect rectifier.reconcile(audit).records.size == 2
 }
 
@@ -31,7 +35,9 @@ test "no report comes of an audit with an invalid criterion" {
   ]
   (millivolts, tolerance, name) = each(cases)
   sim.allow_panics(1)
-  expect tasks.isolated(() => audit_with(millivolts, tolerance, name)) fails tasks.StopReport { .. }
+  expect tasks.isolated(
+    () => audit_with_criterion(millivolts, tolerance, name)
+  ) fails tasks.StopReport { .. }
 }
 
 test "a coupon's names are trimmed, as its rectifier's is" {

@@ -8,7 +8,7 @@ import ./support/healthy_february { audit_of_both }
 
 with rectifier
 
-fn audit_with(name: Str, first_day: Str?, last_day: Str?) -> Audit {
+fn audit_with_dates(name: Str, first_day: Str?, last_day: Str?) -> Audit {
   dates = Service {
     first_day: first_day.map(text => day(text)),
     last_day: last_day.map(text => day(text)),
@@ -20,7 +20,7 @@ fn audit_with(name: Str, first_day: Str?, last_day: Str?) -> Audit {
 test "a listed rectifier may have a first day, a last day or both, which may be the same" {
   first_day: Str? = each(none, "0000-01-01", "2026-02-10")
   last_day: Str? = each(none, "2026-02-10", "9999-12-31")
-  audit = audit_with("R2", first_day, last_day)
+  audit = audit_with_dates("R2", first_day, last_day)
   expect rectifier.reconcile(audit).audit == audit
 }
 
@@ -34,7 +34,9 @@ test "no report comes of dates for an unlisted rectifier, or of a last day befor
   ]
   (name, first_day, last_day) = each(cases)
   sim.allow_panics(1)
-  expect tasks.isolated(() => audit_with(name, first_day, last_day)) fails tasks.StopReport { .. }
+  expect tasks.isolated(() => audit_with_dates(name, first_day, last_day)) fails tasks.StopReport {
+    ..,
+  }
 }
 
 test "the names that dates are given for are trimmed, and the later dates stand" {
@@ -55,7 +57,7 @@ test "a valid audit's dates can't be made invalid afterward" {
   (name, last_day) = each(("R9", "2026-02-11"), ("R2", "2026-02-09"))
   sim.allow_panics(1)
   expect tasks.isolated(() => {
-    var audit = audit_with("R2", "2026-02-10", none)
+    var audit = audit_with_dates("R2", "2026-02-10", none)
     audit.service.get_or_insert(name, Service {}).last_day = day(last_day)
     audit
   }) fails tasks.StopReport { .. }

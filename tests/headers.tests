@@ -57,7 +57,7 @@ type Cell = name(Column) | note | mention(Column) | list | time | blank | latin_
 type Change = put(Place, Cell) | swap(Place, Place) | add_first(Cell) | add_last(Cell) | drop_last
 
 // A file's own header, and a later line that's made by changing it.
-data Draft {
+data Variation {
   is_log: Bool,
   swaps: List<(Column, Column)>,
   has_note: Bool,
@@ -66,19 +66,19 @@ data Draft {
   has_capitals: Bool,
 } where changes.size <= 4
 
-fn Draft.columns(self) -> List<Text> {
+fn Variation.columns(self) -> List<Text> {
   if @is_log { return ["rectifier", "time", "amps", "volts"] }
   ["coupon", "rectifier", "time", "millivolts"]
 }
 
-fn Draft.header(self) -> List<Cell> {
+fn Variation.header(self) -> List<Cell> {
   var cells: List<Cell> = [:name(0), :name(1), :name(2), :name(3)]
   for (first, second) in @swaps { cells.swap(first, second) }
   if @has_note { cells.push(:note) }
   cells
 }
 
-fn Draft.line(self) -> List<Cell> {
+fn Variation.line(self) -> List<Cell> {
   var cells = @header()
   for change in @changes {
     match change {
@@ -109,7 +109,7 @@ fn spell(cell: Cell, values: [Text], dress: Dress = :plain) -> List<u8> {
 }
 
 // The later line is line 3, between two good rows.
-fn Draft.contents(self) -> List<u8> {
+fn Variation.contents(self) -> List<u8> {
   time = "2026-02-10T00:00Z"
   values: List<Text> = if @is_log { ["R1", time, "10", "24"] } else { ["C1", "R1", time, "-900"] }
   header = @header().map(cell => spell(cell, @columns())).join(",")
@@ -128,7 +128,7 @@ fn Draft.contents(self) -> List<u8> {
 }
 
 // README.md's rule, in terms of what the cells were made from.
-fn Draft.is_different_header(self) -> Bool {
+fn Variation.is_different_header(self) -> Bool {
   (header, line) = (@header(), @line())
   var names = 0, is_units = @is_log
   for at, cell in line {
@@ -142,15 +142,15 @@ fn Draft.is_different_header(self) -> Bool {
 }
 
 // Returns the numbers of the lines that can't be read.
-fn Draft.lost_lines(self) -> List<Int> {
+fn Variation.lost_lines(self) -> List<Int> {
   report = if @is_log { report_of(@contents(), "") } else { report_of("", @contents()) }
   report.log_problems.map(problem => Int(problem.source.line)) + unreadable_in(report)
 }
 
-test "a line that isn't a different header costs only itself" (draft: Draft) {
-  if not draft.is_different_header() { expect draft.lost_lines() == [3] }
+test "a line that isn't a different header costs only itself" (variation: Variation) {
+  if not variation.is_different_header() { expect variation.lost_lines() == [3] }
 }
 
-test "no row below a different header is read" (draft: Draft) {
-  if draft.is_different_header() { expect draft.lost_lines() == [3, 4] }
+test "no row below a different header is read" (variation: Variation) {
+  if variation.is_different_header() { expect variation.lost_lines() == [3, 4] }
 }

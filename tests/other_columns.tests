@@ -2,6 +2,7 @@
 
 import rectifier { Folder }
 import ./support/bytes { file_of, lines_of, report_of }
+import ./support/drafts { LineKind, line_of }
 import ./support/healthy_february { expect_c1_to_fail, expect_healthy, failing_upload, good_log }
 import ./support/reports { unreadable_in, verdict_of }
 
@@ -65,30 +66,19 @@ fn Extra.bytes(self) -> List<u8> {
   if @is_quoted { concat([`"`, text, `"`]) } else { concat(["n", text]) }
 }
 
-type Kind = own_header | other_header | good | failing | named_like_a_header
-
-table cells_of(folder: Folder, kind: Kind) -> Str {
-  :logs     | :own_header          => "rectifier,time,amps,volts"
-  :logs     | :other_header        => "rectifier,time,V,A"
-  :logs     | :good                => "R1,2026-02-10T12:00Z,10,24"
-  :logs     | :failing             => "R1,2026-02-10T13:00Z,0,"
-  :logs     | :named_like_a_header => "rectifier,2026-02-10T12:00Z,10,volts"
-  :monitors | :own_header          => "coupon,rectifier,time,millivolts"
-  :monitors | :other_header        => "rectifier,coupon,time,millivolts"
-  :monitors | :good                => "C1,R1,2026-02-10T12:00Z,-900"
-  :monitors | :failing             => "C1,R1,2026-02-10T12:30Z,-600"
-  :monitors | :named_like_a_header => "coupon,rectifier,2026-02-10T12:00Z,-900"
-}
+// The lines that have four cells, other than the file's own header.
+type FullLine = LineKind where it is not :own_header | :cut_short | :open_quote | :blank
 
 type Place = Int where 0 <= it <= 4
 
 // A file with two ignored columns, at these places among the four. Its header is only given once.
-data Wide { places: [Place; 2], names: [Extra; 2], rows: List<(Kind, [Extra; 2])> }
+data Wide { places: [Place; 2], names: [Extra; 2], rows: List<(FullLine, [Extra; 2])> }
 
 fn Wide.contents(self, folder: Folder, spell: fn(Extra) -> List<u8>) -> List<u8> {
-  lines = [(Kind.own_header, @names)] + @rows.filter(((kind, _)) => kind != :own_header)
+  var lines: List<(LineKind, [Extra; 2])> = [(:own_header, @names)]
+  for (kind, extras) in @rows { lines.push((kind, extras)) }
   file_of(lines.map(((kind, extras)) => {
-    var cells = cells_of(folder, kind).split(',').map(cell => copy cell.bytes)
+    var cells = line_of(folder, kind).split(',').map(cell => copy cell.bytes)
     for at, extra in extras { cells.insert(@places[at], spell(extra)) }
     cells.join(",")
   }))

@@ -62,18 +62,18 @@ test "a stuck meter doesn't show where an outage began" {
     == ["R1 was out for at least 3 hours (3 unlogged) from 2026-01-31T22:00:00Z"]
 }
 
-fn audit_with(target: TargetAmps) -> Audit {
+fn audit_with_target(target: TargetAmps) -> Audit {
   Audit { ..sample_audit(), targets: Map.of_pairs([("R1", target)]) }
 }
 
 test "a row that's both off and too high leaves its hour unlogged" {
   Folders.logs["a.csv"] = log_header + rows(0, 1, "0.05,24") + rows(1, 2, "0.051,24")
-  report = rectifier.reconcile(audit_with(0.005))
+  report = rectifier.reconcile(audit_with_target(0.005))
   expect problems_of(report) == ["a.csv:3: {too_high}"]
   expect report.outages.map(outage => outage.hours() - outage.unlogged_hours) == [1]
 }
 
 test "no current is too high for the largest target" {
   Folders.logs["a.csv"] = log_header + rows(0, 1, "9223372036854775.807,24")
-  expect rectifier.reconcile(audit_with(9223372036854775.807)).log_problems.is_empty()
+  expect rectifier.reconcile(audit_with_target(9223372036854775.807)).log_problems.is_empty()
 }

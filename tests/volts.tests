@@ -51,7 +51,7 @@ test "a line with no volts only makes a logged hour if it's off" {
   ]
 }
 
-fn report_of(outputs: [Str]) -> Report {
+fn report_on_one_hour(outputs: [Str]) -> Report {
   Folders.logs["a.csv"] = log_header + outputs.map(output => rows(0, 1, output)).join("")
   read_coupon(0)
   settle()
@@ -65,12 +65,12 @@ test "the lowest current stands, and has volts only if a whole row has that curr
     ("0.1,", "-2,", -2.0, none),
     ("0.1,", "30,24", 0.1, none),
   )
-  expect interval_of(report_of(each([first, second], [second, first])))
+  expect interval_of(report_on_one_hour(each([first, second], [second, first])))
     == Interval { start: time_of(0), amps, volts, state: :off }
 }
 
 test "conflicts are only between whole rows" {
-  expect problems_of(report_of(["10,24", "0,", "10,24", "0.05,", "0,24"])) == [
+  expect problems_of(report_on_one_hour(["10,24", "0,", "10,24", "0.05,", "0,24"])) == [
     "a.csv:3: volts is blank",
     "a.csv:5: volts is blank",
     "a.csv:6: disagrees with an earlier row for the same hour",

@@ -4,25 +4,40 @@ import rectifier { Folder, Report }
 import ./bytes { file_of, lines_of, report_of }
 
 type Content = raw | summary | summary_by_rectifier
-type Kind = good | failing | quoted | cut_short | open_quote | own_header | other_header | blank
 
-pub data Draft { content: Content, added: List<Kind>, has_first_line: Bool }
+pub type LineKind =
+  | own_header
+  | renamed_header
+  | reordered_header
+  | good
+  | failing
+  | quoted
+  | named_like_a_header
+  | cut_short
+  | open_quote
+  | blank
 
-table line_of(folder: Folder, kind: Kind) -> Str {
-  :logs     | :own_header   => "rectifier,time,amps,volts"
-  :logs     | :other_header => "rectifier,time,V,A"
-  :logs     | :good         => "R1,2026-02-10T12:00Z,10,24"
-  :logs     | :failing      => "R1,2026-02-10T13:00Z,0,"
-  :logs     | :quoted       => `"R1","2026-02-10T14:00Z","10","24"`
-  :monitors | :own_header   => "coupon,rectifier,time,millivolts"
-  :monitors | :other_header => "coupon,unit,time,mV"
-  :monitors | :good         => "C1,R1,2026-02-10T12:00Z,-900"
-  :monitors | :failing      => "C1,R1,2026-02-10T14:00Z,-600"
-  :monitors | :quoted       => `"C1","R1","2026-02-10T13:00Z","-900"`
-  _         | :cut_short    => "R1,2026-0"
-  _         | :open_quote   => `"R1`
-  _         | :blank        => " "
+pub table line_of(folder: Folder, kind: LineKind) -> Str {
+  :logs     | :own_header          => "rectifier,time,amps,volts"
+  :logs     | :renamed_header      => "rectifier,time,V,A"
+  :logs     | :reordered_header    => "rectifier,time,volts,amps"
+  :logs     | :good                => "R1,2026-02-10T12:00Z,10,24"
+  :logs     | :failing             => "R1,2026-02-10T13:00Z,0,"
+  :logs     | :quoted              => `"R1","2026-02-10T14:00Z","10","24"`
+  :logs     | :named_like_a_header => "rectifier,2026-02-10T12:00Z,10,volts"
+  :monitors | :own_header          => "coupon,rectifier,time,millivolts"
+  :monitors | :renamed_header      => "coupon,unit,time,mV"
+  :monitors | :reordered_header    => "rectifier,coupon,time,millivolts"
+  :monitors | :good                => "C1,R1,2026-02-10T12:00Z,-900"
+  :monitors | :failing             => "C1,R1,2026-02-10T14:00Z,-600"
+  :monitors | :quoted              => `"C1","R1","2026-02-10T13:00Z","-900"`
+  :monitors | :named_like_a_header => "coupon,rectifier,2026-02-10T12:00Z,-900"
+  _         | :cut_short           => "R1,2026-0"
+  _         | :open_quote          => `"R1`
+  _         | :blank               => " "
 }
+
+pub data Draft { content: Content, added: List<LineKind>, has_first_line: Bool }
 
 pub fn Draft.lines(self, folder: Folder) -> List<List<u8>> {
   opening: Text = match @content {
