@@ -4,6 +4,7 @@ import grants
 import rectifier { DiskFolders, DiskSummary, Folders, ReadError, Report, SummaryFile }
 import system { FakeDisk }
 import ../src/samples { sample_audit }
+import ./support/summary_kinds { SummaryKind }
 
 fn sample_disk() -> FakeDisk {
   var disk = FakeDisk.new()
@@ -52,31 +53,17 @@ test "a failing disk gives the whole record or none" {
   })
 }
 
-fn save_to(name: Str, report: Report) {
-  with SummaryFile = DiskSummary.new(grants.writable("site"), name) {
-    rectifier.save_summary(report)
-  }
+fn save_to(name: Str, report: Report, kind: SummaryKind = :monthly) {
+  with SummaryFile = DiskSummary.new(grants.writable("site"), name) { kind.save(report) }
 }
 
 test "only the summary is written, and the next run doesn't take it for a raw file" {
-  name = each("summary.csv", "logs/summary.csv", "monitors/summary.csv")
+  name = each("summary.csv", "logs/summary.csv", "monitors/records.csv")
+  kind = each(SummaryKind.all)
   report = reconcile_site()
   var expected = copy Fs.files
-  expected["site/{name}"] = copy rectifier.summary_of(report).bytes
-  save_to(name, report)
-  expect Fs.files == expected
-  expect reconcile_site() == report
-}
-
-test "the summary by rectifier is all that its save writes, and isn't taken for a raw file" {
-  name = each("records.csv", "logs/records.csv", "monitors/records.csv")
-  report = reconcile_site()
-  var expected = copy Fs.files
-  expected["site/{name}"] = copy rectifier.summary_by_rectifier_of(report).bytes
-  with SummaryFile = DiskSummary.new(grants.writable("site"), name) {
-    rectifier.save_summary_by_rectifier(report)
-  }
-
+  expected["site/{name}"] = copy kind.text_of(report).bytes
+  save_to(name, report, kind)
   expect Fs.files == expected
   expect reconcile_site() == report
 }

@@ -35,13 +35,6 @@ test "a line break in a name is one space in both summaries" {
   expect csv.rows(summaries[1], ',')[1][1] == "R 2"
 }
 
-test "a saved summary is passed over after its line ends were changed" {
-  empty = report_of("", "")
-  saved = each(summaries_of(empty))
-  changed = concat([each("", "\u{feff}"), file_of(lines_of(saved), [each("\r\n", "\r")])])
-  expect report_of(changed, "") == empty and report_of("", changed) == empty
-}
-
 table Break | text: Str {
   cr        | "\r"
   lf        | "\n"

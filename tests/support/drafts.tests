@@ -2,8 +2,7 @@
 
 import rectifier { Folder, Report }
 import ./bytes { file_of, lines_of, report_of }
-
-type Content = raw | summary | summary_by_rectifier
+import ./summary_kinds { SummaryKind }
 
 pub type LineKind =
   | own_header
@@ -37,13 +36,13 @@ pub table line_of(folder: Folder, kind: LineKind) -> Str {
   _         | :blank               => " "
 }
 
-pub data Draft { content: Content, added: List<LineKind>, has_first_line: Bool }
+// It opens with that summary, or else with the folder's own header.
+pub data Draft { summary: SummaryKind?, added: List<LineKind>, has_first_line: Bool }
 
 pub fn Draft.lines(self, folder: Folder) -> List<List<u8>> {
-  opening: Text = match @content {
-    :raw => line_of(folder, :own_header)
-    :summary => rectifier.summary_of(report_of("", ""))
-    :summary_by_rectifier => rectifier.summary_by_rectifier_of(report_of("", ""))
+  opening: Text = match @summary {
+    none => line_of(folder, :own_header)
+    some(kind) => kind.text_of(report_of("", ""))
   }
 
   lines = lines_of(opening) + @added.map(kind => copy line_of(folder, kind).bytes)
