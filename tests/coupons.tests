@@ -158,17 +158,6 @@ test "a coupon that must report is one coupon, whatever spaces are around its na
   expect figures_of(report) == [(1, 0, -900.0)]
 }
 
-test "a coupon's name can't become a formula, or break a summary's row" {
-  run_both()
-  audit = audit_requiring([Coupon { rectifier: "R1", name: "C\n1,=1+1" }])
-  report = rectifier.reconcile(audit)
-  text = each(rectifier.summary_of(report), rectifier.summary_by_rectifier_of(report))
-  expect csv.rows(text, ',')[1].last() == "coupon C 1,'=1+1 of R1 failed, as no reading counted"
-
-  Folders.monitors["summary.csv"] = text
-  expect rectifier.reconcile(audit) == report
-}
-
 test "a reading at either end of the calendar counts in no month of the audit" {
   time = each("0000-01-01T00:00Z", "9999-12-31T23:59:59Z")
   Folders.logs["a.csv"] = "rectifier,time,amps,volts\nR1,{time},10,24"

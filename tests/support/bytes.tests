@@ -24,3 +24,9 @@ TwoFiles is Folders {
     :contents(if folder == :logs { @log } else { @upload })
   }
 }
+
+pub table Break | text: Str {
+  cr            | "\r"
+  lf            | "\n"
+  cr_lf         | "\r\n"
+}

@@ -1,11 +1,38 @@
-// Invisible characters at the start of a line, as from a paged export, DOS or a power cut.
+// Where a file's lines begin and end: CR, LF and CR LF, and the invisible characters that a paged
+// export, DOS or a power cut leaves at the start of a line.
 
-import ./support/bytes { file_of, lines_of, report_of }
+import ./support/bytes { Break, file_of, lines_of, report_of }
 import ./support/drafts { Draft, plain_report_of }
 import ./support/healthy_february {
   expect_c1_to_fail, expect_healthy, failing_upload, good_log, rows,
 }
 import ./support/reports { unreadable_in, verdict_of }
+
+test "lines may end with CR alone, or with each kind of break in turn" {
+  breaks: List<Str> = each(["\r"], ["\r", "\n", "\r\n"])
+  report =
+    report_of(file_of(lines_of(good_log()), breaks), file_of(lines_of(failing_upload), breaks))
+  expect report.outages.is_empty() and report.log_problems.is_empty()
+  expect_c1_to_fail(report)
+  expect report.readings.map(entry => Int(entry.source.line)) == [2, 3]
+}
+
+test "a CR ends a line even between quotes" {
+  report = report_of(concat([good_log(), "\"R\r9\",2026-02-03T00:00Z,1,1"]), "")
+  expect report.log_problems.map(problem => "{problem.source}") == ["a.csv:746", "a.csv:747"]
+  expect verdict_of(report) == (true, 0)
+}
+
+test "the kinds of a file's line breaks change no answer" (
+  log: Draft,
+  upload: Draft,
+  first: Break,
+  others: List<Break>,
+) {
+  breaks = [first.text] + others.map(other => other.text)
+  expect report_of(file_of(log.lines(:logs), breaks), file_of(upload.lines(:monitors), breaks))
+    == plain_report_of(log, upload)
+}
 
 const strays: List<Text> = [
   "\u{c}",
