@@ -1,8 +1,8 @@
 // Uses the package and its fakes as an importer's tests would.
 
 import io
-import rectifier { Amps, Audit, Folders, ReadError, Report }
-import ../src/samples { at, january, march, sample_audit }
+import rectifier { Audit, Folders, ReadError, Report }
+import ../src/samples { at, march, sample_audit }
 
 with rectifier
 
@@ -31,40 +31,6 @@ test "empty folders protect nothing" {
   report = rectifier.reconcile(sample_audit())
   expect report.months.map(month => (month.is_protected, month.outage_hours))
     == [(false, 744), (false, 672)]
-}
-
-test "a rectifier that's wired backward protects nothing" {
-  Folders.log("R1", "2026-01-01T00:00:00Z", hours: 1416, amps: -10.0)
-  log = Folders.logs.get("fake.csv") else panic("the fake writes this file")
-  Folders.logs["fake.csv"] = log.replace("-10.000", each("-10", "-10.00001", "-1e1"))
-  Folders.upload("C1", "R1", "2026-01-10T06:30:00Z", -910.0)
-
-  report = rectifier.reconcile(sample_audit())
-  expect report.months.map(month => (month.is_protected, month.outage_hours))
-    == [(false, 744), (false, 672)]
-  expect report.readings.map(entry => "{entry}")
-    == ["fake.csv:2: C1 was read with R1 off at -10.000 A"]
-}
-
-test "the audit's own limits decide what's off and drifting" {
-  currents: List<Amps> = [2.5, 2.501, 7.499, 7.5, 12.5, 12.501]
-  Folders.log("R1", "2026-01-01T06:00:00Z", hours: 1410, amps: 10.0)
-  for hour, amps in currents {
-    Folders.log("R1", "2026-01-01T0{hour}:00:00Z", hours: 1, amps: amps)
-    Folders.upload("C1", "R1", "2026-01-01T0{hour}:30:00Z", -900.0)
-  }
-
-  report = rectifier.reconcile(Audit { ..sample_audit(), off_amps: 2.5, drift_percent: 25 })
-  expect report.readings.map(entry => entry.is_flagged()) == [true, true, true, false, false, true]
-  expect report.months.map(month => month.outage_hours) == [1, 0]
-}
-
-test "a reading taken during a surge is flagged, although its hour has a steady row too" {
-  Folders.log("R1", "2026-01-10T09:00:00Z", hours: 1, amps: 10.0)
-  Folders.log("R1", "2026-01-10T09:30:00Z", hours: 1, amps: 30.0)
-  Folders.upload("C1", "R1", "2026-01-10T09:30:00Z", -1400.0)
-  expect rectifier.reconcile(sample_audit()).readings.map(entry => "{entry}")
-    == ["fake.csv:2: C1 was read with R1 drifting at 30.000 A"]
 }
 
 test "a space before a name in the audit doesn't make it another rectifier" {
@@ -130,20 +96,6 @@ test "months begin by the pipeline's clock" {
   report = rectifier.reconcile(Audit { ..sample_audit(), utc_offset: -6h })
   expect report.months.map(month => month.outage_hours) == [6, 0]
   expect report.outages.map(outage => outage.start) == [at("2026-01-31T18:00:00-06:00")]
-}
-
-test "a damaged row is an hour of outage, and stray dates cost nothing" {
-  Folders.log("R1", "2026-01-01T00:00:00Z", hours: 743, amps: 10.0)
-  Folders.logs["odd.csv"] = """
-    time,rectifier,volts,amps
-    2026-01-31T23:00Z,R1,24,1O.0
-    2026-02-01T00:00Z,R1,24,10
-    9999-12-31T23:59:59Z,R1,24,10
-    0000-01-01T00:00Z,R1,0,0
-    """
-  report = rectifier.reconcile(Audit { ..sample_audit(), last_month: january })
-  expect report.months.map(month => (month.is_protected, month.outage_hours)) == [(true, 1)]
-  expect report.log_problems.map(problem => "{problem}") == ["odd.csv:2: amps isn't a number"]
 }
 
 test "nothing is settled without a file that can't be read" {

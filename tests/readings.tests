@@ -1,10 +1,36 @@
-// Follows each line of several monitor files, good and bad, into the report and the summary.
+// Each line of a monitor's file is paired, and maybe flagged, or else reported as unmatched.
 
 import csv
-import rectifier { Entry, Flaw, Folders, Interval, Outcome, Reading, Source, SummaryFile }
+import rectifier {
+  Amps, Audit, Entry, Flaw, Folders, Interval, Outcome, Reading, Source, SummaryFile,
+}
+import ../src/samples { sample_audit }
 import ./support/world { Spot, Unit, World, amps_of }
 
 with rectifier
+
+test "the audit's own limits decide what's off and drifting" {
+  currents: List<Amps> = [2.5, 2.501, 7.499, 7.5, 12.5, 12.501]
+  Folders.log("R1", "2026-01-01T06:00:00Z", hours: 1410, amps: 10.0)
+  for hour, amps in currents {
+    Folders.log("R1", "2026-01-01T0{hour}:00:00Z", hours: 1, amps: amps)
+    Folders.upload("C1", "R1", "2026-01-01T0{hour}:30:00Z", -900.0)
+  }
+
+  report = rectifier.reconcile(Audit { ..sample_audit(), off_amps: 2.5, drift_percent: 25 })
+  expect report.readings.map(entry => entry.is_flagged()) == [true, true, true, false, false, true]
+  expect report.months.map(month => month.outage_hours) == [1, 0]
+}
+
+test "a reading taken during a surge is flagged, although its hour has a steady row too" {
+  Folders.log("R1", "2026-01-10T09:00:00Z", hours: 1, amps: 10.0)
+  Folders.log("R1", "2026-01-10T09:30:00Z", hours: 1, amps: 30.0)
+  Folders.upload("C1", "R1", "2026-01-10T09:30:00Z", -1400.0)
+  expect rectifier.reconcile(sample_audit()).readings.map(entry => "{entry}")
+    == ["fake.csv:2: C1 was read with R1 drifting at 30.000 A"]
+}
+
+// These follow each line of several files, good and bad, into the report and the summary.
 
 type Columns = usual | shuffled | misnamed | repeated | absent
 type Kind = good | unlisted | blank | no_coupon | no_offset | no_number | cut_short | stray_quote
