@@ -1,4 +1,4 @@
-// Compares the package, from files to report, with the slow model in world.tests.
+// Compares the package, from files to report, with the slow model in support/world.tests.
 
 import rectifier { Folders, Month, Outage, Reason, Record, Report }
 import time { YearMonth }

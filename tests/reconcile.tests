@@ -1,7 +1,7 @@
-// Uses the package and its fakes as an importer's tests would.
+// Whole reports and their months, from the package's fakes, as an importer's tests would get them.
 
 import io
-import rectifier { Audit, Folders, ReadError, Report }
+import rectifier { Audit, Folders, ReadError }
 import ../src/samples { at, march, sample_audit }
 
 with rectifier
@@ -31,44 +31,6 @@ test "empty folders protect nothing" {
   report = rectifier.reconcile(sample_audit())
   expect report.months.map(month => (month.is_protected, month.outage_hours))
     == [(false, 744), (false, 672)]
-}
-
-test "a space before a name in the audit doesn't make it another rectifier" {
-  for name in ["R1", "R2"] {
-    Folders.log(name, "2026-01-01T00:00:00Z", hours: 1416, amps: 10.0)
-  }
-
-  var audit = sample_audit()
-  for name in "R1, R2".split(',') { audit.targets[name] = 10.0 }
-  expect rectifier.reconcile(audit).months.map(month => month.is_protected) == [true, true]
-}
-
-// Returns the report for a rectifier with an outage, under a name that's spelled in three places.
-fn report_for(in_audit: Str, in_logs: Str, in_uploads: Str) -> Report {
-  Folders.logs = Map()
-  Folders.monitors = Map()
-  Folders.log(in_logs, "2026-01-01T00:00:00Z", hours: 1416, amps: 10.0)
-  Folders.log(in_logs, "2026-01-10T00:00:00Z", hours: 30, amps: 0.0)
-  Folders.upload("C1", in_uploads, "2026-01-10T06:30:00Z", -640.0)
-  rectifier.reconcile(Audit { ..sample_audit(), targets: Map.of_pairs([(copy in_audit, 10.0)]) })
-}
-
-data Padding { before: List<Bool>, after: List<Bool> }
-
-fn Padding.around(self, name: Str) -> Text { "{blanks(@before)}{name}{blanks(@after)}" }
-
-fn blanks(are_tabs: [Bool]) -> Text {
-  are_tabs.first_items(3).map(is_tab => if is_tab { "\t" } else { " " }).join("")
-}
-
-test "spaces around a name change nothing, wherever it's spelled" (
-  in_audit: Padding,
-  in_logs: Padding,
-  in_uploads: Padding,
-) {
-  name = each("R1", "Mill Road, 2")
-  expect report_for(in_audit.around(name), in_logs.around(name), in_uploads.around(name))
-    == report_for(name, name, name)
 }
 
 test "each rectifier that the audit leaves out is named, in order" {

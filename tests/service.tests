@@ -1,10 +1,14 @@
-// Rectifiers that are installed or retired. R1 has no dates, and rows go on to the end of 2 May.
+// Rectifiers that are installed or retired. Unless a test says otherwise, only R2 has dates.
 
 import csv
 import rectifier { Audit, Coupon, CouponResult, Criterion, Folders, Report, Service }
 import time { YearMonth }
-import ../src/samples { day }
-import ./support/healthy_february { audit_of_both, change_rows, log_start, on_the_10th, run }
+import ../src/samples { day, january }
+import ./support/bytes { report_of }
+import ./support/healthy_february {
+  audit_of_both, change_rows, failing_upload, february_audit, good_log, log_start, on_the_10th, run,
+  run_both,
+}
 import ./support/reports { hours_of, outages_of, record_verdicts_of, said, verdict_of }
 
 with rectifier
@@ -186,19 +190,6 @@ test "a coupon only has to report in months in which its rectifier has a day in 
     == [("2026-02 R1", true), ("2026-03 R1", true), ("2026-03 R2", false), ("2026-04 R1", true)]
 }
 
-test "a month with no rectifier in service has no records, and isn't protected" {
-  audit = Audit { ..retired("2026-01-31"), targets: Map.of_pairs([("R2", 10.0)]) }
-  report = rectifier.reconcile(audit)
-  expect report.records.is_empty() and report.outages.is_empty()
-  expect verdict_of(report) == (false, 0)
-  expect report.months[0].reasons == [:no_rectifier_in_service(672)]
-
-  summary = rectifier.summary_by_rectifier_of(report)
-  expect summary.lines().size == 1
-  Folders.logs["summary.csv"] = summary
-  expect rectifier.reconcile(audit) == report
-}
-
 test "the first and last hours of service count, and the hours beside them don't" {
   run_r1_and_r2(log_start)
   change_rows("R2", "2026-02-09T23:00:00Z", 26, 5.0)
@@ -228,4 +219,73 @@ test "a service may span the whole calendar, and a reading beyond its ends doesn
 
   expect report.records.map(record => record.hours_in_service) == [744, 744]
   expect report.records.all(record => record.coupons.is_empty())
+}
+
+// Months with days on which no rectifier was in service.
+
+test "a month with no rectifier in service has no records, and isn't protected" {
+  audit = Audit { ..retired("2026-01-31"), targets: Map.of_pairs([("R2", 10.0)]) }
+  report = rectifier.reconcile(audit)
+  expect report.records.is_empty() and report.outages.is_empty()
+  expect verdict_of(report) == (false, 0)
+  expect report.months[0].reasons == [:no_rectifier_in_service(672)]
+
+  summary = rectifier.summary_by_rectifier_of(report)
+  expect summary.lines().size == 1
+  Folders.logs["summary.csv"] = summary
+  expect rectifier.reconcile(audit) == report
+}
+
+// R1 retires on 1 February.
+fn replaced_on(first_day: Str) -> Audit {
+  service: Map<Text, Service> = Map.of_pairs([
+    ("R1", Service { last_day: day("2026-02-01") }),
+    ("R2", Service { first_day: day(first_day) }),
+  ])
+
+  Audit { ..audit_of_both(), service }
+}
+
+fn with_r1_serving(dates: Service) -> Audit {
+  Audit { ..february_audit(), service: Map.of_pairs([("R1", dates)]) }
+}
+
+test "the days between two rectifiers spoil the month, but are nobody's outage" {
+  run_both()
+  report = rectifier.reconcile(replaced_on("2026-02-28"))
+  expect rectifier.summary_of(report).lines()[1]
+    == "2026-02,not protected,672,0,24,0,0,0,0,0,no rectifier was in service for 624 of its hours"
+  expect report.outages.is_empty()
+  expect report.records.map(record => (record.is_protected, record.hours_in_service))
+    == [(true, 24), (true, 24)]
+}
+
+test "one day with no rectifier is enough, whatever the allowed hours" {
+  run_both()
+  report = rectifier.reconcile(Audit { ..replaced_on("2026-02-03"), allowed_hours: each(24, 9999) })
+  expect verdict_of(report) == (false, 0)
+  expect said(report.months[0].reasons) == ["no rectifier was in service for 24 of its hours"]
+}
+
+test "a rectifier may take over on the day after another's last" {
+  run_both()
+  report = rectifier.reconcile(replaced_on("2026-02-02"))
+  expect verdict_of(report) == (true, 0) and report.months[0].reasons == [:no_outage]
+}
+
+test "no month is protected after the only rectifier's last day" {
+  retired = with_r1_serving(Service { last_day: day("2025-12-31") })
+  report = rectifier.reconcile(Audit { ..retired, first_month: january })
+  expect report.records.is_empty() and report.outages.is_empty()
+  expect report.months.map(month => (month.is_protected, said(month.reasons))) == [
+    (false, ["no rectifier was in service for 744 of its hours"]),
+    (false, ["no rectifier was in service for 672 of its hours"]),
+  ]
+}
+
+test "the hours with no rectifier come before a month's other reasons" {
+  installed = with_r1_serving(Service { first_day: day("2026-02-10") })
+  reasons = report_of(good_log(), failing_upload, installed).months[0].reasons
+  expect "{reasons[0]}" == "no rectifier was in service for 216 of its hours"
+  expect reasons is [_, :coupon_failed(judged)] and judged.counted == 1 and judged.missed == 1
 }

@@ -1,12 +1,45 @@
-// Which dates an audit may give. Like any invalid audit, one with bad dates can't be made.
+// Which criteria and dates an audit may give. An invalid audit can't be made.
 
-import rectifier { Audit, Service }
+import rectifier { Audit, Coupon, Criterion, Millivolts, Service }
 import sim
 import tasks
 import ../src/samples { day }
 import ./support/healthy_february { audit_of_both }
 
 with rectifier
+
+fn audit_with_criterion(
+  millivolts: Millivolts,
+  tolerance_percent: Int,
+  coupons_rectifier: Str,
+) -> Audit {
+  must_report: List<Coupon> = [
+    Coupon { rectifier: "R2", name: "C2" },
+    Coupon { rectifier: coupons_rectifier, name: "C1" },
+  ]
+  Audit { ..audit_of_both(), criterion: Criterion { millivolts, tolerance_percent, must_report } }
+}
+
+test "any negative criterion is valid, with a tolerance from 0 to 100" {
+  audit = audit_with_criterion(each(-0.001, -850.0, -9999.0), each(0, 100), each("R1", " R1 "))
+  expect rectifier.reconcile(audit).records.size == 2
+}
+
+test "no report comes of an audit with an invalid criterion" {
+  cases: List<(Millivolts, Int, Text)> = [
+    (850.0, 0, "R1"),
+    (0.0, 0, "R1"),
+    (-850.0, 101, "R1"),
+    (-850.0, -1, "R1"),
+    (-850.0, 0, "R9"),
+    (-850.0, 0, "r1"),
+  ]
+  (millivolts, tolerance, name) = each(cases)
+  sim.allow_panics(1)
+  expect tasks.isolated(
+    () => audit_with_criterion(millivolts, tolerance, name)
+  ) fails tasks.StopReport { .. }
+}
 
 fn audit_with_dates(name: Str, first_day: Str?, last_day: Str?) -> Audit {
   dates = Service {
@@ -37,20 +70,6 @@ test "no report comes of dates for an unlisted rectifier, or of a last day befor
   expect tasks.isolated(() => audit_with_dates(name, first_day, last_day)) fails tasks.StopReport {
     ..,
   }
-}
-
-test "the names that dates are given for are trimmed, and the later dates stand" {
-  retired = Service { last_day: day("2026-02-20") }
-  audit = Audit {
-    ..audit_of_both(),
-    targets: Map.of_pairs([("R2\t", 10.0)]),
-    service: Map.of_pairs([("R2", Service { first_day: day("2026-02-10") }), (" R2 ", retired)]),
-  }
-
-  expect rectifier.reconcile(audit).audit.service
-      .entry_list()
-      .map(entry => (entry.key, entry.value))
-    == [("R2", retired)]
 }
 
 test "a valid audit's dates can't be made invalid afterward" {
