@@ -17,6 +17,12 @@ test "lines may end with CR alone, or with each kind of break in turn" {
   expect report.readings.map(entry => Int(entry.source.line)) == [2, 3]
 }
 
+test "CR CR LF is two line breaks" {
+  report = report_of(good_log(), failing_upload.replace("\n", "\r\r\n"))
+  expect report.readings.map(entry => Int(entry.source.line)) == [3, 5]
+  expect_c1_to_fail(report)
+}
+
 test "a CR ends a line even between quotes" {
   report = report_of(concat([good_log(), "\"R\r9\",2026-02-03T00:00Z,1,1"]), "")
   expect report.log_problems.map(problem => "{problem.source}") == ["a.csv:746", "a.csv:747"]

@@ -37,6 +37,25 @@ test "a damaged row is an hour of outage, and stray dates cost nothing" {
   expect report.log_problems.map(problem => "{problem}") == ["odd.csv:2: amps isn't a number"]
 }
 
+test "a row is only a conflict if it differs from the one that stands" {
+  (first, later, lines): (Str, Str, List<Int>) =
+    each(("10,24", "0,24", [2]), ("0,24", "10,24", [2, 3]))
+  Folders.logs["a.csv"] = log_with(rows(0, 1, first), hours: 1)
+  Folders.logs["b.csv"] = log_header + rows(0, 1, later) + rows(0, 1, later)
+
+  report = settle()
+  expect problems_of(report)
+    == lines.map(line => "b.csv:{line}: disagrees with an earlier row for the same hour")
+  expect verdict_of(report) == (true, 1)
+}
+
+test "a row that's two seconds early leaves its hour unlogged" {
+  Folders.logs["a.csv"] = log_with("R1,2026-02-09T23:59:58Z,10,24\n", hours: 1)
+  report = settle()
+  expect report.log_problems.is_empty() and verdict_of(report) == (true, 1)
+  expect outages_of(report) == ["R1 was out for 1 hour (1 unlogged) from 2026-02-10T00:00:00Z"]
+}
+
 // Lines whose volts are blank or unreadable.
 
 fn interval_of(report: Report) -> Interval? {

@@ -2,7 +2,7 @@
 
 import rectifier { Audit, Coupon, Criterion, Folders, Report, Service }
 import ../src/samples { day, sample_audit }
-import ./support/healthy_february { audit_of_both }
+import ./support/healthy_february { audit_of_both, february_audit, good_log }
 
 with rectifier
 
@@ -70,4 +70,11 @@ test "the names that dates are given for are trimmed, and the later dates stand"
       .entry_list()
       .map(entry => (entry.key, entry.value))
     == [("R2", retired)]
+}
+
+test "of two targets for one name, the later stands" {
+  Folders.logs["a.csv"] = good_log()
+  audit = Audit { ..february_audit(), targets: Map.of_pairs([("R1", 10.0), (" R1 ", 12.0)]) }
+  expect rectifier.summary_by_rectifier_of(rectifier.reconcile(audit)).lines()[1..]
+    == ["2026-02,R1,protected,672,0,672,0,0,0,no outage"]
 }

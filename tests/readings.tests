@@ -5,6 +5,8 @@ import rectifier {
   Amps, Audit, Entry, Flaw, Folders, Interval, Outcome, Reading, Source, SummaryFile,
 }
 import ../src/samples { sample_audit }
+import ./support/healthy_february { february_audit, log_with, on_the_10th, rows, time_of }
+import ./support/reports { hours_of }
 import ./support/world { Spot, Unit, World, amps_of }
 
 with rectifier
@@ -28,6 +30,18 @@ test "a reading taken during a surge is flagged, although its hour has a steady 
   Folders.upload("C1", "R1", "2026-01-10T09:30:00Z", -1400.0)
   expect rectifier.reconcile(sample_audit()).readings.map(entry => "{entry}")
     == ["fake.csv:2: C1 was read with R1 drifting at 30.000 A"]
+}
+
+test "a reading is paired with the row that's in its hour by the audit's clock" {
+  Folders.logs["a.csv"] = log_with(rows(0, 10, "10,24") + rows(10, 11, "8,24"), hours: 11)
+  for clock in ["09:29", "09:30"] { Folders.upload("C1", "R1", on_the_10th(clock), -900.0) }
+
+  report = rectifier.reconcile(Audit { ..february_audit(), utc_offset: 5h + 30m })
+  [:paired(_, first), :paired(_, second)] =
+    report.readings.map(entry => entry.outcome) else panic("two paired readings")
+  expect first == Interval { start: time_of(8) + 30m, amps: 10.0, volts: 24.0, state: :steady }
+  expect second == Interval { start: time_of(9) + 30m, amps: 8.0, volts: 24.0, state: :drifting }
+  expect report.outages.is_empty() and hours_of(report) == [(0, 1)]
 }
 
 // These follow each line of several files, good and bad, into the report and the summary.

@@ -1,9 +1,12 @@
 // Each rectifier's own record of a month.
 
-import rectifier { Audit, Folders, Record }
-import ../src/samples { february, march }
-import ./support/healthy_february { audit_of_both, change_rows, on_the_10th, run_both }
-import ./support/reports { hours_of, record_verdicts_of, said }
+import rectifier { Audit, Folders, Record, Service }
+import ../src/samples { day, february, march }
+import ./support/healthy_february {
+  audit_of_both, change_rows, february_audit, good_log, log_header, log_with, on_the_10th, rows,
+  run_both, settle,
+}
+import ./support/reports { hours_of, record_verdicts_of, said, verdict_of }
 
 with rectifier
 
@@ -77,4 +80,34 @@ test "records are in order of name, byte by byte" {
   report = rectifier.reconcile(audit)
   expect report.records.map(record => record.rectifier) == ["R1", "R2", "Z", "a", "É"]
   expect report.records.all(record => record.outage_hours == 672 and not record.is_protected)
+}
+
+test "an unlisted rectifier's rows on either side of a month don't count against it" {
+  Folders.logs["a.csv"] = good_log()
+  Folders.logs["b.csv"] = log_header + "R9,2026-01-31T23:00Z,10,24\nR9,2026-03-01T00:00Z,10,24\n"
+  report = settle()
+  expect report.months[0].is_protected and said(report.months[0].reasons) == ["no outage"]
+  expect record_verdicts_of(report) == [("2026-02 R1", true)]
+}
+
+test "a month has each kind of reason in order, and each record has only its own" {
+  Folders.logs["a.csv"] = log_with(rows(0, 30, "0,24"), hours: 30)
+  Folders.logs["b.csv"] = log_header + rows(0, 1, "10,24", "R9")
+  Folders.upload("C1", "R1", "2026-02-20T12:00Z", -600.0)
+  service: Map<Text, Service> = Map.of_pairs([("R1", Service { first_day: day("2026-02-02") })])
+
+  report = rectifier.reconcile(Audit { ..february_audit(), service })
+  reasons = report.months[0].reasons
+  expect verdict_of(report) == (false, 30)
+  expect said(reasons) == [
+    "no rectifier was in service for 24 of its hours",
+    "R1 was out for 30 hours from 2026-02-10T00:00:00Z, which is more than allowed",
+    "R9 has logs, but isn't among the audit's rectifiers",
+    "coupon C1 of R1 failed, as 1 of 1 counted reading missed the criterion, and the least negative was -600.000 mV",
+  ]
+
+  [r1, r9] = report.records else panic("two records")
+  expect r1.rectifier == "R1" and r1.hours_in_service == 648
+  expect r1.reasons == [reasons[1], reasons[3]]
+  expect r9.rectifier == "R9" and r9.reasons == [reasons[2]]
 }

@@ -6,7 +6,7 @@ import time { YearMonth }
 import ../src/samples { sample_audit }
 import ./support/bytes { file_of, lines_of, report_of }
 import ./support/healthy_february {
-  audit_of_both, good_log, log_header, on_the_10th, rows, run_both, upload_header,
+  audit_of_both, good_log, log_header, on_the_10th, rows, run_both, settle, upload_header,
 }
 import ./support/summary_kinds { SummaryKind }
 
@@ -71,6 +71,18 @@ test "a raw file whose first column is the month is read" {
     """
   expect rectifier.reconcile(sample_audit()).readings.map(entry => "{entry}")
     == ["b.csv:2: C1 was read with R1 steady at 10.000 A"]
+}
+
+test "a summary whose reason was edited is unreadable" {
+  Folders.logs["a.csv"] = good_log()
+  saved = rectifier.summary_of(settle())
+  Folders.logs["summary.csv"] = saved.replace("no outage", "no outage (checked)")
+
+  report = settle()
+  expect report.log_problems.map(problem => "{problem.source}")
+    == ["summary.csv:1", "summary.csv:2"]
+  expect report.log_problems.all(problem => problem.kind is :unreadable(_))
+  expect rectifier.summary_of(report).lines()[1] == "2026-02,protected,672,0,24,0,0,0,0,2,no outage"
 }
 
 // It has two rows, whose reasons are in quotes.
