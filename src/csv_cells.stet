@@ -7,7 +7,7 @@ import csv
 pub type Split = cells(List<[u8]>) | flawed(csv.ErrorKind)
 
 // Only a quote that begins a cell opens it.
-pub fn split(line: [u8]) -> Split {
+pub fn split_cells(line: [u8]) -> Split {
   claim if not line.has('"') { result is :cells(cells) and cells == line.parts(',') }
 
   if not line.has('"') { return :cells(line.split(',').list()) }
@@ -42,8 +42,8 @@ fn quoted_size(text: [u8]) -> Size? {
   none
 }
 
-// Returns what one of `split`'s cells says, trimmed, or none if it has a flaw.
-pub fn text_of(cell: [u8]) -> Text? {
+// Returns what a cell from `split_cells` says, trimmed, or none if it has a flaw.
+pub fn read_cell(cell: [u8]) -> Text? {
   claim if not cell.has('"') {
     if is_utf8(cell) { result is some(text) and text == cell.trim() } else { result is none }
   }

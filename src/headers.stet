@@ -41,7 +41,7 @@ fn may_open_remark(cell: [u8]) -> Bool {
 }
 
 fn strict_cells(line: [u8]) -> List<[u8]>? {
-  if csv_cells.split(line.trim()) is :cells(cells) { cells } else { none }
+  if csv_cells.split_cells(line.trim()) is :cells(cells) { cells } else { none }
 }
 
 // Splits a line that may not be good CSV, or UTF-8, since a damaged header is still a header.

@@ -1,11 +1,17 @@
 // Reads the CSV that both folders hold. A damaged line costs only itself, and is never dropped
 // without a word.
+//
+// A line reaches its cells in four steps:
+// 1. `raw_lines.split_lines` cuts the file into lines.
+// 2. `Sheet.new` reads the header, and asks `headers.is_other_header` where it stops holding.
+// 3. `csv_cells.split_cells` cuts a line into cells, as they were written.
+// 4. `Layout.pick` passes the cells of the columns that were asked for to `csv_cells.read_cell`.
 
 import csv
 import zone
 import ./csv_cells { Split }
 import ./headers { is_other_header }
-import ./raw_lines { texts_of }
+import ./raw_lines { lines_of }
 
 // A file's name below its folder, and a line in it, counted from 1.
 pub data Source { file: Text, line: Size }
@@ -65,33 +71,34 @@ spec fn Header.describes(self, cells: List<[u8]>?, columns: [Str]) -> Bool {
 pub type Sheet {
   pub readonly contents: [u8],
   pub readonly columns: [Str],
-  texts: List<[u8]>,
+  lines: List<[u8]>,
   header_index: Size,
   header: Header,
   // The header only holds for the lines before this index.
   end: Size,
 }
-  claim @texts == texts_of(@contents) and @header_index == header_index_of(@contents)
+  claim @lines == lines_of(@contents) and @header_index == header_index_of(@contents)
   claim @header.describes(cells_at(@contents, @header_index), @columns)
-  claim every index in 0..@texts.size { (index >= @end) == is_cut_off(@contents, @columns, index) }
+  claim every index in 0..@lines.size { (index >= @end) == is_cut_off(@contents, @columns, index) }
 
 pub fn Sheet.new(contents: [u8], columns: [Str]) -> Sheet {
   claim result.contents == contents and result.columns == columns
 
-  texts = raw_lines.split(contents)
-  header_index = texts.find_where(text => not text.trim().is_empty()) else 0
+  lines = raw_lines.split_lines(contents)
+  header_index = lines.find_where(line => not line.trim().is_empty()) else 0
 
   // If every line is blank, none will be given this flaw.
-  header = read_header(split(texts[header_index]) else :flawed(:wrong_cell_count), columns)
-  end = texts.find_where(text => is_other_header(text, texts[header_index], columns))
-    else texts.size
-  Sheet { contents, columns, texts, header_index, header, end }
+  header =
+    read_header(split_unless_blank(lines[header_index]) else :flawed(:wrong_cell_count), columns)
+  end = lines.find_where(line => is_other_header(line, lines[header_index], columns))
+    else lines.size
+  Sheet { contents, columns, lines, header_index, header, end }
 }
 
 pub fn Sheet.size(self) -> Size {
-  claim result == texts_of(@contents).size
+  claim result == lines_of(@contents).size
 
-  @texts.size
+  @lines.size
 }
 
 // Returns none for a blank line or the header. A first line that isn't a good header may be a
@@ -109,18 +116,17 @@ pub fn Sheet.line(self, index: Size) -> Line? {
       or any column in @columns { cell_at(@contents, index, column) is none }
   }
 
-  line = try split(@texts[index])
+  split = try split_unless_blank(@lines[index])
   match @header {
     :found(_) if index == @header_index => none
     :found(_) if index >= @end => :flawed(:other_header(@end + 1))
-    :found(layout) => layout.pick(line)
+    :found(layout) => layout.pick(split)
     :unusable(flaw) => :flawed(flaw)
   }
 }
 
-// Returns none for a blank line. Each is split by itself, so that a stray quote can't swallow the
-// lines after it.
-fn split(bytes: [u8]) -> Split? {
+// Each line is split by itself, so that a stray quote can't swallow the lines after it.
+fn split_unless_blank(bytes: [u8]) -> Split? {
   claim (result is none) == is_blank_line(bytes)
   claim if not bytes.trim().has('"') and not is_blank_line(bytes) {
     result is some(:cells(cells)) and cells == bytes.trim().parts(',')
@@ -128,13 +134,13 @@ fn split(bytes: [u8]) -> Split? {
 
   trimmed = bytes.trim()
   if trimmed.is_empty() { return none }
-  csv_cells.split(trimmed)
+  csv_cells.split_cells(trimmed)
 }
 
-fn read_header(line: Split, columns: [Str]) -> Header {
-  claim result.describes(if line is :cells(cells) { cells } else { none }, columns)
+fn read_header(split: Split, columns: [Str]) -> Header {
+  claim result.describes(if split is :cells(cells) { cells } else { none }, columns)
 
-  names = match line {
+  names = match split {
     :cells(cells) => cells
     :flawed(kind) => return :unusable(:not_csv(kind))
   }
@@ -151,14 +157,14 @@ fn read_header(line: Split, columns: [Str]) -> Header {
 }
 
 fn is_named(cell: [u8], column: Str) -> Bool {
-  csv_cells.text_of(cell) is some(name) and name.lower_ascii() == column
+  csv_cells.read_cell(cell) is some(name) and name.lower_ascii() == column
 }
 
 // A column's name may be there but damaged, as in a file of UTF-16.
 fn why_missing(column: Str, names: [[u8]]) -> Flaw {
   for name in names {
     letters = name.filter(byte => byte.is_letter())
-    if letters.equals_no_case_ascii(column) and csv_cells.text_of(name) is none {
+    if letters.equals_no_case_ascii(column) and csv_cells.read_cell(name) is none {
       return :not_csv(csv_cells.flaw_of(name))
     }
   }
@@ -167,20 +173,20 @@ fn why_missing(column: Str, names: [[u8]]) -> Flaw {
 }
 
 // Only the columns that were asked for are read, so a flaw in another's cell costs nothing.
-fn Layout.pick(self, line: Split) -> Line {
-  cells = match line {
+fn Layout.pick(self, split: Split) -> Line {
+  cells = match split {
     :cells(cells) => cells
     :flawed(kind) => return :flawed(:not_csv(kind))
   }
 
   if cells.size != @width { return :flawed(:wrong_cell_count) }
-  var texts = List<Text>()
+  var picked = List<Text>()
   for position in @positions {
     cell = cells[position]
-    texts.push(csv_cells.text_of(cell) else return :flawed(:not_csv(csv_cells.flaw_of(cell))))
+    picked.push(csv_cells.read_cell(cell) else return :flawed(:not_csv(csv_cells.flaw_of(cell))))
   }
 
-  :cells(texts)
+  :cells(picked)
 }
 
 pub fn read_name(column: Str, cell: Str) -> Text fails Flaw {
@@ -207,24 +213,24 @@ pub fn read_number<D: Decimal>(column: Str, cell: Str) -> D fails Flaw {
 
 // The header is the first line that isn't blank.
 spec fn header_index_of(contents: [u8]) -> Int {
-  texts_of(contents).find_where(text => not is_blank_line(text)) else 0
+  lines_of(contents).find_where(line => not is_blank_line(line)) else 0
 }
 
 // Says that a line is a different header from the file's own, or comes after one.
 pub spec fn is_cut_off(contents: [u8], columns: [Str], index: Int) -> Bool {
   opaque
-  texts = texts_of(contents)
-  any at in 0..texts.size {
-    at <= index and is_other_header(texts[at], texts[header_index_of(contents)], columns)
+  lines = lines_of(contents)
+  any at in 0..lines.size {
+    at <= index and is_other_header(lines[at], lines[header_index_of(contents)], columns)
   }
 }
 
-spec fn is_blank_line(text: [u8]) -> Bool { text.trim().size == 0 }
+spec fn is_blank_line(line: [u8]) -> Bool { line.trim().size == 0 }
 
 spec fn cells_at(contents: [u8], index: Int) -> List<[u8]>? {
-  texts = texts_of(contents)
-  if not (0 <= index < texts.size) { return none }
-  if split(texts[index]) is some(:cells(cells)) { cells } else { none }
+  lines = lines_of(contents)
+  if not (0 <= index < lines.size) { return none }
+  if split_unless_blank(lines[index]) is some(:cells(cells)) { cells } else { none }
 }
 
 spec fn position_of(names: [[u8]], column: Str) -> Int? {
@@ -233,7 +239,7 @@ spec fn position_of(names: [[u8]], column: Str) -> Int? {
 }
 
 spec fn is_name_of(cell: [u8], column: Str) -> Bool {
-  csv_cells.text_of(cell) is some(name) and name.lower_ascii() == column
+  csv_cells.read_cell(cell) is some(name) and name.lower_ascii() == column
 }
 
 // What a line has in the one column of that name, if it has a cell for each column.
@@ -241,14 +247,14 @@ pub spec fn cell_at(contents: [u8], index: Int, column: Str) -> Text? {
   names = try cells_at(contents, header_index_of(contents))
   cells = try cells_at(contents, index)
   if index == header_index_of(contents) or cells.size != names.size { return none }
-  csv_cells.text_of(cells[try position_of(names, column)])
+  csv_cells.read_cell(cells[try position_of(names, column)])
 }
 
 // A record is any line but a blank one, or a header that has all the columns.
 pub spec fn is_record(contents: [u8], columns: [Str], index: Int) -> Bool {
-  texts = texts_of(contents)
-  0 <= index < texts.size
-    and not is_blank_line(texts[index])
+  lines = lines_of(contents)
+  0 <= index < lines.size
+    and not is_blank_line(lines[index])
     and not (index == header_index_of(contents) and is_header(cells_at(contents, index), columns))
 }
 

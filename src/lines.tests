@@ -1,7 +1,7 @@
 import ./audit { Amps }
 import ./samples { at }
 
-fn lines_of(contents: [u8]) -> List<(Int, Line)> {
+fn read_sheet(contents: [u8]) -> List<(Int, Line)> {
   var seen = List<(Int, Line)>()
   sheet = Sheet(contents, ["a", "b"])
   for index in 0..sheet.size() {
@@ -12,14 +12,14 @@ fn lines_of(contents: [u8]) -> List<(Int, Line)> {
 }
 
 test "columns are found by name, in any order and case" {
-  expect lines_of("\u{feff}B, extra , A\r\n2,x, 1\r\n\r\n\"4,5\",y,3")
+  expect read_sheet("\u{feff}B, extra , A\r\n2,x, 1\r\n\r\n\"4,5\",y,3")
     == [(2, :cells(["1", "2"])), (4, :cells(["3", "4,5"]))]
 }
 
-test "an empty file has no lines" { expect lines_of(each("", "\n \n", "a,b\n")).is_empty() }
+test "an empty file has no lines" { expect read_sheet(each("", "\n \n", "a,b\n")).is_empty() }
 
 test "a damaged line costs only itself" {
-  expect lines_of(concat(["a,b\n\"1,2\n3\n", [0xff], ",4\n5,6\n"])) == [
+  expect read_sheet(concat(["a,b\n\"1,2\n3\n", [0xff], ",4\n5,6\n"])) == [
     (2, :flawed(:not_csv(:unclosed_quote))),
     (3, :flawed(:wrong_cell_count)),
     (4, :flawed(:not_csv(:invalid_utf8))),
@@ -29,7 +29,7 @@ test "a damaged line costs only itself" {
 
 test "without a good header, every line is flawed" {
   flawed = Line.flawed(:bad_header("b"))
-  expect lines_of("{each("a,c", "a,b,B")}\n1,2") == [(1, flawed), (2, flawed)]
+  expect read_sheet("{each("a,c", "a,b,B")}\n1,2") == [(1, flawed), (2, flawed)]
 }
 
 test "a header's flaw is in the column that it lacks, and not in one that's ignored" {
@@ -41,11 +41,11 @@ test "a header's flaw is in the column that it lacks, and not in one that's igno
     (concat(["a,c", [0xb0], `,6"`]), Flaw.bad_header("b")),
   )
 
-  expect lines_of(header) == [(1, :flawed(flaw))]
+  expect read_sheet(header) == [(1, :flawed(flaw))]
 }
 
 test "an ignored cell that begins with a quote has to end with one" {
-  expect lines_of("a,b,c\n1,2,\"6\" main\n3,4, \"6 main")
+  expect read_sheet("a,b,c\n1,2,\"6\" main\n3,4, \"6 main")
     == [(2, :flawed(:not_csv(:text_after_quote))), (3, :cells(["3", "4"]))]
 }
 
@@ -59,14 +59,14 @@ fn bytes_of(pieces: [Piece]) -> List<u8> {
 // Returns none if any cell has a flaw, as the csv library would.
 fn texts_in(line: Split) -> List<Text>? {
   :cells(cells) = line else return none
-  texts = cells.filter_map(cell => csv_cells.text_of(cell))
+  texts = cells.filter_map(cell => csv_cells.read_cell(cell))
   if texts.size == cells.size { texts } else { none }
 }
 
 test "a line is split as the csv library splits it" (pieces: List<Piece>) {
   bytes = bytes_of(pieces.filter(piece => piece is not :line_feed | :carriage_return))
   var reader = csv.line_reader(',')
-  texts = split(bytes).map(line => texts_in(line))
+  texts = split_unless_blank(bytes).map(line => texts_in(line))
   match reader.add_line(bytes.trim()) {
     :row => expect texts is some(some(found)) and found == reader.row.map(cell => copy cell.trim())
     :invalid(_) => expect texts is some(none)
@@ -83,7 +83,7 @@ test "every line that isn't blank is visited once" (pieces: List<Piece>) {
     if number > 1 and not byte.is_space() { expected.push_unique(number) }
   }
 
-  expect lines_of(contents).map(((visited, _)) => visited) == expected
+  expect read_sheet(contents).map(((visited, _)) => visited) == expected
 }
 
 test "a time needs an offset" {

@@ -3,7 +3,7 @@
 import ./audit { Amps, Audit }
 import ./calendar { Hour, Span, UtcOffset }
 import ./lines { Flaw, Sheet, Source }
-import ./raw_lines { texts_of }
+import ./raw_lines { lines_of }
 
 pub type Volts = Decimal(3)
 
@@ -156,7 +156,7 @@ fn Logs.add(edit self, added: Sample) -> Bool {
 
 // Returns none for a line that isn't a record, and fails if more than its volts is flawed.
 fn read_row(sheet: Sheet, index: Size, offset: UtcOffset) -> Row? fails Flaw {
-  proved require sheet.columns == columns, index < texts_of(sheet.contents).size
+  proved require sheet.columns == columns, index < lines_of(sheet.contents).size
   claim sample_at(sheet.contents, index, offset) == if succeeds { result?.sample } else { none }
   claim is_damaged(sheet.contents, index) == (fails or result?.volts_flaw is not none)
   claim if succeeds and result is some(row) {
@@ -225,7 +225,7 @@ pub spec fn Sample.counts(self, audit: Audit) -> Bool {
 
 // Says that some line of a log has this sample.
 pub spec fn says(contents: [u8], offset: UtcOffset, sample: Sample) -> Bool {
-  any index in 0..texts_of(contents).size { sample_at(contents, index, offset) == sample }
+  any index in 0..lines_of(contents).size { sample_at(contents, index, offset) == sample }
 }
 
 spec fn counts_in(contents: [u8], audit: Audit, sample: Sample) -> Bool {
@@ -292,10 +292,10 @@ pub spec fn are_bad_lines_in(
   contents: [u8],
   audit: Audit,
 ) -> Bool {
-  (every index in 0..texts_of(contents).size {
+  (every index in 0..lines_of(contents).size {
     if is_damaged(contents, index) { is_reported(problems, file, index) }
   })
-    and every index in 0..texts_of(contents).size {
+    and every index in 0..lines_of(contents).size {
       if is_too_high(contents, index, audit) { is_reported_too_high(problems, file, index) }
     }
 }

@@ -7,12 +7,12 @@ const line_breaks = ascii_set("\r\n")
 // Spaces, and what a paged export, a DOS file or a power cut leaves: a form feed, Ctrl-Z or NUL.
 const invisible = ascii_set(" \t\u{c}\u{1a}\0")
 
-pub fn split(contents: [u8]) -> List<[u8]> {
-  claim result == texts_of(contents)
+pub fn split_lines(contents: [u8]) -> List<[u8]> {
+  claim result == lines_of(contents)
 
   var lines = List<[u8]>(), rest = contents
   loop {
-    invariant lines + texts_of(rest) == texts_of(contents)
+    invariant lines + lines_of(rest) == lines_of(contents)
     decreases rest.size
 
     end = rest.find_in_or_end(line_breaks)
@@ -39,16 +39,16 @@ pub fn trim_invisible_start(line: [u8]) -> [u8] {
 
 // A file's lines, without the invisible characters that they begin with, or the CR, LF or CR LF
 // that they end with.
-pub spec fn texts_of(contents: [u8]) -> [List<u8>] {
+pub spec fn lines_of(contents: [u8]) -> [List<u8>] {
   require contents.size <= Size.max_items()  // No list can hold more.
   decreases contents.size
   claim result.size > 0
-  claim every text in result { text.size <= contents.size }
+  claim every line in result { line.size <= contents.size }
 
   end = contents.find_in_or_end(line_breaks)
   first = from_first_visible(contents[..end])
   if end == contents.size { return [first] }
-  [first] + texts_of(contents[end + if contents[end..].starts_with("\r\n") { 2 } else { 1 }..])
+  [first] + lines_of(contents[end + if contents[end..].starts_with("\r\n") { 2 } else { 1 }..])
 }
 
 spec fn from_first_visible(line: [u8]) -> List<u8> {

@@ -4,7 +4,7 @@ import ./audit { Amps, Audit, Millivolts, State, TargetAmps }
 import ./calendar
 import ./lines { Flaw, Line, Sheet, Source }
 import ./logs { Extremes, Logs, Output, Volts }
-import ./raw_lines { texts_of }
+import ./raw_lines { lines_of }
 
 pub data Reading { coupon: Text, rectifier: Text, time: Moment, potential: Millivolts }
 
@@ -78,7 +78,7 @@ pub fn pair_file(audit: Audit, logs: Logs, file: Str, contents: [u8]) -> List<En
 
 // Returns none for a line that isn't a record.
 fn pair_line(audit: Audit, logs: Logs, sheet: Sheet, index: Size) -> Outcome? {
-  proved require sheet.columns == columns, index < texts_of(sheet.contents).size
+  proved require sheet.columns == columns, index < lines_of(sheet.contents).size
   claim (result is not none) == lines.is_record(sheet.contents, columns, index)
   claim if result is some(outcome) {
     reading_of(outcome) == reading_at(sheet.contents, index) and follows_from(outcome, audit, logs)
@@ -135,7 +135,7 @@ fn pair(audit: Audit, logs: Logs, reading: Reading) -> Outcome {
 pub spec data Record { file: Text, line: Int, reading: Reading? }
 
 pub spec fn records_in(file: Str, contents: [u8]) -> [Record] {
-  range_list(0, texts_of(contents).size).filter_map(index => record_at(file, contents, index))
+  range_list(0, lines_of(contents).size).filter_map(index => record_at(file, contents, index))
 }
 
 spec fn record_at(file: Str, contents: [u8], index: Int) -> Record? {

@@ -3,7 +3,7 @@
 import csv
 import time { YearMonth }
 import ./months { Reason }
-import ./raw_lines { texts_of }
+import ./raw_lines { lines_of }
 import ./report { Report }
 
 const header = "month,verdict,hours,outage_hours,allowed_hours,readings,off_readings,"
@@ -157,7 +157,7 @@ fn count_unreadable_lines(report: Report) -> Int {
 // A summary that was saved among the logs mustn't be taken for one on the next run. A file with
 // anything else in it isn't a summary, since passing it over could lose a reading.
 pub fn is_summary(contents: [u8]) -> Bool {
-  spec texts = texts_of(contents)
+  spec texts = lines_of(contents)
 
   claim if result {
     (texts[0] == header.bytes
@@ -170,7 +170,7 @@ pub fn is_summary(contents: [u8]) -> Bool {
   start = raw_lines.trim_invisible_start(contents)
   if not start.starts_with(header) and not start.starts_with(header_by_rectifier) { return false }
 
-  lines = raw_lines.split(contents)
+  lines = raw_lines.split_lines(contents)
   if lines.size < 2 { return false }  // A saved header always ends with a line break.
   if lines[0] == header_by_rectifier {
     return lines[1..].all(row => row.trim().is_empty() or is_record_row(row))
