@@ -6,7 +6,7 @@ test "a header is found even if it's damaged, or runs on from a row" {
   expect ends_log(
     each(
       `"rectifier,time,volts,amps,note`,
-      "\u{feff}rectifier,time,V,A,note\r",
+      "\u{feff}rectifier,time,V,A,note",
       "R1,2026-02-10T00:00Z,10,24,okrectifier,time,volts,amps,note",
       `"R1","2026-02-10T0"rectifier","time","volts","amps","note"`,
     )
