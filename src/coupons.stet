@@ -6,6 +6,7 @@ import ./calendar
 import ./logs { Logs }
 import ./outages
 import ./readings { Entry, Reading }
+import ./reason_endings { Ending }
 
 pub data CouponResult {
   coupon: Coupon,
@@ -17,13 +18,15 @@ pub data CouponResult {
   has_failed: Bool,
 }
 
+// This is also the reason that a failed coupon gives, so it has to end with an `Ending`.
 CouponResult is Shown {
   fn text(self) -> Text {
     subject =
       "coupon {@coupon.name} of {@coupon.rectifier} {if @has_failed { "failed" } else { "passed" }}"
-    potential = @least_negative else return "{subject}, as no reading counted"
+    potential = @least_negative else return "{subject}, as {Ending.no_reading.words}"
     share = "{@missed.with_commas()} of {@counted.with_noun("counted reading")}"
-    "{subject}, as {share} missed the criterion, and the least negative was {potential} mV"
+    least_negative = "{potential}{Ending.millivolts.words}"
+    "{subject}, as {share} missed the criterion, and the least negative was {least_negative}"
   }
 }
 

@@ -6,6 +6,7 @@ import ./calendar { Hour, Span }
 import ./coupons { CouponResult }
 import ./logs { Logs }
 import ./outages { Outage }
+import ./reason_endings { Ending }
 
 pub data Month {
   month: YearMonth,
@@ -28,34 +29,23 @@ pub type Reason =
   | unlisted_rectifier(Text)
   | coupon_failed(CouponResult)
 
+// Each has to end with an `Ending`, or a saved summary that gives it won't be recognized.
 Reason is Shown {
   fn text(self) -> Text {
     match self {
-      :no_outage => "no outage"
+      :no_outage => Ending.no_outage.words
       :outages_within_allowance(hours) =>
-        "the longest outage was {hours.with_noun("hour")}, which is allowed"
-      :no_rectifier_in_service(hours) => "no rectifier was in service for {hours} of its hours"
-      :outage_too_long(outage) => "{outage}, which is more than allowed"
-      :outage_of_unknown_length(outage) => "{outage}, and the logs don't show its whole length"
-      :unlisted_rectifier(name) => "{name} has logs, but isn't among the audit's rectifiers"
+        "the longest outage was {hours.with_noun("hour")}, {Ending.allowed.words}"
+      :no_rectifier_in_service(hours) =>
+        "no rectifier was in service for {hours} {Ending.hours_of_month.words}"
+      :outage_too_long(outage) => "{outage}, which is {Ending.too_long.words}"
+      :outage_of_unknown_length(outage) =>
+        "{outage}, and the logs don't show {Ending.unknown_length.words}"
+      :unlisted_rectifier(name) => "{name} has logs, but isn't among {Ending.unlisted.words}"
       :coupon_failed(failure) => "{failure}"
     }
   }
 }
-
-// A saved summary is recognized by these, so keep the old ending if a reason is reworded.
-const reason_endings: List<Text> = [
-  "no outage",
-  "which is allowed",
-  "of its hours",
-  "more than allowed",
-  "its whole length",
-  "the audit's rectifiers",
-  "no reading counted",
-  " mV",
-]
-
-pub fn ends_with_reason(text: Str) -> Bool { reason_endings.any(ending => text.ends_with(ending)) }
 
 pub spec fn Month.is_within_its_hours(self) -> Bool {
   0 <= @outage_hours <= @hours and @hours == 24 * time.days_in_month(@month.year, @month.month)

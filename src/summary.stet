@@ -4,6 +4,7 @@ import csv
 import time { YearMonth }
 import ./months { Reason }
 import ./raw_lines { lines_of }
+import ./reason_endings
 import ./report { Report }
 
 const header = "month,verdict,hours,outage_hours,allowed_hours,readings,off_readings,"
@@ -199,7 +200,7 @@ fn is_record_row(line: [u8]) -> Bool {
 fn are_counts_then_reasons(cells: [Text]) -> Bool {
   reasons = cells.last() else return false
   cells[..cells.size - 1].all(cell => cell.to_u64() is not none)
-    and months.ends_with_reason(reasons)
+    and reason_endings.ends_with_reason(reasons)
 }
 
 fn cells_of(line: [u8]) -> List<Text>? {

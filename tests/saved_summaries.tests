@@ -56,6 +56,25 @@ test "a summary is passed over, whatever its reasons" (
   expect report_of(saved, saved) == report_of("", "")
 }
 
+// Summaries with these have been saved, so they stay here even if a reason is reworded.
+test "a summary is passed over with any reason that was ever written" {
+  reason = each(
+    "no outage",
+    "the longest outage was 3 hours, which is allowed",
+    "no rectifier was in service for 24 of its hours",
+    "R1 was out for 30 hours from 2026-02-10T00:00:00Z, which is more than allowed",
+    "R1 was out for at least 1 hour from 2026-02-01T00:00:00Z, and the logs don't show its whole length",
+    "R9 has logs, but isn't among the audit's rectifiers",
+    "coupon C1 of R1 failed, as no reading counted",
+    "coupon C1 of R1 failed, as 1 of 1 counted reading missed the criterion, and the least negative was -600.000 mV",
+  )
+
+  empty = report_of("", "")
+  saved =
+    "{rectifier.summary_of(empty).lines()[0]}\n2026-02,protected,672,0,24,0,0,0,0,0,\"{reason}\"\n"
+  expect report_of(saved, saved) == empty
+}
+
 test "a saved summary is passed over after its line ends were changed" {
   empty = report_of("", "")
   saved = each(SummaryKind.all).text_of(empty)
