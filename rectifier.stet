@@ -17,6 +17,7 @@ import ./src/outages
 import ./src/readings
 import ./src/records
 import ./src/report
+import ./src/saved_summaries { is_saved_summary }
 import ./src/service
 import ./src/summary
 
@@ -239,7 +240,7 @@ fn read_logs(audit: Audit) -> Logs fails ReadError {
     }
 
     contents = read_file(:logs, name)
-    if not summary.is_summary(contents) { logs.add_file(name, contents, audit) }
+    if not is_saved_summary(contents) { logs.add_file(name, contents, audit) }
   }
 
   logs
@@ -267,7 +268,7 @@ fn read_monitors(audit: Audit, logs: Logs) -> List<Entry> fails ReadError {
     }
 
     contents = read_file(:monitors, name)
-    if not summary.is_summary(contents) {
+    if not is_saved_summary(contents) {
       entries.append(readings.pair_file(audit, logs, name, contents))
     }
   }

@@ -6,14 +6,14 @@ import ./logs { LogProblem, Logs, Sample, Volts }
 import ./outages { Outage }
 import ./readings { Entry, Record }
 import ./report
-import ./summary
+import ./saved_summaries { is_saved_summary }
 
 pub data File { name: Text, contents: List<u8> }
 
 // Says that some line of some log has this sample.
 pub spec fn is_logged(files: [File], offset: UtcOffset, sample: Sample) -> Bool {
   any file in files {
-    not summary.is_summary(file.contents) and logs.says(file.contents, offset, sample)
+    not is_saved_summary(file.contents) and logs.says(file.contents, offset, sample)
   }
 }
 
@@ -33,13 +33,13 @@ pub spec fn is_gathered(gathered: Logs, files: [File], audit: Audit) -> Bool {
 
 pub spec fn are_bad_lines_in(problems: [LogProblem], files: [File], audit: Audit) -> Bool {
   every file in files {
-    summary.is_summary(file.contents)
+    is_saved_summary(file.contents)
       or logs.are_bad_lines_in(problems, file.name, file.contents, audit)
   }
 }
 
 pub spec fn records_in(files: [File]) -> [Record] {
-  files.flat_map(file => if summary.is_summary(file.contents) {
+  files.flat_map(file => if is_saved_summary(file.contents) {
     []
   } else {
     readings.records_in(file.name, file.contents)
