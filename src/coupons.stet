@@ -3,8 +3,8 @@
 import time { YearMonth }
 import ./audit { Audit, Coupon, Criterion, Millivolts }
 import ./calendar
+import ./logged_hours
 import ./logs { Logs }
-import ./outages
 import ./readings { Entry, Reading }
 import ./reason_endings { Ending }
 
@@ -59,7 +59,7 @@ fn reading_that_counts(audit: Audit, logs: Logs, entry: Entry) -> Reading? {
   :paired(reading, _) = entry.outcome else return none
   hour = calendar.hour_of(reading.time, audit.utc_offset)
   if reading.potential < most_negative { return none }
-  if outages.is_running(audit, logs, reading.rectifier, hour) { reading } else { none }
+  if logged_hours.is_running(audit, logs, reading.rectifier, hour) { reading } else { none }
 }
 
 // Returns a month's results, by rectifier and name, given the readings that count in it.
@@ -117,7 +117,8 @@ fn count_moments(taken: [Reading]) -> Int {
 spec fn counting_reading(audit: Audit, logs: Logs, entry: Entry) -> Reading? {
   :paired(reading, _) = entry.outcome else return none
   hour = calendar.hour_of(reading.time, audit.utc_offset)
-  is_running = outages.was_running(audit, reading.rectifier, logs.history(reading.rectifier), hour)
+  is_running =
+    logged_hours.was_running(audit, reading.rectifier, logs.history(reading.rectifier), hour)
   if is_running and reading.potential.units >= -5_000_000 { reading } else { none }
 }
 

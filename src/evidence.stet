@@ -2,6 +2,7 @@
 
 import ./audit { Amps, Audit }
 import ./calendar { Hour, Span, UtcOffset }
+import ./logged_hours
 import ./logs { LogProblem, Logs, Sample, Volts }
 import ./outages { Outage }
 import ./readings { Entry, Record }
@@ -144,7 +145,7 @@ pub proof fn files_show_no_long_outage(gathered: Logs, files: [File], audit: Aud
     }
   } by {
     prove every hour: Hour {
-      if outages.was_running(audit, rectifier, gathered.history(rectifier), hour) {
+      if logged_hours.was_running(audit, rectifier, gathered.history(rectifier), hour) {
         is_shown_running(files, audit, rectifier, hour)
       }
     } by {
@@ -176,7 +177,7 @@ pub proof fn idle_hours_are_in_outages(
       any outage in found { outage.rectifier == rectifier and outage.span.has(hour) }
     }
   } by {
-    prove if outages.was_running(audit, rectifier, gathered.history(rectifier), hour) {
+    prove if logged_hours.was_running(audit, rectifier, gathered.history(rectifier), hour) {
       is_shown_running(files, audit, rectifier, hour)
     } by {
       running_hour_is_shown(gathered, files, audit, rectifier, hour)
@@ -219,7 +220,7 @@ proof fn running_hour_is_shown(
 ) {
   require is_gathered(gathered, files, audit)
   require audit.targets.has(rectifier),
-    outages.was_running(audit, rectifier, gathered.history(rectifier), hour)
+    logged_hours.was_running(audit, rectifier, gathered.history(rectifier), hour)
   claim is_shown_running(files, audit, rectifier, hour)
 
   if gathered.extremes(rectifier, hour) is some(kept) {

@@ -4,6 +4,7 @@
 import time
 import ./audit { Audit }
 import ./calendar { Hour, Span }
+import ./logged_hours { is_logged_running, was_idle, was_running }
 import ./logs { History, Logs }
 import ./service { Service }
 
@@ -39,31 +40,6 @@ pub fn Outage.hours(self) -> Int {
 }
 
 pub fn Outage.is_length_known(self) -> Bool { @is_start_known and @is_end_known }
-
-// An hour outside a rectifier's service is neither a running one nor an idle one.
-pub spec fn was_running(audit: Audit, rectifier: Str, history: History, hour: Hour) -> Bool {
-  audit.service_of(rectifier).has(hour) and is_logged_running(audit, rectifier, history, hour)
-}
-
-pub spec fn was_idle(audit: Audit, rectifier: Str, history: History, hour: Hour) -> Bool {
-  audit.service_of(rectifier).has(hour) and not is_logged_running(audit, rectifier, history, hour)
-}
-
-pub spec fn is_logged_running(audit: Audit, rectifier: Str, history: History, hour: Hour) -> Bool {
-  not history.off_without_volts.has(hour)
-    and history.whole_rows.get(hour) is some(extremes)
-    and extremes.lowest.amps > audit.off_amps
-    and not audit.is_too_high(rectifier, extremes.lowest.amps)
-}
-
-pub fn is_running(audit: Audit, logs: Logs, rectifier: Str, hour: Hour) -> Bool {
-  claim result == was_running(audit, rectifier, logs.history(rectifier), hour)
-
-  if not audit.service_of(rectifier).has(hour) { return false }
-  extremes = logs.extremes(rectifier, hour) else return false
-  is_off = audit.is_off(extremes.lowest.amps) or logs.off_without_volts(rectifier, hour) is not none
-  not is_off and not audit.is_too_high(rectifier, extremes.lowest.amps)
-}
 
 pub spec fn was_out(audit: Audit, rectifier: Str, history: History, stretch: Span) -> Bool {
   every hour: Hour {
@@ -250,8 +226,7 @@ fn find(audit: Audit, rectifier: Str, history: History) -> List<Outage> {
   }
 
   period = audit.period()
-  off = off_hours(audit, rectifier, history)
-  running = running_hours(audit, rectifier, history)
+  (running, off) = logged_hours.running_and_off(audit, rectifier, history)
   extent = extend_to(period, history.hours())
   prove extent.start == period.start or history.has(extent.start)
   prove extent.end == period.end or history.has(Hour(extent.end - 1))
@@ -264,37 +239,6 @@ fn find(audit: Audit, rectifier: Str, history: History) -> List<Outage> {
     is_end_known: gap.end < extent.end or service.end() == gap.end,
     span: gap,
   })
-}
-
-fn running_hours(audit: Audit, rectifier: Str, history: History) -> List<Hour> {
-  claim result.is_sorted()
-  claim every hour in result { is_logged_running(audit, rectifier, history, hour) }
-  claim every hour: Hour {
-    if is_logged_running(audit, rectifier, history, hour) { result.has(hour) }
-  }
-
-  var hours = List<Hour>()
-  for hour, extremes in history.whole_rows {
-    is_off = audit.is_off(extremes.lowest.amps) or history.off_without_volts.has(hour)
-    if not is_off and not audit.is_too_high(rectifier, extremes.lowest.amps) { hours.push(hour) }
-  }
-
-  hours.sorted()
-}
-
-// Returns the hours that were logged as off, in order. A tiny target can make a row both off and
-// too high to believe, and it then doesn't count.
-fn off_hours(audit: Audit, rectifier: Str, history: History) -> List<Hour> {
-  var hours = history.off_without_volts.keys()
-  for hour, extremes in history.whole_rows {
-    if audit.is_off(extremes.lowest.amps)
-        and not audit.is_too_high(rectifier, extremes.lowest.amps)
-        and not history.off_without_volts.has(hour) {
-      hours.push(hour)
-    }
-  }
-
-  hours.sorted()
 }
 
 // Widens the period to take in every hour that was logged.

@@ -3,6 +3,7 @@
 import ./audit { Amps, Audit, Millivolts, State, TargetAmps }
 import ./calendar
 import ./lines { Flaw, Line, Sheet, Source }
+import ./logged_hours
 import ./logs { Extremes, Logs, Output, Volts }
 import ./raw_lines { lines_of }
 
@@ -103,29 +104,13 @@ fn pair(audit: Audit, logs: Logs, reading: Reading) -> Outcome {
 
   target = audit.targets.get(reading.rectifier) else return :unmatched(:unknown_rectifier(reading))
   taken_in = calendar.hour_of(reading.time, audit.utc_offset)
-  start = calendar.start_of(taken_in, audit.utc_offset)
-  whole_rows = logs.extremes(reading.rectifier, taken_in)
-  if logs.off_without_volts(reading.rectifier, taken_in) is some(amps)
-      and not (whole_rows is some(whole) and whole.lowest.amps <= amps) {
-    return :paired(reading, Interval {
-      start,
-      amps,
-      volts: none,
-      state: audit.state_of(target, amps),
-    })
-  }
-
-  extremes = whole_rows else return :unmatched(:not_logged(reading))
-
-  // The lowest current stands, unless it would hide a surge.
-  hides_surge = audit.state_of(target, extremes.lowest.amps) == :steady
-    and audit.state_of(target, extremes.highest.amps) != :steady
-  output = if hides_surge { extremes.highest } else { extremes.lowest }
+  standing = logged_hours.find(logs, reading.rectifier, taken_in).standing(audit, target)
+    else return :unmatched(:not_logged(reading))
   :paired(reading, Interval {
-    start,
-    amps: output.amps,
-    volts: output.volts,
-    state: audit.state_of(target, output.amps),
+    start: calendar.start_of(taken_in, audit.utc_offset),
+    amps: standing.amps,
+    volts: standing.volts,
+    state: standing.state,
   })
 }
 

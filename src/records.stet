@@ -4,6 +4,7 @@ import time { YearMonth }
 import ./audit { Audit, Coupon, TargetAmps }
 import ./calendar { Hour, Span }
 import ./coupons { CouponResult }
+import ./logged_hours
 import ./logs { History, Logs }
 import ./months { Reason }
 import ./outages { Outage }
@@ -128,10 +129,10 @@ fn count_drifting_hours(
       == range_list(0, index).count(done => was_drifting(audit, logs, rectifier, span.start + done))
 
     hour = span.start + index
-    extremes = history.whole_rows.get(hour) else continue
-    is_steady = audit.state_of(target, extremes.lowest.amps) == :steady
-      and audit.state_of(target, extremes.highest.amps) == :steady
-    if not is_steady and outages.is_running(audit, logs, rectifier, hour) { count += 1 }
+    standing = logged_hours.of(history, hour).standing(audit, target) else continue
+    if standing.state == :drifting and logged_hours.is_running(audit, logs, rectifier, hour) {
+      count += 1
+    }
   }
 
   count
@@ -160,12 +161,12 @@ spec fn outages_of(all_outages: [Outage], rectifier: Str, month: Span) -> [Outag
 
 spec fn was_running(audit: Audit, logs: Logs, rectifier: Str, hour: Int) -> Bool {
   Hour.of(hour) is some(logged)
-    and outages.was_running(audit, rectifier, logs.history(rectifier), logged)
+    and logged_hours.was_running(audit, rectifier, logs.history(rectifier), logged)
 }
 
 spec fn was_idle(audit: Audit, logs: Logs, rectifier: Str, hour: Int) -> Bool {
   Hour.of(hour) is some(logged)
-    and outages.was_idle(audit, rectifier, logs.history(rectifier), logged)
+    and logged_hours.was_idle(audit, rectifier, logs.history(rectifier), logged)
 }
 
 spec fn was_drifting(audit: Audit, logs: Logs, rectifier: Str, hour: Int) -> Bool {

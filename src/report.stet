@@ -4,6 +4,7 @@ import time { YearMonth }
 import ./audit { Audit, Coupon }
 import ./calendar { Span }
 import ./coupons
+import ./logged_hours
 import ./logs { History, LogProblem, Logs }
 import ./months { Month }
 import ./outages { Outage }
@@ -228,7 +229,7 @@ pub proof fn protected_record_hides_nothing(
         and entry.outcome is :paired(reading, _)
         and reading.rectifier == record.rectifier
         and span.has(calendar.hour_of(reading.time, audit.utc_offset))
-        and outages.was_running(
+        and logged_hours.was_running(
           audit,
           record.rectifier,
           history,
