@@ -1,4 +1,4 @@
-// Settles a pipeline's monthly cathodic protection record from rectifier logs and the coupon
+// Settles a pipeline's monthly cathodic protection verdicts from rectifier logs and the coupon
 // readings that remote monitors upload. Start with `reconcile`.
 
 pub module
@@ -107,7 +107,7 @@ ReadError is Shown {
 }
 
 // Reads both folders, and settles each month of the audit. It fails if any file can't be read, as
-// a record that was settled without it might be wrong. Damaged lines are listed in the report.
+// a month that was settled without it might be wrong. Damaged lines are listed in the report.
 pub fn reconcile(audit: Audit) -> Report fails ReadError uses Folders {
   spec asked = audit.with_trimmed_names()
 
@@ -185,10 +185,10 @@ pub fn reconcile(audit: Audit) -> Report fails ReadError uses Folders {
     }
   }
 
-  // Each record of each monitor's file is listed once, in order of file and line.
+  // Each data line of each monitor's file is listed once, in order of file and line.
   claim every files: List<File> {
     if succeeds and folder_holds(:monitors, files) {
-      result.readings.map(entry => readings.record_of(entry)) == evidence.records_in(files)
+      result.readings.map(entry => readings.data_line_of(entry)) == evidence.data_lines_in(files)
     }
   }
 
@@ -249,7 +249,7 @@ fn read_logs(audit: Audit) -> Logs fails ReadError {
 fn read_monitors(audit: Audit, logs: Logs) -> List<Entry> fails ReadError {
   claim every files: List<File> {
     if succeeds and folder_holds(:monitors, files) {
-      result.map(entry => readings.record_of(entry)) == evidence.records_in(files)
+      result.map(entry => readings.data_line_of(entry)) == evidence.data_lines_in(files)
     }
   }
 
@@ -263,7 +263,8 @@ fn read_monitors(audit: Audit, logs: Logs) -> List<Entry> fails ReadError {
     invariant every files: List<File> {
       if folder_holds(:monitors, files) {
         names == files.map(file => file.name)
-          and entries.map(entry => readings.record_of(entry)) == evidence.records_in(files[..at])
+          and entries.map(entry => readings.data_line_of(entry))
+            == evidence.data_lines_in(files[..at])
       }
     }
 

@@ -5,7 +5,7 @@ import ./calendar { Hour, Span, UtcOffset }
 import ./logged_hours
 import ./logs { LogProblem, Logs, Sample, Volts }
 import ./outages { Outage }
-import ./readings { Entry, Record }
+import ./readings { Entry, DataLine }
 import ./report
 import ./saved_summaries { is_saved_summary }
 
@@ -39,11 +39,11 @@ pub spec fn are_bad_lines_in(problems: [LogProblem], files: [File], audit: Audit
   }
 }
 
-pub spec fn records_in(files: [File]) -> [Record] {
+pub spec fn data_lines_in(files: [File]) -> [DataLine] {
   files.flat_map(file => if is_saved_summary(file.contents) {
     []
   } else {
-    readings.records_in(file.name, file.contents)
+    readings.data_lines_in(file.name, file.contents)
   })
 }
 

@@ -102,10 +102,10 @@ pub fn Sheet.size(self) -> Size {
 }
 
 // Returns none for a blank line or the header. A first line that isn't a good header may be a
-// record, so it's flawed, along with all the others.
+// data line, so it's flawed, along with all the others.
 pub fn Sheet.line(self, index: Size) -> Line? {
   require index < @size()
-  claim (result is not none) == is_record(@contents, @columns, index)
+  claim (result is not none) == is_data_line(@contents, @columns, index)
   claim if result is some(:cells(cells)) {
     not is_cut_off(@contents, @columns, index)
       and cells.size == @columns.size
@@ -250,8 +250,8 @@ pub spec fn cell_at(contents: [u8], index: Int, column: Str) -> Text? {
   csv_cells.read_cell(cells[try position_of(names, column)])
 }
 
-// A record is any line but a blank one, or a header that has all the columns.
-pub spec fn is_record(contents: [u8], columns: [Str], index: Int) -> Bool {
+// A data line is any line but a blank one, or a header that has all the columns.
+pub spec fn is_data_line(contents: [u8], columns: [Str], index: Int) -> Bool {
   lines = lines_of(contents)
   0 <= index < lines.size
     and not is_blank_line(lines[index])

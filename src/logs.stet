@@ -146,7 +146,7 @@ fn Logs.add(edit self, added: Sample) -> Bool {
 
   edit history = @histories.get_or_insert(added.rectifier, History {})
   if added.volts is some(volts) {
-    return record(edit history.whole_rows, added.hour, Output { amps: added.amps, volts })
+    return keep_extremes(edit history.whole_rows, added.hour, Output { amps: added.amps, volts })
   }
 
   edit lowest = history.off_without_volts.get_or_insert(added.hour, added.amps)
@@ -154,7 +154,7 @@ fn Logs.add(edit self, added: Sample) -> Bool {
   true
 }
 
-// Returns none for a line that isn't a record, and fails if more than its volts is flawed.
+// Returns none for a blank line or the header, and fails if more than its volts is flawed.
 fn read_row(sheet: Sheet, index: Size, offset: UtcOffset) -> Row? fails Flaw {
   proved require sheet.columns == columns, index < lines_of(sheet.contents).size
   claim sample_at(sheet.contents, index, offset) == if succeeds { result?.sample } else { none }
@@ -181,7 +181,7 @@ fn read_row(sheet: Sheet, index: Size, offset: UtcOffset) -> Row? fails Flaw {
 
 // Returns false if the hour already had another output. Both extremes are kept, so that no row can
 // hide an outage or a surge, and the order of the files doesn't matter.
-fn record(edit rows: Map<Hour, Extremes>, hour: Hour, output: Output) -> Bool {
+fn keep_extremes(edit rows: Map<Hour, Extremes>, hour: Hour, output: Output) -> Bool {
   claim rows.get(hour) is some(kept) and kept.brackets(output.amps)
   claim every logged, earlier in old rows {
     rows.get(logged) is some(kept)
@@ -256,7 +256,7 @@ pub spec fn Logs.brackets(self, sample: Sample) -> Bool {
 }
 
 spec fn is_damaged(contents: [u8], index: Int) -> Bool {
-  lines.is_record(contents, columns, index) and not is_whole(contents, index)
+  lines.is_data_line(contents, columns, index) and not is_whole(contents, index)
 }
 
 spec fn is_whole(contents: [u8], index: Int) -> Bool {

@@ -60,15 +60,15 @@ pub fn Entry.time(self) -> Moment? {
 const columns: [Str; 4] = ["coupon", "rectifier", "time", "millivolts"]
 
 pub fn pair_file(audit: Audit, logs: Logs, file: Str, contents: [u8]) -> List<Entry> {
-  // Each record is listed once, in order, and is only called unreadable if it is.
-  claim result.map(entry => record_of(entry)) == records_in(file, contents)
+  // Each data line is listed once, in order, and is only called unreadable if it is.
+  claim result.map(entry => data_line_of(entry)) == data_lines_in(file, contents)
   claim every entry in result { follows_from(entry.outcome, audit, logs) }
 
   var entries = List<Entry>()
   sheet = Sheet(contents, columns)
   for index in 0..sheet.size() {
-    invariant entries.map(entry => record_of(entry))
-      == range_list(0, index).filter_map(at => record_at(file, contents, at))
+    invariant entries.map(entry => data_line_of(entry))
+      == range_list(0, index).filter_map(at => data_line_at(file, contents, at))
 
     outcome = pair_line(audit, logs, sheet, index) else continue
     entries.push(Entry { source: Source { file, line: index + 1 }, outcome })
@@ -77,10 +77,10 @@ pub fn pair_file(audit: Audit, logs: Logs, file: Str, contents: [u8]) -> List<En
   entries
 }
 
-// Returns none for a line that isn't a record.
+// Returns none for a blank line or the header.
 fn pair_line(audit: Audit, logs: Logs, sheet: Sheet, index: Size) -> Outcome? {
   proved require sheet.columns == columns, index < lines_of(sheet.contents).size
-  claim (result is not none) == lines.is_record(sheet.contents, columns, index)
+  claim (result is not none) == lines.is_data_line(sheet.contents, columns, index)
   claim if result is some(outcome) {
     reading_of(outcome) == reading_at(sheet.contents, index) and follows_from(outcome, audit, logs)
   }
@@ -117,15 +117,15 @@ fn pair(audit: Audit, logs: Logs, reading: Reading) -> Outcome {
 // What a monitor's file says, and what should become of it, in the terms that claims use.
 
 // A line of a monitor's file, with its reading if that can be read.
-pub spec data Record { file: Text, line: Int, reading: Reading? }
+pub spec data DataLine { file: Text, line: Int, reading: Reading? }
 
-pub spec fn records_in(file: Str, contents: [u8]) -> [Record] {
-  range_list(0, lines_of(contents).size).filter_map(index => record_at(file, contents, index))
+pub spec fn data_lines_in(file: Str, contents: [u8]) -> [DataLine] {
+  range_list(0, lines_of(contents).size).filter_map(index => data_line_at(file, contents, index))
 }
 
-spec fn record_at(file: Str, contents: [u8], index: Int) -> Record? {
-  if not lines.is_record(contents, columns, index) { return none }
-  Record { file, line: index + 1, reading: reading_at(contents, index) }
+spec fn data_line_at(file: Str, contents: [u8], index: Int) -> DataLine? {
+  if not lines.is_data_line(contents, columns, index) { return none }
+  DataLine { file, line: index + 1, reading: reading_at(contents, index) }
 }
 
 spec fn reading_at(contents: [u8], index: Int) -> Reading? {
@@ -138,8 +138,8 @@ spec fn reading_at(contents: [u8], index: Int) -> Reading? {
   }
 }
 
-pub spec fn record_of(entry: Entry) -> Record {
-  Record { file: entry.source.file, line: entry.source.line, reading: reading_of(entry.outcome) }
+pub spec fn data_line_of(entry: Entry) -> DataLine {
+  DataLine { file: entry.source.file, line: entry.source.line, reading: reading_of(entry.outcome) }
 }
 
 pub spec fn reading_of(outcome: Outcome) -> Reading? {

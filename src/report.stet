@@ -1,4 +1,4 @@
-// The settled record of an audit.
+// All that an audit settles.
 
 import time { YearMonth }
 import ./audit { Audit, Coupon }

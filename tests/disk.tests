@@ -45,7 +45,7 @@ test "a missing folder isn't taken for an empty one" {
   expect reconcile_site("site/nowhere") fails ReadError { folder: :monitors, .. }
 }
 
-test "a failing disk gives the whole record or none" {
+test "a failing disk gives the whole report or none" {
   whole = reconcile_site()
   simulate(() => {
     report = reconcile_site() catch _ { return }

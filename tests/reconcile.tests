@@ -6,7 +6,7 @@ import ../src/samples { at, march, sample_audit }
 
 with rectifier
 
-test "a record is settled from both folders" {
+test "a report is settled from both folders" {
   Folders.log("R1", "2026-01-01T00:00:00Z", hours: 734, amps: 10.0)
   Folders.log("R1", "2026-01-31T14:00:00Z", hours: 30, amps: 0.0)
   Folders.log("R1", "2026-02-01T20:00:00Z", hours: 1396, amps: 10.0)
