@@ -4,7 +4,7 @@
 import time
 import ./audit { Audit }
 import ./calendar { Hour, Span }
-import ./logged_hours { is_logged_running, was_idle, was_running }
+import ./logged_hours { is_logged_running, was_idle }
 import ./logs { History, Logs }
 import ./service { Service }
 
@@ -158,15 +158,7 @@ pub proof fn outage_ignores_other_dates(
 
 // Returns the outages of all the audit's rectifiers, in order of their starts.
 pub fn find_all(audit: Audit, logs: Logs) -> List<Outage> {
-  claim every rectifier, _ in audit.targets {
-    accounts_for(result, audit, rectifier, logs.history(rectifier))
-  }
-
-  claim every outage in result {
-    audit.targets.has(outage.rectifier)
-      and was_out(audit, outage.rectifier, logs.history(outage.rectifier), outage.span)
-  }
-
+  claim are_found(result, audit, logs)
   claim every outage in result {
     is_described_truly(outage, audit, logs.history(outage.rectifier))
   }
@@ -183,34 +175,15 @@ pub fn find_all(audit: Audit, logs: Logs) -> List<Outage> {
 // Returns the outages that touch the audit's months, earliest first. Each has its whole length in
 // service, even where that reaches outside them.
 fn find(audit: Audit, rectifier: Str, history: History) -> List<Outage> {
-  // No outage is missed.
-  claim every hour: Hour {
-    if audit.period().has(hour) and was_idle(audit, rectifier, history, hour) {
-      any outage in result { outage.span.has(hour) }
-    }
-  }
-
-  // None is made up.
+  // No outage is made up.
   claim every outage in result {
     outage.rectifier == rectifier and was_out(audit, rectifier, history, outage.span)
   }
 
   // None is cut short or split in two.
-  claim every outage in result {
-    if outage.is_start_known and audit.service_of(rectifier).start() != outage.span.start {
-      any hour: Hour {
-        hour == outage.span.start - 1 and was_running(audit, rectifier, history, hour)
-      }
-    }
-  }
-
-  claim every outage in result {
-    if outage.is_end_known and audit.service_of(rectifier).end() != outage.span.end {
-      was_running(audit, rectifier, history, outage.span.end)
-    }
-  }
-
   claim every outage in result { is_described_truly(outage, audit, history) }
+
+  // None is missed.
   claim accounts_for(result, audit, rectifier, history) by {
     prove every outage in result {
       every stretch: Span {
@@ -231,7 +204,20 @@ fn find(audit: Audit, rectifier: Str, history: History) -> List<Outage> {
   prove extent.start == period.start or history.has(extent.start)
   prove extent.end == period.end or history.has(Hour(extent.end - 1))
   service = audit.service_of(rectifier)
-  gaps_in_service(running, extent, service).filter(gap => gap.overlaps(period)).map(gap => Outage {
+  idle = gaps_in_service(running, extent, service)
+  prove every gap in idle {
+    (gap.start > extent.start or service.start() == gap.start)
+      == (service.start() == gap.start or any hour: Hour {
+        hour + 1 == gap.start and is_logged_running(audit, rectifier, history, hour)
+      })
+  }
+
+  prove every gap in idle {
+    (gap.end < extent.end or service.end() == gap.end)
+      == (service.end() == gap.end or is_logged_running(audit, rectifier, history, gap.end))
+  }
+
+  idle.filter(gap => gap.overlaps(period)).map(gap => Outage {
     rectifier,
     start: calendar.start_of(gap.start, audit.utc_offset),
     unlogged_hours: gap.hours() - count_within(off, gap),

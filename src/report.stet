@@ -103,13 +103,9 @@ pub fn settle(audit: Audit, logs: Logs, take readings: List<Entry>) -> Report {
 pub spec fn is_settled_from(report: Report, audit: Audit, logs: Logs) -> Bool {
   identical(report.audit, audit)
     and report.months.map(month => month.month) == audit.months()
+    and outages.are_found(report.outages, audit, logs)
     and (every outage in report.outages {
-      audit.targets.has(outage.rectifier)
-        and outages.was_out(audit, outage.rectifier, logs.history(outage.rectifier), outage.span)
-        and outages.is_described_truly(outage, audit, logs.history(outage.rectifier))
-    })
-    and (every rectifier, _ in audit.targets {
-      outages.accounts_for(report.outages, audit, rectifier, logs.history(rectifier))
+      outages.is_described_truly(outage, audit, logs.history(outage.rectifier))
     })
     and every month in report.months {
       is_month_settled(month, audit, logs, report.outages, report.readings)
