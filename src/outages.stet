@@ -201,10 +201,15 @@ fn find(audit: Audit, rectifier: Str, history: History) -> List<Outage> {
   period = audit.period()
   (running, off) = logged_hours.running_and_off(audit, rectifier, history)
   extent = extend_to(period, history.hours())
+
+  // The extent only reaches beyond the period to take in an hour that was logged.
   prove extent.start == period.start or history.has(extent.start)
   prove extent.end == period.end or history.has(Hour(extent.end - 1))
+
   service = audit.service_of(rectifier)
   idle = gaps_in_service(running, extent, service)
+
+  // A gap that stops short of the extent does so at a running hour, or where the service does.
   prove every gap in idle {
     (gap.start > extent.start or service.start() == gap.start)
       == (service.start() == gap.start or any hour: Hour {
