@@ -36,9 +36,7 @@ fn main() {
 
 A report has `months`, `records`, `outages`, `readings` and `log_problems`. Each of its `readings` has a file and line, and is either `:paired(reading, interval)` or `:unmatched(why)`. The summary is CSV with a row for each month, and `summary_of(report)` returns it without saving it.
 
-The summary by rectifier has a row for each record. `summary_by_rectifier_of(report)` returns it, and `save_summary_by_rectifier(report)` saves it.
-
-**A save replaces whatever file has the name that you gave, even a raw log.** So to keep both summaries, give each a `DiskSummary` with a name of its own.
+The summary by rectifier has a row for each record. `summary_by_rectifier_of(report)` returns it, and `save_summary_by_rectifier(report)` saves it. To keep both summaries, give each a `DiskSummary` with a name of its own.
 
 A rectifier is off at `off_amps` or less (0.1 by default), and drifting when it's further from its target than `drift_percent` (10). An audit may set both. Its `utc_offset` (0h) says when months begin, and doesn't follow summer time.
 
@@ -74,8 +72,6 @@ fn print_records() {
 - A reading misses if it's less negative than the criterion.
 - A coupon has a result in each month in which a reading of it counts, and in every month of its rectifier's service if it must report. That has `counted`, `missed`, `least_negative` and `has_failed`.
 - A coupon fails if the share that missed is more than the tolerance, or if it must report and no reading counts. That spoils its record and its month, and its reason comes after any others.
-
-**A coupon that goes silent isn't noticed unless it's in `must_report`.**
 
 The criterion has to be negative, the tolerance at most 100, and the rectifier of each coupon that must report has to be in `targets`. As with an audit's other rules, breaking one is a compile error or a panic, so check values that come from outside first.
 
@@ -123,16 +119,20 @@ A line ends with CR, LF or CR LF, in any mix. Form feeds, Ctrl-Zs, NUL bytes and
 
 A log row stands for the clock hour that its time is in. A damaged line is reported, and the rest of its file is still read. A file that can't be opened or read fails the whole call.
 
-**A last line with no line break is taken as whole.** So a file that was cut short inside its last number is misread without a warning, as -9 mV for -912.
-
 A damaged line of a log counts for nothing, unless its only flaw is blank or unreadable volts and its current is off. Then it's still reported, but its hour is a logged hour of being off, whatever other rows say. A reading in that hour is paired with the lowest current and flagged as off. Its interval's `volts` is none, unless a whole row has that same current.
 
-A row of more than ten times its rectifier's target is too high to believe, as from a stuck meter. It's listed in `log_problems` as `:too_high`, besides any conflict, and both summaries count it with the unreadable lines. An hour with only such rows is an unlogged hour of outage, but readings in it are still paired and flagged. **A meter that's stuck at ten times the target or less is believed.**
+A row of more than ten times its rectifier's target is too high to believe, as from a stuck meter. It's listed in `log_problems` as `:too_high`, besides any conflict, and both summaries count it with the unreadable lines. An hour with only such rows is an unlogged hour of outage, but readings in it are still paired and flagged.
 
-A file has one header, so if a different one follows, as when files are joined, every line from there on is reported as damaged. A later line is a header when two or more of its cells are each just the name of one of the four columns, ignoring case, spaces and quotes. A full row with a time is never one. Nor is a row of units, which names only amps and volts, in the places that they already have. A repeat of the file's own header costs only itself.
+### The test for a later header
+A file has one header, so if a different one follows, as when files are joined, every line from there on is reported as damaged. A later line is a different header when all four of these hold:
+1. Two or more of its cells are each just the name of one of the four columns, ignoring case, spaces and quotes.
+2. It isn't a full row with a time.
+3. It isn't a row of units, which names only amps and volts, in the places that they already have.
+4. It isn't a repeat of the file's own header. A repeat may run on from a row that had no line break, so long as that row has its year and doesn't end with a comma.
 
-**No rule can recognize every header.** One with fewer than two of the names, such as `unit,time,V,A`, is taken for a damaged line. The rows below it are then read under the first header, so their volts can pass for amps. Keep each logger's output in a file of its own.
+Any other line costs at most itself. NOTES.md says how the cells are found in a line that isn't good CSV.
 
+## Outages and verdicts
 An outage is a run of hours in service in which a rectifier was off or has no believable log row. A month is protected unless:
 - it has a day on which no listed rectifier is in service
 - an outage that touches it is longer than `allowed_hours`, counting its hours in other months
@@ -141,6 +141,26 @@ An outage is a run of hours in service in which a rectifier was off or has no be
 - a coupon fails in it
 
 A month's `outage_hours` are those in which at least one rectifier was out. A record is judged by the last four conditions, for its own rectifier. NOTES.md has the finer rules.
+
+## Limits that an auditor should know
+These can leave a month protected when it shouldn't be:
+- **A later header can be missed, and volts then pass for amps.** One with fewer than two of the names, such as `unit,time,V,A`, is taken for a damaged line, and the rows below it are read under the first header. A header that runs on from a row loses its first name, so `…,10,24rectifier,time,V,A` is missed too. Keep each logger's output in a file of its own.
+- **Unreadable lines and unmatched readings never spoil a month by themselves,** however many there are. Rows at 0 A whose times lack an offset, or that end before their volts, are overruled by another log's good rows. A bad reading that names an unlisted rectifier decides nothing. So look through `log_problems` and the unmatched `readings`.
+- **Short outages never add up.** If 24 hours are allowed, a rectifier that runs for one hour in every 25 keeps its month protected.
+- **Any current above `off_amps` and up to ten times the target counts as running,** even from a meter that's stuck. It only shows as drift.
+- **One row that's off excuses all the readings of its hour,** even those taken while the rectifier ran.
+- **A coupon that goes silent isn't noticed** unless it's in `must_report`, and then one reading in the month is enough.
+
+These can make a verdict wrong either way:
+- **A repeat of a file's own header can end the file,** if it runs on from a row that was cut short before its year or just after a comma. The rows below it are lost, which can make an outage or hide a bad reading.
+- **Only error codes below -5000 mV are known.** A code of 9999 fails a good coupon, and one of -4999 passes for a good reading.
+- **A last line with no line break is taken as whole.** So a file that was cut short inside its last number is misread without a warning, as -9 mV for -912.
+
+These change no verdict, but may surprise you:
+- A row that equals the one that stands for its hour isn't a conflict. So rows of 0, 10 and 10 A give two conflicts, but 10, 0 and 0 A give one.
+- A symbolic link is read if it leads to a file inside its folder. One whose path leaves the folder, as `../logs/a.csv` does, fails the whole call, even if it leads back in. So does any other link, a pipe or a device.
+- **A save replaces whatever file has the name that you gave, even a raw log.**
+- A save is refused if the name begins with `./`, as in `./summary.csv`, or goes through a folder that's a link.
 
 ## Testing without files
 A test that says `with rectifier` gets empty folders, and a summary file, in memory.
@@ -157,7 +177,7 @@ test "an outage that began in January spoils February" with rectifier {
 }
 ```
 
-`Folders.logs` and `Folders.monitors` map names to raw text, and `SummaryFile.contents` is what was saved.
+`Folders.logs` and `Folders.monitors` map names to raw text, and `SummaryFile.contents` is what was saved. **The fake folders read names that begin with a dot,** which real ones pass over, so a test can get a verdict that the same files on disk wouldn't.
 
 ## What's proved
 These are proved of every report that `reconcile` returns, starting from the bytes of the files that `Folders` lists, other than saved summaries.

@@ -129,5 +129,9 @@ ln -s ../outside.csv logs/escape.csv
 fails_with "can't read the logs.*escape.csv"
 rm logs/escape.csv
 
+ln -s ../logs/R1.csv logs/back.csv
+fails_with "can't read the logs.*back.csv"
+rm logs/back.csv
+
 mkfifo monitors/pipe
 fails_with "can't read the monitors.*pipe"

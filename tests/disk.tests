@@ -80,6 +80,12 @@ test "the summary's name can't lead out of its folder" {
   expect Fs.files == files
 }
 
+test "the summary's name can't begin with ./" {
+  files = Fs.files
+  expect save_to("./summary.csv", reconcile_site()) fails _
+  expect Fs.files == files
+}
+
 test "a failing disk leaves the old summary or the new one" {
   report = reconcile_site()
   summary = rectifier.summary_of(report)

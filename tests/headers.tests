@@ -3,7 +3,9 @@
 import rectifier { Folders, Reading }
 import ../src/samples { at, sample_audit }
 import ./support/bytes { report_of }
-import ./support/healthy_february { good_log, log_with, rows, settle }
+import ./support/healthy_february {
+  failing_upload, good_log, log_header, log_with, rows, settle, upload_header,
+}
 import ./support/reports { readings_of, unreadable_in, verdict_of }
 
 with rectifier
@@ -82,6 +84,23 @@ test "a note or a row of units isn't taken for a header" {
     R1,2026-01-01T01:00Z,10,24,
     """
   expect problems_in(log) == ["a.csv:2: rectifier is blank"]
+}
+
+// README.md warns of these two limits.
+
+test "a header is missed if it has only one name in a cell of its own" {
+  before = log_header + rows(-240, 0, "10,24")
+  header = each("rectifier,time,V,A", "\nunit,time,V,A")
+  Folders.logs["a.csv"] = "{before.trim_end()}{header}\n{rows(0, 504, "24,0")}"
+  report = settle()
+  expect report.months[0].is_protected and report.log_problems.size == 1
+  expect report.records[0].drifting_hours == 456
+}
+
+test "a repeat ends the file if it runs on from a row with no year, or that ends with a comma" {
+  cut_short = each("C1,R1,20", "C1,R1,2026-02-09T12:00Z,")
+  report = report_of(good_log(), upload_header + cut_short + failing_upload)
+  expect unreadable_in(report) == [2, 3, 4] and report.months[0].is_protected
 }
 
 // Drawn lines, each between two good rows.

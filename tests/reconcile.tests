@@ -60,6 +60,11 @@ test "months begin by the pipeline's clock" {
   expect report.outages.map(outage => outage.start) == [at("2026-01-31T18:00:00-06:00")]
 }
 
+test "the fake folders read names that begin with a dot, as real ones don't" {
+  Folders.logs[".part"] = "junk"
+  expect rectifier.reconcile(sample_audit()).log_problems.size == 1
+}
+
 test "nothing is settled without a file that can't be read" {
   Folders.upload("C1", "R1", "2026-01-10T06:30:00Z", -910.0)
   denied = io.Error { path: "fake.csv", reason: :denied }
