@@ -5,7 +5,7 @@
 2. A month's outage hours never add up to more than the hours in that month. A record's outage hours and drifting hours together never exceed its hours in service, or the hours in its month.
 3. Every coupon reading is paired with exactly one rectifier interval, or reported as unmatched with a reason, and no voltage is made up.
 4. A reading taken while its rectifier was off or drifting is always flagged.
-5. An hour only counts as running if a whole row shows a believable current, and no row shows the rectifier off, even one whose volts are blank or unreadable. So a missing, damaged or repeated row never passes for an hour of protection. A line that ends before its volts cell counts for nothing, even at 0 A.
+5. An hour only counts as running if a whole row shows a believable current, and no row shows the rectifier off. So a missing, damaged or repeated row never passes for an hour of protection. A line still shows it off if its only flaw is that its volts are blank or not a number. Any other damaged line counts for nothing, even at 0 A, as when it ends before its volts cell.
 6. Only the two folders are read, and only the summary path is written.
 7. A line that isn't a header costs only itself, and no row below a different header is read. A header is what README.md's test calls one.
 8. A month is protected exactly when all its records are and some listed rectifier is in service on each of its days. No record is protected if one of its coupons fails.
@@ -27,12 +27,11 @@
 - A coupon that's named twice among those that must report has one result. One with a blank name always fails, as no reading can have that name.
 - One day of its rectifier's service in a month is enough for a coupon in `must_report` to have to report.
 - An unlisted rectifier's record has all the month's hours as its hours in service.
-- A tolerance below 0 makes an audit invalid.
 - A cell can't hold a line break. CR CR LF is two breaks, so a file whose lines end that way has a blank line after each.
 - A quote only opens a cell if nothing comes before it, not even a space after the comma. Text after the closing quote, as in `"6" main`, damages the line, whatever the column.
 - A later header is recognized even if it isn't good CSV or UTF-8. Single quotes and a byte-order mark in it are ignored, and so are all its double quotes if one is never closed.
 - A later line isn't a header for names that it quotes partway through a cell, as a remark may. But quotes inside cells are ordinary characters if they're inch marks, or if the file has other columns and the line then has a cell for each.
-- A reading that's uploaded twice is listed twice, and is twice among the monthly summary's `readings`. It counts once toward its coupon's result.
+- A reading that's uploaded twice is listed twice, and is twice among the monthly summary's `readings`.
 - A file in either folder that holds one summary, of either kind, and nothing else is passed over, so a summary may be saved among the logs. If anything was added to it, each of its lines is reported as unreadable. That includes a row with a count that isn't a whole number, or that doesn't end as a reason does.
 - Each row of a summary is one line, and ends with LF. So a CR, an LF or a CR LF in a rectifier's or a coupon's name is written as one space.
 - A summary's row may have every cell in quotes, as it does when a reason gives a negative potential.

@@ -4,22 +4,24 @@ import grants
 import rectifier { Audit, DiskFolders, DiskSummary, Folders, SummaryFile }
 import time { YearMonth }
 
-fn main() {
+fn february_audit() -> Audit {
   february = YearMonth { year: 2026, month: 2 }
-  audit = Audit {
+  Audit {
     first_month: february,
     last_month: february,
     allowed_hours: 24,
-    targets: Map.of_pairs([("R1", 12.0)]),
+    targets: Map.of_pairs([("R1", 12.0)]),  // Every rectifier, with its target in amps.
     utc_offset: -6h,
   }
+}
 
+fn main() {
   folders = DiskFolders {
     logs: grants.readable("demo/logs"),
     monitors: grants.readable("demo/monitors"),
   }
 
-  report = with Folders = folders { rectifier.reconcile(audit) }
+  report = with Folders = folders { rectifier.reconcile(february_audit()) }
 
   for month in report.months {
     Console.print("{month.month}: {if month.is_protected { "protected" } else { "not protected" }}")
