@@ -8,17 +8,17 @@ import ./logs { Extremes, History, Logs, Output, Volts }
 // All that was kept of the hour's lines.
 pub type LoggedHour { whole_rows: Extremes?, off_without_volts: Amps? }
 
-pub fn of(history: History, hour: Hour) -> LoggedHour {
+pub fn in_history(history: History, hour: Hour) -> LoggedHour {
   LoggedHour {
     whole_rows: history.whole_rows.get(hour),
     off_without_volts: history.off_without_volts.get(hour),
   }
 }
 
-pub fn find(logs: Logs, rectifier: Str, hour: Hour) -> LoggedHour {
+pub fn in_logs(logs: Logs, rectifier: Str, hour: Hour) -> LoggedHour {
   history = logs.histories.get(rectifier)
     else return LoggedHour { whole_rows: none, off_without_volts: none }
-  of(history, hour)
+  in_history(history, hour)
 }
 
 // An hour is unlogged if it has no row, or only rows that are too high to believe.
@@ -37,7 +37,7 @@ pub fn is_running(audit: Audit, logs: Logs, rectifier: Str, hour: Hour) -> Bool 
   claim result == was_running(audit, rectifier, logs.history(rectifier), hour)
 
   audit.service_of(rectifier).has(hour)
-    and find(logs, rectifier, hour).status(audit, rectifier) == :running
+    and in_logs(logs, rectifier, hour).status(audit, rectifier) == :running
 }
 
 // Returns the hours that were logged as running, and those that were logged as off, each in order.

@@ -104,7 +104,7 @@ fn pair(audit: Audit, logs: Logs, reading: Reading) -> Outcome {
 
   target = audit.targets.get(reading.rectifier) else return :unmatched(:unknown_rectifier(reading))
   taken_in = calendar.hour_of(reading.time, audit.utc_offset)
-  standing = logged_hours.find(logs, reading.rectifier, taken_in).standing(audit, target)
+  standing = logged_hours.in_logs(logs, reading.rectifier, taken_in).standing(audit, target)
     else return :unmatched(:not_logged(reading))
   :paired(reading, Interval {
     start: calendar.start_of(taken_in, audit.utc_offset),

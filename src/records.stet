@@ -129,7 +129,7 @@ fn count_drifting_hours(
       == range_list(0, index).count(done => was_drifting(audit, logs, rectifier, span.start + done))
 
     hour = span.start + index
-    standing = logged_hours.of(history, hour).standing(audit, target) else continue
+    standing = logged_hours.in_history(history, hour).standing(audit, target) else continue
     if standing.state == :drifting and logged_hours.is_running(audit, logs, rectifier, hour) {
       count += 1
     }
