@@ -196,7 +196,11 @@ internal fn Audit.is_off(self, amps: Amps) -> Bool { amps <= @off_amps }
 internal fn Audit.is_too_high(self, rectifier: Str, amps: Amps) -> Bool {
   claim result == (@targets.get(rectifier) is some(target) and amps.units > 10 * target.units)
 
-  @targets.get(rectifier) is some(target) and i128(amps.units) > 10 * i128(target.units)
+  is_too_high_for(@targets.get(rectifier), amps)
+}
+
+internal fn is_too_high_for(target: TargetAmps?, amps: Amps) -> Bool {
+  target is some(listed) and i128(amps.units) > 10 * i128(listed.units)
 }
 
 internal fn Audit.state_of(self, target: TargetAmps, amps: Amps) -> State {

@@ -1,7 +1,7 @@
 // Judges one hour of one rectifier's logs: whether it ran, and which current stands for the hour.
 // Outages, drift, flags and coupons all go by this.
 
-import ./audit { Amps, Audit, State, TargetAmps }
+import ./audit { Amps, Audit, State, TargetAmps, is_too_high_for }
 import ./calendar { Hour }
 import ./logs { Extremes, History, Logs, Output, Volts }
 
@@ -24,12 +24,12 @@ pub fn in_logs(logs: Logs, rectifier: Str, hour: Hour) -> LoggedHour {
 // An hour is unlogged if it has no row, or only rows that are too high to believe.
 type Status = running | off | unlogged
 
-fn LoggedHour.status(self, audit: Audit, rectifier: Str) -> Status {
+fn LoggedHour.status(self, audit: Audit, target: TargetAmps?) -> Status {
   if @off_without_volts is not none { return :off }
   extremes = @whole_rows else return :unlogged
 
   // This comes first, since a tiny target can make a row both off and too high to believe.
-  if audit.is_too_high(rectifier, extremes.lowest.amps) { return :unlogged }
+  if is_too_high_for(target, extremes.lowest.amps) { return :unlogged }
   if audit.is_off(extremes.lowest.amps) { :off } else { :running }
 }
 
@@ -37,7 +37,7 @@ pub fn is_running(audit: Audit, logs: Logs, rectifier: Str, hour: Hour) -> Bool 
   claim result == was_running(audit, rectifier, logs.history(rectifier), hour)
 
   audit.service_of(rectifier).has(hour)
-    and in_logs(logs, rectifier, hour).status(audit, rectifier) == :running
+    and in_logs(logs, rectifier, hour).status(audit, audit.targets.get(rectifier)) == :running
 }
 
 // Returns the hours that were logged as running, and those that were logged as off, each in order.
@@ -48,13 +48,15 @@ pub fn running_and_off(audit: Audit, rectifier: Str, history: History) -> (List<
     if is_logged_running(audit, rectifier, history, hour) { result.0.has(hour) }
   }
 
+  target = audit.targets.get(rectifier)
+
   // Going through the whole rows is quicker than looking up each hour. An hour that has none is
   // only in the history for a line that shows it off.
   var running = List<Hour>()
   var off = history.off_without_volts.keys().filter(hour => not history.whole_rows.has(hour))
   for hour, whole_rows in history.whole_rows {
     logged = LoggedHour { whole_rows, off_without_volts: history.off_without_volts.get(hour) }
-    match logged.status(audit, rectifier) {
+    match logged.status(audit, target) {
       :running => running.push(hour)
       :off => off.push(hour)
       :unlogged => {}
